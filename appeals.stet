@@ -1,2 +1,15 @@
 // Simulates a tax tribunal's list, to show whether pausing similar appeals behind a test case
 // shortens its backlog.
+
+import ./src/report { Report }
+import ./src/scenario { Problem, Scenario }
+import ./src/tribunal
+
+// Runs the scenario, and reports how things stand at the end of its last day.
+export fn run(scenario: Scenario) -> Report fails Problem {
+  claim if succeeds { report.books_no_judge_twice(result.sittings) }
+  claim if succeeds { report.keeps_each_judge(result.sittings) }
+
+  scenario.validate()
+  tribunal.simulate_days(scenario)
+}

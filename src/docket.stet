@@ -1,0 +1,67 @@
+// The tribunal's record of its cases. Every change goes through this module, whose claims are the
+// rules that no listing policy may break.
+
+pub type Stage = unheard | part_heard | decided
+
+pub data Case {
+  stage: Stage = :unheard,
+  // The judge before whom its hearing began.
+  judge: Size? = none,
+}
+
+// One day of one judge's time.
+pub data Sitting { day: Int, judge: Size, appeal: Size }
+
+pub type Docket {
+  // The appeals that have been filed so far, by their numbers.
+  pub readonly cases: List<Case> = [],
+  pub readonly sittings: List<Sitting> = [],
+}
+  // Sittings are in strict order of day and judge, so no judge is booked twice.
+  claim every later in 0..@sittings.size {
+    every earlier in 0..later {
+      comes_before(@sittings[earlier], @sittings[later].day, @sittings[later].judge)
+    }
+  }
+  // Every sitting of an appeal is before the one judge that it has.
+  claim every sitting in @sittings {
+    sitting.appeal < @cases.size and @cases[sitting.appeal].judge == sitting.judge
+  }
+  claim every case in @cases {
+    if case.stage == :unheard { case.judge is none }
+  }
+
+spec fn comes_before(sitting: Sitting, day: Int, judge: Int) -> Bool {
+  sitting.day < day or (sitting.day == day and sitting.judge < judge)
+}
+
+// Whether nothing is booked for this judge on this day, or for any later judge or day.
+pub spec fn Docket.is_free_from(self, day: Int, judge: Int) -> Bool {
+  every sitting in @sittings { comes_before(sitting, day, judge) }
+}
+
+pub fn Docket.new() -> Docket { Docket {} }
+
+// Enters the next appeal in the register.
+pub fn Docket.file(edit self) { @cases.push(Case {}) }
+
+pub fn Docket.may_hear(self, judge: Size, appeal: Size) -> Bool {
+  case = @cases[appeal]
+  case.stage == :unheard or (case.stage == :part_heard and case.judge == judge)
+}
+
+pub fn Docket.book(edit self, sitting: Sitting) {
+  proved require sitting.appeal < @cases.size and @may_hear(sitting.judge, sitting.appeal)
+  proved require @is_free_from(sitting.day, sitting.judge)
+  claim @sittings == old @sittings + [sitting]
+
+  @cases[sitting.appeal].stage = :part_heard
+  @cases[sitting.appeal].judge = sitting.judge
+  @sittings.push(sitting)
+}
+
+pub fn Docket.end_hearing(edit self, appeal: Size) {
+  require @cases[appeal].stage == :part_heard
+
+  @cases[appeal].stage = :decided
+}

@@ -1,0 +1,87 @@
+// Fills the judges' sitting days.
+
+part of tribunal
+
+import ./scenario { Day, Judge }
+
+type Bench {
+  // The judge's calendar, in order.
+  sitting_days: List<Day>,
+  last_start: Day?,
+  part_heard: List<Size> = [],
+}
+
+fn Bench.new(judge: Judge) -> Bench {
+  Bench { sitting_days: judge.sitting_days.sorted(), last_start: judge.last_start }
+}
+
+// Returns the judge's first sitting day on or after this one.
+fn Bench.next_sitting(self, day: Int) -> Int? {
+  Int(try @sitting_days.get(@sitting_days.partition_point(each_day => each_day < day)))
+}
+
+fn Bench.starts_appeals_on(self, day: Int) -> Bool {
+  last = @last_start else return true
+  day <= last
+}
+
+fn goes_first(a: Size, b: Size) -> Bool { a < b }
+
+fn Tribunal.give_notice(edit self, appeal: Size, from: Int) {
+  due = from + @scenario.procedure.notice_days
+  @progress[appeal].due = due
+  @notices.push(Reminder { day: due, appeal }, is_sooner)
+}
+
+fn Tribunal.fill_sittings(edit self) {
+  proved require @docket.is_free_from(@today, 0)
+  claim @docket.is_free_from(@today + 1, 0)
+
+  while pop_due(edit @notices, @today) is some(appeal) { @queue.push(appeal, goes_first) }
+
+  for judge in 0..@benches.size {
+    invariant @docket.is_free_from(@today, judge)
+
+    if @benches[judge].next_sitting(@today) != @today { continue }
+    if @next_appeal(judge) is some(appeal) { @sit(judge, appeal) }
+  }
+}
+
+fn Tribunal.is_ready(self, judge: Size, appeal: Size) -> Bool {
+  @docket.may_hear(judge, appeal) and @progress[appeal].due <= @today
+}
+
+// A judge goes on with a part-heard appeal before starting another.
+fn Tribunal.next_appeal(edit self, judge: Size) -> Size? {
+  claim if result is some(appeal) {
+    appeal < @docket.cases.size and @docket.may_hear(judge, appeal)
+  }
+
+  bench = @benches[judge]
+  if bench.part_heard.filter(appeal => @is_ready(judge, appeal)).min() is some(own) { return own }
+  if not bench.starts_appeals_on(@today) { return none }
+
+  while @queue.pop(goes_first) is some(appeal) {
+    if @is_ready(judge, appeal) { return appeal }
+  }
+
+  none
+}
+
+fn Tribunal.sit(edit self, judge: Size, appeal: Size) {
+  proved require appeal < @docket.cases.size and @docket.may_hear(judge, appeal)
+  proved require @docket.is_free_from(@today, judge)
+  claim @docket.is_free_from(@today, judge + 1)
+
+  if @docket.cases[appeal].stage == :unheard {
+    @progress[appeal].days_left = @scenario.appeals[appeal].hearing_days
+    @benches[judge].part_heard.push(appeal)
+  }
+
+  @docket.book(Sitting { day: @today, judge, appeal })
+  @progress[appeal].days_left -= 1
+  if @progress[appeal].days_left == 0 {
+    @benches[judge].part_heard.retain(other => other != appeal)
+    @docket.end_hearing(appeal)
+  }
+}
