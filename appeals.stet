@@ -1,6 +1,7 @@
 // Simulates a tax tribunal's list, to show whether pausing similar appeals behind a test case
 // shortens its backlog.
 
+import ./src/luck
 import ./src/report { Report }
 import ./src/scenario { Problem, Scenario }
 import ./src/tribunal
@@ -11,5 +12,5 @@ export fn run(scenario: Scenario) -> Report fails Problem {
   claim if succeeds { report.keeps_each_judge(result.sittings) }
 
   scenario.validate()
-  tribunal.simulate_days(scenario)
+  tribunal.simulate_days(scenario, luck.draw(scenario))
 }

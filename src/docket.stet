@@ -1,7 +1,24 @@
 // The tribunal's record of its cases. Every change goes through this module, whose claims are the
 // rules that no listing policy may break.
 
-pub type Stage = unheard | part_heard | decided
+pub table Stage     | may_settle: Bool | is_open: Bool {
+  unheard           | true             | true
+  part_heard        | true             | true
+  awaiting_decision | false            | true
+  open_to_appeal    | false            | true
+  under_appeal      | false            | true
+  decided           | false            | false
+  settled           | false            | false
+}
+
+// The stages that an appeal goes through once its hearing has begun, unless it settles.
+table follows(from: Stage, to: Stage) -> Bool {
+  :part_heard        | :awaiting_decision        => true
+  :awaiting_decision | :open_to_appeal           => true
+  :open_to_appeal    | :under_appeal or :decided => true
+  :under_appeal      | :decided                  => true
+  _                  | _                         => false
+}
 
 pub data Case {
   stage: Stage = :unheard,
@@ -10,7 +27,7 @@ pub data Case {
 }
 
 // One day of one judge's time.
-pub data Sitting { day: Int, judge: Size, appeal: Size }
+pub data Sitting { day: Int, judge: Size, appeal: Size, is_adjourned: Bool }
 
 pub type Docket {
   // The appeals that have been filed so far, by their numbers.
@@ -60,8 +77,14 @@ pub fn Docket.book(edit self, sitting: Sitting) {
   @sittings.push(sitting)
 }
 
-pub fn Docket.end_hearing(edit self, appeal: Size) {
-  require @cases[appeal].stage == :part_heard
+pub fn Docket.advance(edit self, appeal: Size, stage: Stage) {
+  proved require appeal < @cases.size and follows(@cases[appeal].stage, stage)
 
-  @cases[appeal].stage = :decided
+  @cases[appeal].stage = stage
+}
+
+pub fn Docket.settle(edit self, appeal: Size) {
+  proved require appeal < @cases.size and @cases[appeal].stage.may_settle
+
+  @cases[appeal].stage = :settled
 }

@@ -78,10 +78,22 @@ fn Tribunal.sit(edit self, judge: Size, appeal: Size) {
     @benches[judge].part_heard.push(appeal)
   }
 
-  @docket.book(Sitting { day: @today, judge, appeal })
+  is_adjourned = @lucks[appeal].dice.float() < @scenario.appeals[appeal].adjournment_chance
+  @docket.book(Sitting { day: @today, judge, appeal, is_adjourned })
+  if is_adjourned {
+    @progress[appeal].due = @today + @scenario.procedure.adjournment_days
+    return
+  }
+
   @progress[appeal].days_left -= 1
   if @progress[appeal].days_left == 0 {
-    @benches[judge].part_heard.retain(other => other != appeal)
-    @docket.end_hearing(appeal)
+    @docket.advance(appeal, :awaiting_decision)
+    @leave_bench(appeal)
+    @wait(appeal, @scenario.appeals[appeal].writing_days)
   }
+}
+
+fn Tribunal.leave_bench(edit self, appeal: Size) {
+  judge = @docket.cases[appeal].judge else return
+  @benches[judge].part_heard.retain(other => other != appeal)
 }

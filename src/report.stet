@@ -2,9 +2,15 @@
 
 import ./docket { Sitting }
 
+pub type EventKind = settled | decision_written | appealed_further | decision_final
+
+pub data Event { day: Int, kind: EventKind, appeal: Size }
+
 pub data Report {
   // The hearing days that were used, in order of day and judge.
   sittings: List<Sitting>,
+  // Everything else that happened, in order.
+  events: List<Event>,
 }
 
 pub spec fn books_no_judge_twice(sittings: [Sitting]) -> Bool {

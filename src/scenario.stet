@@ -5,11 +5,20 @@
 pub type Day = i32
 pub type Days = i32 where it >= 0
 pub type PositiveDays = i32 where it >= 1
+pub type Chance = F64 where 0.0 <= it <= 1.0
 
 pub data Appeal {
   filed: Day,
   // The sitting days that it takes to hear its facts.
   hearing_days: PositiveDays,
+  // The calendar days from the end of its hearing to the written decision.
+  writing_days: PositiveDays,
+  // The chance that it settles within a year, if its hearing doesn't end first.
+  settlement_chance: Chance = 0.0,
+  // The chance that each of its sittings is lost to an adjournment.
+  adjournment_chance: Chance = 0.0,
+  // The chance that the loser appeals against the written decision.
+  further_appeal_chance: Chance = 0.0,
 }
 
 pub data Judge {
@@ -23,9 +32,17 @@ pub data Judge {
 pub data Procedure {
   // From filing until an appeal can be heard.
   notice_days: Days,
+  // From an adjournment until the appeal can be heard again.
+  adjournment_days: PositiveDays,
+  // From a written decision until it's either final or under further appeal.
+  days_to_appeal: Days,
+  // From then until a further appeal is decided.
+  further_appeal_days: Days,
 }
 
 pub data Scenario {
+  // The same scenario with the same seed gives the same report.
+  seed: u64,
   // The simulation runs from day 0 to the end of this day.
   last_day: Days,
   procedure: Procedure,

@@ -1,10 +1,11 @@
 // Runs a scenario a day at a time.
 
-import ./docket { Docket, Sitting }
-import ./report { Report }
+import ./docket { Docket, Sitting, Stage }
+import ./luck { Luck }
+import ./report { Event, EventKind, Report }
 import ./scenario { Scenario }
 
-part listing
+part listing, outcomes
 
 // What the tribunal tracks for an appeal, beside its record in the docket.
 type Progress {
@@ -16,6 +17,7 @@ type Progress {
 
 type Tribunal {
   scenario: Scenario,
+  lucks: List<Luck>,
   today: Int = 0,
   docket: Docket,
   progress: List<Progress> = [],
@@ -24,6 +26,9 @@ type Tribunal {
   notices: Heap<Reminder> = Heap(),
   // The appeals that are ready for a first hearing day.
   queue: Heap<Size> = Heap(),
+  // The days on which an appeal may settle, or its decision may move on a stage.
+  outcomes: Heap<Reminder> = Heap(),
+  events: List<Event> = [],
 }
 
 type Reminder { day: Int, appeal: Size }
@@ -36,13 +41,14 @@ fn pop_due(edit reminders: Heap<Reminder>, today: Int) -> Size? {
   reminders.pop(is_sooner)?.appeal
 }
 
-// Runs a scenario that has been validated.
-pub fn simulate_days(scenario: Scenario) -> Report {
+// Runs a scenario that has been validated, given each appeal's luck.
+pub fn simulate_days(scenario: Scenario, take lucks: List<Luck>) -> Report {
   claim report.books_no_judge_twice(result.sittings)
   claim report.keeps_each_judge(result.sittings)
 
   var tribunal = Tribunal {
     scenario,
+    lucks,
     docket: Docket.new(),
     benches: scenario.judges.map(Bench.new),
   }
@@ -52,10 +58,11 @@ pub fn simulate_days(scenario: Scenario) -> Report {
 
     tribunal.today = day
     tribunal.file_appeals()
+    tribunal.reach_outcomes()
     tribunal.fill_sittings()
   }
 
-  Report { sittings: tribunal.docket.sittings }
+  Report { sittings: tribunal.docket.sittings, events: tribunal.events }
 }
 
 fn Tribunal.file_appeals(edit self) {
@@ -64,5 +71,12 @@ fn Tribunal.file_appeals(edit self) {
     @docket.file()
     @progress.push(Progress { due: appeal.filed })
     @give_notice(number, appeal.filed)
+    if @lucks[number].settles_on is some(day) {
+      @outcomes.push(Reminder { day, appeal: number }, is_sooner)
+    }
   }
+}
+
+fn Tribunal.record(edit self, kind: EventKind, appeal: Size) {
+  @events.push(Event { day: @today, kind, appeal })
 }

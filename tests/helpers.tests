@@ -1,17 +1,39 @@
 // Small scenarios, which each test adjusts.
 
-import /src/report { Report }
+import /src/luck
+import /src/report { EventKind, Report }
 import /src/scenario { Appeal, Day, Days, Judge, PositiveDays, Procedure, Scenario }
+import /src/tribunal
 
 pub fn appeal(filed: Day = 0, hearing_days: PositiveDays = 1) -> Appeal {
-  Appeal { filed, hearing_days }
+  Appeal { filed, hearing_days, writing_days: 10 }
 }
 
 pub fn daily_judge() -> Judge { Judge { sitting_days: List.filled_by(200, day => i32(day)) } }
 
-// One judge sits every day, and no notice is needed.
+// One judge sits every day, and no notice is needed. A decision is final 15 days after the hearing,
+// or 55 if it's appealed.
 pub fn small(take appeals: List<Appeal>, last_day: Days = 100) -> Scenario {
-  Scenario { last_day, procedure: Procedure { notice_days: 0 }, judges: [daily_judge()], appeals }
+  procedure = Procedure {
+    notice_days: 0,
+    adjournment_days: 7,
+    days_to_appeal: 5,
+    further_appeal_days: 40,
+  }
+
+  Scenario { seed: 1, last_day, procedure, judges: [daily_judge()], appeals }
+}
+
+// Runs the scenario with settlements on chosen days, each given as (appeal, day).
+pub fn run_settling(scenario: Scenario, settlements: [(Int, Int)]) -> Report {
+  var lucks = luck.draw(scenario)
+  for (number, day) in settlements { lucks[number].settles_on = day }
+  tribunal.simulate_days(scenario, lucks)
+}
+
+// Returns the events of one kind, each as (day, appeal).
+pub fn days_of(report: Report, kind: EventKind) -> List<(Int, Int)> {
+  report.events.filter(event => event.kind == kind).map(event => (event.day, Int(event.appeal)))
 }
 
 // Returns each sitting as (day, judge, appeal).

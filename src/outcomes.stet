@@ -1,0 +1,49 @@
+// Ends appeals, by settlement or by a written decision and any further appeal.
+
+part of tribunal
+
+// Starts a wait after which an appeal that has been heard moves on a stage.
+fn Tribunal.wait(edit self, appeal: Size, days: Int) {
+  @progress[appeal].due = @today + days
+  @outcomes.push(Reminder { day: @today + days, appeal }, is_sooner)
+}
+
+// A reminder may have been overtaken, as when a hearing ends before the day on which the appeal
+// would have settled. So this goes by the appeal's own record.
+fn Tribunal.reach_outcomes(edit self) {
+  while pop_due(edit @outcomes, @today) is some(appeal) {
+    if @docket.cases[appeal].stage.may_settle {
+      @settle(appeal)
+    } else if @progress[appeal].due <= @today {
+      @end_wait(appeal)
+    }
+  }
+}
+
+fn Tribunal.settle(edit self, appeal: Size) {
+  proved require appeal < @docket.cases.size and @docket.cases[appeal].stage.may_settle
+
+  @docket.settle(appeal)
+  @leave_bench(appeal)
+  @record(:settled, appeal)
+}
+
+fn Tribunal.end_wait(edit self, appeal: Size) {
+  match @docket.cases[appeal].stage {
+    :awaiting_decision => {
+      @docket.advance(appeal, :open_to_appeal)
+      @record(:decision_written, appeal)
+      @wait(appeal, @scenario.procedure.days_to_appeal)
+    }
+    :open_to_appeal if @lucks[appeal].is_appealed_further => {
+      @docket.advance(appeal, :under_appeal)
+      @record(:appealed_further, appeal)
+      @wait(appeal, @scenario.procedure.further_appeal_days)
+    }
+    :open_to_appeal | :under_appeal => {
+      @docket.advance(appeal, :decided)
+      @record(:decision_final, appeal)
+    }
+    :unheard | :part_heard | :decided | :settled => {}
+  }
+}
