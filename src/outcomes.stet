@@ -25,6 +25,7 @@ fn Tribunal.settle(edit self, appeal: Size) {
 
   @docket.settle(appeal)
   @leave_bench(appeal)
+  @closed_count += 1
   @record(:settled, appeal)
 }
 
@@ -42,6 +43,7 @@ fn Tribunal.end_wait(edit self, appeal: Size) {
     }
     :open_to_appeal | :under_appeal => {
       @docket.advance(appeal, :decided)
+      @closed_count += 1
       @record(:decision_final, appeal)
     }
     :unheard | :part_heard | :decided | :settled => {}

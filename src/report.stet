@@ -6,11 +6,49 @@ pub type EventKind = settled | decision_written | appealed_further | decision_fi
 
 pub data Event { day: Int, kind: EventKind, appeal: Size }
 
+// What an open appeal is waiting for.
+pub type Reason =
+  | notice
+  | first_hearing_day
+  | adjournment
+  | its_judge
+  | written_decision
+  | time_to_appeal
+  | further_appeal
+
+pub data Waiting {
+  appeal: Size,
+  // The days since it was filed.
+  age: Int,
+  reason: Reason,
+  // The day on which this wait ends, where that's known. For `its_judge`, it's the judge's next
+  // sitting day, or none if the calendar has no more.
+  until: Int?,
+  // The judge before whom its hearing began.
+  judge: Size?,
+}
+
+// The backlog's age, in days since filing.
+pub data Age { median: F64, mean: F64, oldest: Int }
+
 pub data Report {
+  // Each appeal that's open at the end of the last day, oldest first.
+  waiting: List<Waiting>,
+  // This is none if nothing is waiting.
+  age: Age?,
+  // The number of open appeals at the end of each day, from day 0.
+  backlog_by_day: List<Int>,
   // The hearing days that were used, in order of day and judge.
   sittings: List<Sitting>,
   // Everything else that happened, in order.
   events: List<Event>,
+}
+
+// `ages` has to begin with the oldest.
+pub fn summarize(ages: [Int]) -> Age? {
+  oldest = try ages.first()
+  median = F64(ages[(ages.size - 1) / 2] + ages[ages.size / 2]) / 2.0
+  Age { median, mean: F64(ages.sum()) / F64(ages.size), oldest }
 }
 
 pub spec fn books_no_judge_twice(sittings: [Sitting]) -> Bool {

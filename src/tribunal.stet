@@ -5,7 +5,7 @@ import ./luck { Luck }
 import ./report { Event, EventKind, Report }
 import ./scenario { Scenario }
 
-part listing, outcomes
+part listing, outcomes, waiting
 
 // What the tribunal tracks for an appeal, beside its record in the docket.
 type Progress {
@@ -29,6 +29,7 @@ type Tribunal {
   // The days on which an appeal may settle, or its decision may move on a stage.
   outcomes: Heap<Reminder> = Heap(),
   events: List<Event> = [],
+  closed_count: Int = 0,
 }
 
 type Reminder { day: Int, appeal: Size }
@@ -53,6 +54,7 @@ pub fn simulate_days(scenario: Scenario, take lucks: List<Luck>) -> Report {
     benches: scenario.judges.map(Bench.new),
   }
 
+  var backlog_by_day = List<Int>()
   for day in 0..Int(scenario.last_day) + 1 {
     invariant tribunal.docket.is_free_from(day, 0)
 
@@ -60,9 +62,18 @@ pub fn simulate_days(scenario: Scenario, take lucks: List<Luck>) -> Report {
     tribunal.file_appeals()
     tribunal.reach_outcomes()
     tribunal.fill_sittings()
+    backlog_by_day.push(tribunal.docket.cases.size - tribunal.closed_count)
   }
 
-  Report { sittings: tribunal.docket.sittings, events: tribunal.events }
+  waiting = tribunal.list_waiting()
+  age = report.summarize(waiting.map(entry => entry.age))
+  Report {
+    waiting,
+    age,
+    backlog_by_day,
+    sittings: tribunal.docket.sittings,
+    events: tribunal.events,
+  }
 }
 
 fn Tribunal.file_appeals(edit self) {

@@ -1,0 +1,39 @@
+// Says what each open appeal is waiting for at the end of a day.
+
+part of tribunal
+
+import ./report { Reason, Waiting }
+
+fn Tribunal.list_waiting(self) -> List<Waiting> {
+  // Each open appeal is listed once, and no closed one is.
+  claim result.map(entry => Int(entry.appeal))
+    == range_list(0, @docket.cases.size).filter(appeal => @docket.cases[appeal].stage.is_open)
+
+  var waiting = List<Waiting>()
+  for appeal, case in @docket.cases {
+    (reason, until) = @reason_for(appeal) else continue
+    age = @today - @scenario.appeals[appeal].filed
+    waiting.push(Waiting { appeal, age, reason, until, judge: case.judge })
+  }
+
+  waiting
+}
+
+// Returns what an appeal is waiting for and until when, or none if it's closed.
+fn Tribunal.reason_for(self, appeal: Size) -> (Reason, Int?)? {
+  case = @docket.cases[appeal]
+  due = @progress[appeal].due
+  match case.stage {
+    :unheard if due > @today => (:notice, due)
+    :unheard => (:first_hearing_day, none)
+    :part_heard if due > @today => (:adjournment, due)
+    :part_heard => {
+      judge = case.judge else panic("a part-heard appeal has a judge")
+      (:its_judge, @benches[judge].next_sitting(@today + 1))
+    }
+    :awaiting_decision => (:written_decision, due)
+    :open_to_appeal => (:time_to_appeal, due)
+    :under_appeal => (:further_appeal, due)
+    :decided | :settled => none
+  }
+}
