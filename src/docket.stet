@@ -1,6 +1,8 @@
 // The tribunal's record of its cases. Every change goes through this module, whose claims are the
 // rules that no listing policy may break.
 
+part questions
+
 pub table Stage     | may_settle: Bool | is_open: Bool {
   unheard           | true             | true
   part_heard        | true             | true
@@ -21,9 +23,20 @@ table follows(from: Stage, to: Stage) -> Bool {
 }
 
 pub data Case {
+  questions: List<Size>,
   stage: Stage = :unheard,
   // The judge before whom its hearing began.
   judge: Size? = none,
+  is_test_case: Bool = false,
+}
+
+// How far a legal question has got. Its lead is the appeal that serves as its test case.
+pub type Standing = untested | testing(lead: Size) | decided(lead: Size)
+
+pub data Group {
+  standing: Standing = :untested,
+  // The appeals that raise the question, oldest first.
+  members: List<Size> = [],
 }
 
 // One day of one judge's time.
@@ -32,6 +45,8 @@ pub data Sitting { day: Int, judge: Size, appeal: Size, is_adjourned: Bool }
 pub type Docket {
   // The appeals that have been filed so far, by their numbers.
   pub readonly cases: List<Case> = [],
+  // The group for each question.
+  pub readonly groups: List<Group>,
   pub readonly sittings: List<Sitting> = [],
 }
   // Sittings are in strict order of day and judge, so no judge is booked twice.
@@ -47,6 +62,10 @@ pub type Docket {
   claim every case in @cases {
     if case.stage == :unheard { case.judge is none }
   }
+  // A question is only decided by a decision that's final.
+  claim every group in @groups {
+    if group.standing is :decided(lead) { lead < @cases.size and @cases[lead].stage == :decided }
+  }
 
 spec fn comes_before(sitting: Sitting, day: Int, judge: Int) -> Bool {
   sitting.day < day or (sitting.day == day and sitting.judge < judge)
@@ -57,10 +76,17 @@ pub spec fn Docket.is_free_from(self, day: Int, judge: Int) -> Bool {
   every sitting in @sittings { comes_before(sitting, day, judge) }
 }
 
-pub fn Docket.new() -> Docket { Docket {} }
+pub fn Docket.new(question_count: Size) -> Docket {
+  Docket { groups: List.filled(question_count, Group {}) }
+}
 
 // Enters the next appeal in the register.
-pub fn Docket.file(edit self) { @cases.push(Case {}) }
+pub fn Docket.file(edit self, raised: [Size]) {
+  var questions = raised.sorted()
+  questions.dedup()
+  for question in questions { @groups[question].members.push(@cases.size) }
+  @cases.push(Case { questions })
+}
 
 pub fn Docket.may_hear(self, judge: Size, appeal: Size) -> Bool {
   case = @cases[appeal]

@@ -25,7 +25,20 @@ fn Bench.starts_appeals_on(self, day: Int) -> Bool {
   day <= last
 }
 
-fn goes_first(a: Size, b: Size) -> Bool { a < b }
+// An appeal's priority for a hearing day: test cases come first, and then the oldest.
+type Place { is_ordinary: Bool, appeal: Size }
+
+Place is Ordered
+
+fn goes_first(a: Place, b: Place) -> Bool { a < b }
+
+fn Tribunal.place(self, appeal: Size) -> Place {
+  Place { is_ordinary: not @docket.cases[appeal].is_test_case, appeal }
+}
+
+// An appeal may be in the queue twice, or stop being ready while it's there. Such an entry is
+// dropped when it reaches the front.
+fn Tribunal.enqueue(edit self, appeal: Size) { @queue.push(@place(appeal), goes_first) }
 
 fn Tribunal.give_notice(edit self, appeal: Size, from: Int) {
   due = from + @scenario.procedure.notice_days
@@ -37,7 +50,7 @@ fn Tribunal.fill_sittings(edit self) {
   proved require @docket.is_free_from(@today, 0)
   claim @docket.is_free_from(@today + 1, 0)
 
-  while pop_due(edit @notices, @today) is some(appeal) { @queue.push(appeal, goes_first) }
+  while pop_due(edit @notices, @today) is some(appeal) { @enqueue(appeal) }
 
   for judge in 0..@benches.size {
     invariant @docket.is_free_from(@today, judge)
@@ -58,14 +71,21 @@ fn Tribunal.next_appeal(edit self, judge: Size) -> Size? {
   }
 
   bench = @benches[judge]
-  if bench.part_heard.filter(appeal => @is_ready(judge, appeal)).min() is some(own) { return own }
+  ready = bench.part_heard.filter(appeal => @is_ready(judge, appeal))
+  if ready.min_by(appeal => @place(appeal)) is some(own) { return own }
   if not bench.starts_appeals_on(@today) { return none }
 
-  while @queue.pop(goes_first) is some(appeal) {
+  while @queue.pop(goes_first)?.appeal is some(appeal) {
     if @is_ready(judge, appeal) { return appeal }
   }
 
   none
+}
+
+fn Tribunal.hearing_length(self, appeal: Size) -> Int {
+  to_argue = @docket.cases[appeal].questions.filter(question => not @docket.is_decided(question))
+  argument_days = to_argue.sum(question => Int(@scenario.questions[question].argument_days))
+  @scenario.appeals[appeal].hearing_days + argument_days
 }
 
 fn Tribunal.sit(edit self, judge: Size, appeal: Size) {
@@ -74,7 +94,7 @@ fn Tribunal.sit(edit self, judge: Size, appeal: Size) {
   claim @docket.is_free_from(@today, judge + 1)
 
   if @docket.cases[appeal].stage == :unheard {
-    @progress[appeal].days_left = @scenario.appeals[appeal].hearing_days
+    @progress[appeal].days_left = @hearing_length(appeal)
     @benches[judge].part_heard.push(appeal)
   }
 

@@ -7,6 +7,7 @@ import ./scenario { Appeal, Chance, Scenario }
 pub data Luck {
   // The day on which it settles, unless its hearing has ended by then.
   settles_on: Int?,
+  settles_after_ruling: Bool,
   is_appealed_further: Bool,
   // Decides, at each of its sittings in turn, whether it's adjourned.
   dice: random.Rng,
@@ -23,8 +24,9 @@ fn draw_one(appeal: Appeal, take dice: random.Rng) -> Luck {
   // An appeal from the existing backlog is known not to have settled before day 0.
   start = max(Int(appeal.filed), 0)
   settles_on = days_to_settle(appeal.settlement_chance, dice.float()).map(days => start + days)
+  settles_after_ruling = dice.float() < appeal.settlement_chance_after_ruling
   is_appealed_further = dice.float() < appeal.further_appeal_chance
-  Luck { settles_on, is_appealed_further, dice }
+  Luck { settles_on, settles_after_ruling, is_appealed_further, dice }
 }
 
 // Settlement is equally likely on each day, so the wait for it has an exponential distribution.

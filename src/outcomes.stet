@@ -45,6 +45,7 @@ fn Tribunal.end_wait(edit self, appeal: Size) {
       @docket.advance(appeal, :decided)
       @closed_count += 1
       @record(:decision_final, appeal)
+      @decide_questions(appeal)
     }
     :unheard | :part_heard | :decided | :settled => {}
   }

@@ -2,9 +2,16 @@
 
 import ./docket { Sitting }
 
-pub type EventKind = settled | decision_written | appealed_further | decision_final
+pub type EventKind =
+  | chosen_as_lead
+  | settled
+  | decision_written
+  | appealed_further
+  | decision_final
+  | question_decided
 
-pub data Event { day: Int, kind: EventKind, appeal: Size }
+// An event that's about a question as a whole names its test case as the appeal.
+pub data Event { day: Int, kind: EventKind, appeal: Size, question: Size? }
 
 // What an open appeal is waiting for.
 pub type Reason =

@@ -5,7 +5,7 @@ import ./luck { Luck }
 import ./report { Event, EventKind, Report }
 import ./scenario { Scenario }
 
-part listing, outcomes, waiting
+part listing, outcomes, test_cases, waiting
 
 // What the tribunal tracks for an appeal, beside its record in the docket.
 type Progress {
@@ -25,7 +25,7 @@ type Tribunal {
   // The appeals whose notice is running, by the day on which it ends.
   notices: Heap<Reminder> = Heap(),
   // The appeals that are ready for a first hearing day.
-  queue: Heap<Size> = Heap(),
+  queue: Heap<Place> = Heap(),
   // The days on which an appeal may settle, or its decision may move on a stage.
   outcomes: Heap<Reminder> = Heap(),
   events: List<Event> = [],
@@ -50,7 +50,7 @@ pub fn simulate_days(scenario: Scenario, take lucks: List<Luck>) -> Report {
   var tribunal = Tribunal {
     scenario,
     lucks,
-    docket: Docket.new(),
+    docket: Docket.new(scenario.questions.size),
     benches: scenario.judges.map(Bench.new),
   }
 
@@ -61,6 +61,7 @@ pub fn simulate_days(scenario: Scenario, take lucks: List<Luck>) -> Report {
     tribunal.today = day
     tribunal.file_appeals()
     tribunal.reach_outcomes()
+    tribunal.review_questions()
     tribunal.fill_sittings()
     backlog_by_day.push(tribunal.docket.cases.size - tribunal.closed_count)
   }
@@ -79,15 +80,17 @@ pub fn simulate_days(scenario: Scenario, take lucks: List<Luck>) -> Report {
 fn Tribunal.file_appeals(edit self) {
   while @scenario.appeals.get(@docket.cases.size) is some(appeal) and appeal.filed <= @today {
     number = @docket.cases.size
-    @docket.file()
+    @docket.file(appeal.questions)
     @progress.push(Progress { due: appeal.filed })
     @give_notice(number, appeal.filed)
     if @lucks[number].settles_on is some(day) {
       @outcomes.push(Reminder { day, appeal: number }, is_sooner)
     }
+
+    @settle_if_answered(number)
   }
 }
 
-fn Tribunal.record(edit self, kind: EventKind, appeal: Size) {
-  @events.push(Event { day: @today, kind, appeal })
+fn Tribunal.record(edit self, kind: EventKind, appeal: Size, question: Size? = none) {
+  @events.push(Event { day: @today, kind, appeal, question })
 }

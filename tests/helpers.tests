@@ -2,7 +2,9 @@
 
 import /src/luck
 import /src/report { EventKind, Report }
-import /src/scenario { Appeal, Day, Days, Judge, PositiveDays, Procedure, Scenario }
+import /src/scenario {
+  Appeal, Day, Days, Judge, Policy, PositiveDays, Procedure, Question, Scenario,
+}
 import /src/tribunal
 
 pub fn appeal(filed: Day = 0, hearing_days: PositiveDays = 1) -> Appeal {
@@ -21,7 +23,17 @@ pub fn small(take appeals: List<Appeal>, last_day: Days = 100) -> Scenario {
     further_appeal_days: 40,
   }
 
-  Scenario { seed: 1, last_day, procedure, judges: [daily_judge()], appeals }
+  Scenario { seed: 1, last_day, procedure, judges: [daily_judge()], questions: [], appeals }
+}
+
+pub fn raising(questions: [Size], filed: Day = 0) -> Appeal {
+  Appeal { ..appeal(filed), questions }
+}
+
+// As `small`, with three questions. Each takes two days to argue, and two appeals make a group.
+pub fn grouped(policy: Policy, take appeals: List<Appeal>, last_day: Days = 100) -> Scenario {
+  question = Question { policy, group_size: 2, argument_days: 2 }
+  Scenario { ..small(appeals, last_day), questions: List.filled(3, question) }
 }
 
 // Runs the scenario with settlements on chosen days, each given as (appeal, day).
