@@ -28,10 +28,15 @@ pub data Case {
   // The judge before whom its hearing began.
   judge: Size? = none,
   is_test_case: Bool = false,
+  // The questions that it's paused behind.
+  holds: List<Size> = [],
 }
 
-// How far a legal question has got. Its lead is the appeal that serves as its test case.
-pub type Standing = untested | testing(lead: Size) | decided(lead: Size)
+pub fn Case.is_paused(self) -> Bool { not @holds.is_empty() }
+
+// How far a legal question has got. Its lead is the appeal that serves as its test case. Only a
+// question that's `pausing` holds other appeals.
+pub type Standing = untested | testing(lead: Size) | pausing(lead: Size) | decided(lead: Size)
 
 pub data Group {
   standing: Standing = :untested,
@@ -66,6 +71,16 @@ pub type Docket {
   claim every group in @groups {
     if group.standing is :decided(lead) { lead < @cases.size and @cases[lead].stage == :decided }
   }
+  claim every group in @groups {
+    if group.standing is :pausing(lead) { lead < @cases.size and @cases[lead].is_test_case }
+  }
+  claim every group in @groups {
+    every appeal in group.members { appeal < @cases.size }
+  }
+  claim every appeal in 0..@cases.size {
+    every question in @cases[appeal].holds { is_sound_hold(@cases, @groups, appeal, question) }
+  }
+  claim every method { keeps_holds(old self, self) }
 
 spec fn comes_before(sitting: Sitting, day: Int, judge: Int) -> Bool {
   sitting.day < day or (sitting.day == day and sitting.judge < judge)
@@ -82,15 +97,24 @@ pub fn Docket.new(question_count: Size) -> Docket {
 
 // Enters the next appeal in the register.
 pub fn Docket.file(edit self, raised: [Size]) {
+  claim @cases.size == old @cases.size + 1
+
+  // It's paused behind each of its questions that holds others.
+  claim every question in raised {
+    @cases[@cases.size - 1].holds.has(question) == @is_pausing(question)
+  }
+
   var questions = raised.sorted()
   questions.dedup()
-  for question in questions { @groups[question].members.push(@cases.size) }
-  @cases.push(Case { questions })
+  holds = questions.filter(question => @is_pausing(question))
+  join_groups(edit @groups, questions, @cases.size)
+  @cases.push(Case { questions, holds })
 }
 
 pub fn Docket.may_hear(self, judge: Size, appeal: Size) -> Bool {
   case = @cases[appeal]
-  case.stage == :unheard or (case.stage == :part_heard and case.judge == judge)
+  if case.stage == :unheard { return not case.is_paused() }
+  case.stage == :part_heard and case.judge == judge
 }
 
 pub fn Docket.book(edit self, sitting: Sitting) {
@@ -113,4 +137,5 @@ pub fn Docket.settle(edit self, appeal: Size) {
   proved require appeal < @cases.size and @cases[appeal].stage.may_settle
 
   @cases[appeal].stage = :settled
+  @cases[appeal].holds.clear()
 }

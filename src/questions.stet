@@ -1,37 +1,170 @@
-// The docket's record of legal questions and their test cases.
+// The docket's record of legal questions, their test cases and the appeals that they hold.
 
 part of docket
 
+// A question only holds an unheard appeal of its own group, while it waits for a test case. That
+// test case is either not paused or is the older of the two, which is why there's never a circle.
+spec fn is_sound_hold(cases: [Case], groups: [Group], appeal: Int, question: Int) -> Bool {
+  0 <= appeal < cases.size
+    and 0 <= question < groups.size
+    and cases[appeal].stage == :unheard
+    and groups[question].members.any(member => member == appeal)
+    and groups[question].standing is :pausing(lead)
+    and lead < cases.size
+    and (cases[lead].holds.size == 0 or lead < appeal)
+}
+
+// A hold only ends if its question is decided or released, or the appeal itself settles or takes
+// over as that question's test case.
+spec fn keeps_holds(before: Docket, after: Docket) -> Bool {
+  before.cases.size <= after.cases.size
+    and before.groups.size == after.groups.size
+    and every appeal in 0..before.cases.size {
+      every question in before.cases[appeal].holds {
+        after.cases[appeal].holds.has(question)
+          or after.cases[appeal].stage == :settled
+          or (question < after.groups.size and ends_hold(after.groups[question].standing, appeal))
+      }
+    }
+}
+
+spec fn ends_hold(standing: Standing, appeal: Int) -> Bool {
+  match standing {
+    :decided(_) | :testing(_) => true
+    :pausing(lead) => lead == appeal
+    :untested => false
+  }
+}
+
+spec fn Docket.holds_its_group(self, question: Size) -> Bool {
+  every appeal in @groups[question].members {
+    case = @cases[appeal]
+    if case.stage == :unheard and not case.is_test_case { case.holds.has(question) }
+  }
+}
+
 pub fn Docket.is_decided(self, question: Size) -> Bool { @groups[question].standing is :decided(_) }
+
+pub fn Docket.is_pausing(self, question: Size) -> Bool { @groups[question].standing is :pausing(_) }
 
 // Returns the test case that a question is waiting for.
 pub fn Docket.pending_lead(self, question: Size) -> Size? {
   match @groups[question].standing {
-    :testing(lead) => lead
+    :testing(lead) | :pausing(lead) => lead
     :untested | :decided(_) => none
   }
+}
+
+fn join_groups(edit groups: [Group], questions: [Size], appeal: Size) {
+  claim every question in questions {
+    question < groups.size and groups[question].members.has(appeal)
+  }
+
+  claim every question in 0..groups.size {
+    has_only_gained((old groups)[question], groups[question], appeal)
+  }
+
+  for done, question in questions {
+    invariant every joined in questions[..done] {
+      joined < groups.size and groups[joined].members.has(appeal)
+    }
+
+    invariant every other in 0..groups.size {
+      has_only_gained((old groups)[other], groups[other], appeal)
+    }
+
+    groups[question].members.push(appeal)
+  }
+}
+
+spec fn has_only_gained(before: Group, after: Group, appeal: Size) -> Bool {
+  after.standing == before.standing
+    and (every member in before.members { after.members.has(member) })
+    and every member in after.members { member == appeal or before.members.has(member) }
 }
 
 pub fn Docket.unheard_members(self, question: Size) -> List<Size> {
   @groups[question].members.filter(appeal => @cases[appeal].stage == :unheard)
 }
 
-// Makes the oldest unheard appeal that raises a question its test case. If there's none, the
-// question goes back to being untested.
-pub fn Docket.appoint_lead(edit self, question: Size) -> Size? {
-  lead = @unheard_members(question).min() else {
+pub fn Docket.held_by(self, question: Size) -> List<Size> {
+  @groups[question].members.filter(appeal => @cases[appeal].holds.has(question))
+}
+
+// Whether the group can wait for this appeal without making a circle.
+spec fn Docket.is_safe_lead(self, question: Size, lead: Size) -> Bool {
+  is_free = every held_by in @cases[lead].holds { held_by == question }
+  is_oldest = every appeal in @groups[question].members {
+    if @cases[appeal].stage == :unheard { lead <= appeal }
+  }
+
+  @groups[question].members.has(lead) and @cases[lead].stage == :unheard and (is_free or is_oldest)
+}
+
+// Returns the oldest unheard member that no other question holds, or failing that the oldest one.
+fn Docket.choose_lead(self, question: Size) -> Size? {
+  claim match result {
+    some(lead) => @is_safe_lead(question, lead)
+    none => every appeal in @groups[question].members { @cases[appeal].stage != :unheard }
+  }
+
+  unheard = @unheard_members(question)
+  free = unheard.filter(appeal => @cases[appeal].holds.all(held_by => held_by == question))
+  free.min() else unheard.min()
+}
+
+// Gives a question a test case, and if it `pauses`, holds the rest of its unheard members. One that
+// already leads another question isn't held. With nobody to lead it, the question is untested
+// again.
+pub fn Docket.appoint_lead(edit self, question: Size, pauses: Bool) -> Size? {
+  proved require question < @groups.size and not @is_decided(question)
+  proved require pauses or not @is_pausing(question)
+  claim (result is none)
+    == every appeal in @groups[question].members { @cases[appeal].stage != :unheard }
+  claim if pauses { @holds_its_group(question) }
+
+  lead = @choose_lead(question) else {
     @groups[question].standing = :untested
     return none
   }
 
   @cases[lead].is_test_case = true
-  @groups[question].standing = :testing(lead)
+  @cases[lead].holds.retain(held_by => held_by != question)
+  @groups[question].standing = if pauses { :pausing(lead) } else { :testing(lead) }
+  if pauses { @hold_members(question, lead) }
   lead
+}
+
+fn Docket.hold_members(edit self, question: Size, lead: Size) {
+  proved require question < @groups.size and @groups[question].standing == :pausing(lead)
+  proved require @is_safe_lead(question, lead) and not @cases[lead].holds.has(question)
+  claim @holds_its_group(question)
+
+  for appeal in @groups[question].members {
+    invariant keeps_holds(old self, self)
+
+    edit case = @cases[appeal]
+    if case.stage == :unheard and not case.is_test_case { case.holds.push_unique(question) }
+  }
 }
 
 pub fn Docket.decide(edit self, question: Size, lead: Size) {
   proved require question < @groups.size and @pending_lead(question) == lead
   proved require lead < @cases.size and @cases[lead].stage == :decided
 
+  lift_holds(edit @cases, question, @groups[question].members)
   @groups[question].standing = :decided(lead)
+}
+
+fn lift_holds(edit cases: [Case], question: Size, members: [Size]) {
+  claim every appeal in 0..cases.size {
+    was = (old cases)[appeal]
+    identical(cases[appeal], Case { ..was, holds: cases[appeal].holds }) and every other: Size {
+      cases[appeal].holds.has(other)
+        == (was.holds.has(other)
+          and not (other == question and members.any(member => member == appeal)))
+    }
+  }
+
+  for appeal in members { cases[appeal].holds.retain(held_by => held_by != question) }
 }

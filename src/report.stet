@@ -4,6 +4,8 @@ import ./docket { Sitting }
 
 pub type EventKind =
   | chosen_as_lead
+  | paused
+  | resumed
   | settled
   | decision_written
   | appealed_further
@@ -15,6 +17,7 @@ pub data Event { day: Int, kind: EventKind, appeal: Size, question: Size? }
 
 // What an open appeal is waiting for.
 pub type Reason =
+  | test_cases
   | notice
   | first_hearing_day
   | adjournment
@@ -22,6 +25,9 @@ pub type Reason =
   | written_decision
   | time_to_appeal
   | further_appeal
+
+// A question that holds an appeal, and the test case that will decide it.
+pub data Hold { question: Size, lead: Size }
 
 pub data Waiting {
   appeal: Size,
@@ -33,6 +39,8 @@ pub data Waiting {
   until: Int?,
   // The judge before whom its hearing began.
   judge: Size?,
+  // What it's paused behind. This is empty unless the reason is `test_cases`.
+  holds: List<Hold>,
 }
 
 // The backlog's age, in days since filing.

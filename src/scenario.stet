@@ -9,8 +9,9 @@ pub type PositiveDays = i32 where it >= 1
 pub type Chance = F64 where 0.0 <= it <= 1.0
 
 // How the registry handles the appeals that share a question: each by itself, or with one of them
-// heard early as a test case whose decision answers the question for the rest.
-pub type Policy = no_test_case | test_case
+// heard early as a test case whose decision answers the question for the rest. The rest either keep
+// their places in the list meanwhile, or are paused.
+pub type Policy = no_test_case | test_case | test_case_and_pause
 
 pub data Question {
   policy: Policy,
@@ -47,7 +48,7 @@ pub data Judge {
 
 // The tribunal's time limits, in calendar days.
 pub data Procedure {
-  // From filing until an appeal can be heard.
+  // From filing, or from the end of a pause, until an appeal can be heard.
   notice_days: Days,
   // From an adjournment until the appeal can be heard again.
   adjournment_days: PositiveDays,

@@ -1,26 +1,60 @@
-// Picks test cases, replaces those that settle, and applies their rulings.
+// Picks test cases, pauses appeals behind them, replaces those that settle, and applies their
+// rulings.
 
 part of tribunal
 
 fn Tribunal.review_questions(edit self) {
   for question in 0..@docket.groups.size {
-    if @needs_lead(question) { @appoint_lead(question) }
+    if @has_lost_lead(question) {
+      @replace_lead(question)
+    } else if @has_new_group(question) {
+      @start_test_case(question)
+    }
   }
 }
 
-fn Tribunal.needs_lead(self, question: Size) -> Bool {
-  if @docket.pending_lead(question) is some(lead) { return @docket.cases[lead].stage == :settled }
+fn Tribunal.has_lost_lead(self, question: Size) -> Bool {
+  @docket.pending_lead(question) is some(lead) and @docket.cases[lead].stage == :settled
+}
 
+fn Tribunal.has_new_group(self, question: Size) -> Bool {
   rules = @scenario.questions[question]
   rules.policy != :no_test_case
-    and not @docket.is_decided(question)
+    and @docket.groups[question].standing == :untested
     and @docket.unheard_members(question).size >= rules.group_size
 }
 
-fn Tribunal.appoint_lead(edit self, question: Size) {
-  lead = @docket.appoint_lead(question) else return
+fn Tribunal.start_test_case(edit self, question: Size) {
+  proved require question < @docket.groups.size and @docket.groups[question].standing == :untested
+
+  @appoint_lead(question, pauses: @scenario.questions[question].policy == :test_case_and_pause)
+  for appeal in @docket.held_by(question) { @record(:paused, appeal, question) }
+}
+
+fn Tribunal.replace_lead(edit self, question: Size) {
+  proved require question < @docket.groups.size and not @docket.is_decided(question)
+
+  held = @docket.held_by(question)
+  @appoint_lead(question, pauses: @docket.is_pausing(question))
+  @resume(held)
+}
+
+fn Tribunal.appoint_lead(edit self, question: Size, pauses: Bool) {
+  proved require question < @docket.groups.size and not @docket.is_decided(question)
+  proved require pauses or not @docket.is_pausing(question)
+
+  lead = @docket.appoint_lead(question, pauses) else return
   @record(:chosen_as_lead, lead, question)
   @enqueue(lead)  // Its priority has risen.
+}
+
+// Takes appeals that were paused a moment ago, and gives notice to those that nothing holds now.
+fn Tribunal.resume(edit self, appeals: [Size]) {
+  for appeal in appeals {
+    if @docket.cases[appeal].is_paused() { continue }
+    @record(:resumed, appeal)
+    @give_notice(appeal, @today)
+  }
 }
 
 // Decides each question that this appeal leads, now that its decision is final.
@@ -29,8 +63,10 @@ fn Tribunal.decide_questions(edit self, appeal: Size) {
 
   for question in copy @docket.cases[appeal].questions {
     if @docket.pending_lead(question) != appeal { continue }
+    held = @docket.held_by(question)
     @docket.decide(question, appeal)
     @record(:question_decided, appeal, question)
+    @resume(held)
     for member in copy @docket.groups[question].members { @settle_if_answered(member) }
   }
 }

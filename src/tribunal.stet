@@ -83,6 +83,7 @@ fn Tribunal.file_appeals(edit self) {
     @docket.file(appeal.questions)
     @progress.push(Progress { due: appeal.filed })
     @give_notice(number, appeal.filed)
+    for question in copy @docket.cases[number].holds { @record(:paused, number, question) }
     if @lucks[number].settles_on is some(day) {
       @outcomes.push(Reminder { day, appeal: number }, is_sooner)
     }

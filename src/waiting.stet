@@ -2,7 +2,7 @@
 
 part of tribunal
 
-import ./report { Reason, Waiting }
+import ./report { Hold, Reason, Waiting }
 
 fn Tribunal.list_waiting(self) -> List<Waiting> {
   // Each open appeal is listed once, and no closed one is.
@@ -13,10 +13,16 @@ fn Tribunal.list_waiting(self) -> List<Waiting> {
   for appeal, case in @docket.cases {
     (reason, until) = @reason_for(appeal) else continue
     age = @today - @scenario.appeals[appeal].filed
-    waiting.push(Waiting { appeal, age, reason, until, judge: case.judge })
+    holds = case.holds.map(question => @hold(question))
+    waiting.push(Waiting { appeal, age, reason, until, judge: case.judge, holds })
   }
 
   waiting
+}
+
+fn Tribunal.hold(self, question: Size) -> Hold {
+  lead = @docket.pending_lead(question) else panic("a question that holds an appeal has a lead")
+  Hold { question, lead }
 }
 
 // Returns what an appeal is waiting for and until when, or none if it's closed.
@@ -24,6 +30,7 @@ fn Tribunal.reason_for(self, appeal: Size) -> (Reason, Int?)? {
   case = @docket.cases[appeal]
   due = @progress[appeal].due
   match case.stage {
+    :unheard if case.is_paused() => (:test_cases, none)
     :unheard if due > @today => (:notice, due)
     :unheard => (:first_hearing_day, none)
     :part_heard if due > @today => (:adjournment, due)

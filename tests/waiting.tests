@@ -20,7 +20,8 @@ test "an appeal's reason follows it from filing to its final decision" {
   for (day, reason, until) in steps {
     scenario.last_day = day
     judge: Size? = if day >= 5 { 0 } else { none }
-    expect run(scenario).waiting == [Waiting { appeal: 0, age: day, reason, until, judge }]
+    expect run(scenario).waiting
+      == [Waiting { appeal: 0, age: day, reason, until, judge, holds: [] }]
   }
 
   scenario.last_day = 64
