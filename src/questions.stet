@@ -156,6 +156,14 @@ pub fn Docket.decide(edit self, question: Size, lead: Size) {
   @groups[question].standing = :decided(lead)
 }
 
+// Lets a question's appeals go without an answer. Its test case goes on.
+pub fn Docket.release(edit self, question: Size, lead: Size) {
+  proved require question < @groups.size and @groups[question].standing == :pausing(lead)
+
+  lift_holds(edit @cases, question, @groups[question].members)
+  @groups[question].standing = :testing(lead)
+}
+
 fn lift_holds(edit cases: [Case], question: Size, members: [Size]) {
   claim every appeal in 0..cases.size {
     was = (old cases)[appeal]

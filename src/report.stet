@@ -11,6 +11,7 @@ pub type EventKind =
   | appealed_further
   | decision_final
   | question_decided
+  | question_released
 
 // An event that's about a question as a whole names its test case as the appeal.
 pub data Event { day: Int, kind: EventKind, appeal: Size, question: Size? }

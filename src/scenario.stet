@@ -19,6 +19,9 @@ pub data Question {
   group_size: Size,
   // The sitting days that it adds to each hearing, until a test case decides it.
   argument_days: Days,
+  // If the question is still undecided this many days after its pause began, it's released. Its
+  // appeals resume, and its test case goes on.
+  longest_pause: PositiveDays? = none,
 }
 
 pub data Appeal {

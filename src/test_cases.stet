@@ -10,6 +10,8 @@ fn Tribunal.review_questions(edit self) {
     } else if @has_new_group(question) {
       @start_test_case(question)
     }
+
+    @release_if_overdue(question)
   }
 }
 
@@ -27,6 +29,7 @@ fn Tribunal.has_new_group(self, question: Size) -> Bool {
 fn Tribunal.start_test_case(edit self, question: Size) {
   proved require question < @docket.groups.size and @docket.groups[question].standing == :untested
 
+  @tested_since[question] = @today
   @appoint_lead(question, pauses: @scenario.questions[question].policy == :test_case_and_pause)
   for appeal in @docket.held_by(question) { @record(:paused, appeal, question) }
 }
@@ -46,6 +49,17 @@ fn Tribunal.appoint_lead(edit self, question: Size, pauses: Bool) {
   lead = @docket.appoint_lead(question, pauses) else return
   @record(:chosen_as_lead, lead, question)
   @enqueue(lead)  // Its priority has risen.
+}
+
+fn Tribunal.release_if_overdue(edit self, question: Size) {
+  :pausing(lead) = @docket.groups[question].standing else return
+  limit = @scenario.questions[question].longest_pause else return
+  if @today - @tested_since[question] < limit { return }
+
+  held = @docket.held_by(question)
+  @docket.release(question, lead)
+  @record(:question_released, lead, question)
+  @resume(held)
 }
 
 // Takes appeals that were paused a moment ago, and gives notice to those that nothing holds now.

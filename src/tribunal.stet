@@ -22,6 +22,8 @@ type Tribunal {
   docket: Docket,
   progress: List<Progress> = [],
   benches: List<Bench>,
+  // For each question, the day on which its latest group was given its first test case.
+  tested_since: List<Int>,
   // The appeals whose notice is running, by the day on which it ends.
   notices: Heap<Reminder> = Heap(),
   // The appeals that are ready for a first hearing day.
@@ -52,6 +54,7 @@ pub fn simulate_days(scenario: Scenario, take lucks: List<Luck>) -> Report {
     lucks,
     docket: Docket.new(scenario.questions.size),
     benches: scenario.judges.map(Bench.new),
+    tested_since: List.filled(scenario.questions.size, 0),
   }
 
   var backlog_by_day = List<Int>()

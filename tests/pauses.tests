@@ -79,3 +79,34 @@ test "a paused appeal can settle, and then doesn't resume" {
   report = run_settling(pausing([raising([0]), raising([0]), raising([0])]), [(1, 5)])
   expect days_of(report, :settled) == [(5, 1)] and days_of(report, :resumed) == [(17, 2)]
 }
+
+test "a pause that reaches its limit is released, and the test case still decides the question" {
+  var scenario = pausing([raising([0], 2), raising([0], 2), raising([0], 13)])
+  scenario.questions[0].longest_pause = 10
+  report = run(scenario)
+  expect days_of(report, :question_released) == [(12, 0)]
+  expect days_of(report, :paused) == [(2, 1)] and days_of(report, :resumed) == [(12, 1)]
+  expect days_of(report, :question_decided) == [(19, 0)]
+}
+
+test "a replacement doesn't restart the limit, or pause a released group again" {
+  var scenario = pausing(List.filled(4, raising([0])))
+  scenario.judges = []
+  scenario.questions[0].longest_pause = 10
+  report = run_settling(scenario, [(0, 6), (1, 20)])
+  expect days_of(report, :chosen_as_lead) == [(0, 0), (6, 1), (20, 2)]
+  expect days_of(report, :resumed) == [(6, 1), (10, 2), (10, 3)]
+  expect holds(report) == []
+}
+
+test "a release leaves an appeal paused behind its other question" {
+  var scenario = pausing([raising([0]), raising([1]), raising([0, 1])])
+  scenario.questions[1].longest_pause = 5
+  expect days_of(run(scenario), :resumed) == [(17, 2)]
+}
+
+test "a question that's decided on the day of its limit isn't released" {
+  var scenario = pausing([raising([0]), raising([0])])
+  scenario.questions[0].longest_pause = 17
+  expect days_of(run(scenario), :question_released) == []
+}
