@@ -1,0 +1,51 @@
+// Invents small, crowded scenarios, in which questions overlap and test cases often settle.
+
+import random
+import /src/scenario { Appeal, Judge, Policy, Procedure, Question, Scenario }
+
+pub fn invent(seed: u64) -> Scenario {
+  var rng = random.new(seed)
+  questions = List.filled_by(rng.between(1, 5), _ => invent_question(edit rng))
+  judges = List.filled_by(rng.between(0, 3), _ => invent_judge(edit rng))
+  var appeals = List.filled_by(rng.between(0, 40), _ => invent_appeal(edit rng, questions.size))
+  appeals.sort_by(appeal => appeal.filed)
+  procedure = Procedure {
+    notice_days: days(edit rng, 0, 4),
+    adjournment_days: days(edit rng, 1, 6),
+    days_to_appeal: days(edit rng, 0, 3),
+    further_appeal_days: days(edit rng, 0, 20),
+  }
+
+  Scenario { seed, last_day: days(edit rng, 0, 120), procedure, judges, questions, appeals }
+}
+
+fn days(edit rng: random.Rng, low: Int, high: Int) -> i32 { i32(rng.between(low, high)) }
+
+fn invent_question(edit rng: random.Rng) -> Question {
+  Question {
+    policy: if rng.chance(0.6) { :test_case_and_pause } else { Policy.all[rng.below(3)] },
+    group_size: rng.between(0, 5),
+    argument_days: days(edit rng, 0, 2),
+    longest_pause: if rng.chance(0.4) { days(edit rng, 1, 30) } else { none },
+  }
+}
+
+fn invent_judge(edit rng: random.Rng) -> Judge {
+  Judge {
+    sitting_days: List.filled_by(rng.between(0, 150), _ => days(edit rng, -2, 125)),
+    last_start: if rng.chance(0.2) { days(edit rng, -1, 80) } else { none },
+  }
+}
+
+fn invent_appeal(edit rng: random.Rng, question_count: Int) -> Appeal {
+  Appeal {
+    filed: days(edit rng, -15, 50),
+    questions: List.filled_by(rng.between(0, 3), _ => Size(rng.below(question_count))),
+    hearing_days: days(edit rng, 1, 3),
+    writing_days: days(edit rng, 1, 8),
+    settlement_chance: [0.0, 0.9, 0.999_999, 0.999_999_999_999, 1.0][rng.below(5)],
+    settlement_chance_after_ruling: 0.4,
+    adjournment_chance: [0.0, 0.3, 0.6][rng.below(3)],
+    further_appeal_chance: 0.3,
+  }
+}

@@ -1,0 +1,127 @@
+// Checks the rules in NOTES.md on invented scenarios, going only by what the caller is told.
+
+import /appeals { run }
+import /src/report { Event, EventKind, Reason, Report }
+import /src/scenario { Judge, Scenario }
+import ./invented { invent }
+
+fn day_of(report: Report, kind: EventKind, appeal: Int) -> Int? {
+  report.events.first_where(event => event.kind == kind and event.appeal == appeal)?.day
+}
+
+// Whether an event ends the hold of a question on an appeal.
+fn lifts(event: Event, appeal: Int, question: Size?) -> Bool {
+  event.question == question
+    and (event.kind is :question_decided | :question_released
+      or (event.kind == :chosen_as_lead and event.appeal == appeal))
+}
+
+fn check_pauses(report: Report) {
+  for at, pause in report.events {
+    if pause.kind != :paused { continue }
+    later = report.events[at..]
+    lifted = later.find_where(event => lifts(event, pause.appeal, pause.question))
+    resumed = later.find_where(event => event.kind == :resumed and event.appeal == pause.appeal)
+    first_sitting = report.sittings.first_where(sitting => sitting.appeal == pause.appeal)?.day
+    if resumed is some(end) {
+      expect lifted is some(lift) and lift < end
+      expect first_sitting is none or (first_sitting is some(day) and day >= later[end].day)
+    } else {
+      expect first_sitting is none
+    }
+
+    if lifted is none and day_of(report, :settled, pause.appeal) is none {
+      expect report.waiting.any(entry => {
+        entry.appeal == pause.appeal and entry.holds.any(hold => hold.question == pause.question)
+      })
+    }
+  }
+}
+
+// Peels off the appeals whose test cases are already peeled off. A circle would be left over, and
+// so would an appeal that waits for a closed one.
+fn check_no_circle(report: Report) {
+  var can_finish = Set<Size>()
+  for _ in report.waiting {
+    for entry in report.waiting {
+      if entry.holds.all(hold => can_finish.has(hold.lead)) { can_finish.add(entry.appeal) }
+    }
+  }
+
+  expect can_finish.size == report.waiting.size
+}
+
+fn check_sittings(scenario: Scenario, report: Report) {
+  for at, sitting in report.sittings {
+    expect scenario.judges[sitting.judge].sitting_days.has(i32(sitting.day))
+    for earlier in report.sittings[..at] {
+      if earlier.day == sitting.day { expect earlier.judge != sitting.judge }
+      if earlier.appeal == sitting.appeal { expect earlier.judge == sitting.judge }
+    }
+  }
+}
+
+fn check_rulings(scenario: Scenario, report: Report) {
+  for ruling in report.events {
+    if ruling.kind != :question_decided { continue }
+    last =
+      report.sittings.last_where(sitting => sitting.appeal == ruling.appeal) else panic("unheard")
+    is_appealed = day_of(report, :appealed_further, ruling.appeal) is not none
+    further_days = if is_appealed { scenario.procedure.further_appeal_days } else { 0 }
+    written = last.day + scenario.appeals[ruling.appeal].writing_days
+    expect ruling.day == written + scenario.procedure.days_to_appeal + further_days
+  }
+}
+
+fn check_none_lost(scenario: Scenario, report: Report) {
+  for number, appeal in scenario.appeals {
+    endings = report.events.count(
+      event => event.appeal == number and event.kind is :settled | :decision_final
+    )
+    listings = report.waiting.count(entry => entry.appeal == number)
+    expect endings + listings == if appeal.filed <= scenario.last_day { 1 } else { 0 }
+  }
+
+  expect report.backlog_by_day.last() == report.waiting.size
+}
+
+test "the rules hold" (seed: u64) {
+  scenario = invent(seed)
+  report = run(scenario)
+  check_pauses(report)
+  check_no_circle(report)
+  check_sittings(scenario, report)
+  check_rulings(scenario, report)
+  check_none_lost(scenario, report)
+}
+
+test "with a judge who keeps sitting, every appeal ends" (seed: u64) {
+  var scenario = invent(seed)
+  scenario.last_day = 3000
+  scenario.judges = [Judge { sitting_days: List.filled_by(3000, day => i32(day)) }]
+  expect run(scenario).waiting == []
+}
+
+test "a longer run begins as a shorter one does" (seed: u64) {
+  scenario = invent(seed)
+  short = run(scenario)
+  long = run(Scenario { ..scenario, last_day: scenario.last_day + 30 })
+  expect long.sittings.filter(sitting => sitting.day <= scenario.last_day) == short.sittings
+  expect long.events.filter(event => event.day <= scenario.last_day) == short.events
+}
+
+test "invented scenarios reach every event and reason, and test cases that are themselves paused" {
+  reports = List.filled_by(200, seed => run(invent(u64(seed))))
+  for kind in EventKind.all {
+    expect reports.any(report => report.events.any(event => event.kind == kind))
+  }
+
+  for reason in Reason.all {
+    expect reports.any(report => report.waiting.any(entry => entry.reason == reason))
+  }
+
+  expect reports.any(report => {
+    leads = report.waiting.flat_map(entry => entry.holds.map(hold => hold.lead))
+    report.waiting.any(entry => entry.reason == :test_cases and leads.has(entry.appeal))
+  })
+}
