@@ -14,3 +14,6 @@ export fn run(scenario: Scenario) -> Report fails Problem {
   scenario.validate()
   tribunal.simulate_days(scenario, luck.draw(scenario))
 }
+
+// Returns the message for a scenario that was refused.
+export fn describe(problem: Problem) -> Text { "{problem}" }

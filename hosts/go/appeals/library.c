@@ -1,0 +1,2 @@
+#include "lib/appeals_rt.c"
+#include "lib/appeals_try.c"

@@ -1,0 +1,138 @@
+package appeals
+
+import (
+	"math"
+	"reflect"
+	"strings"
+	"sync"
+	"testing"
+)
+
+func pointer[T any](value T) *T { return &value }
+
+// Appeal 0 leads, and is appealed further. Its group is released on day 20, when the only judge has
+// stopped starting appeals, and settles on the ruling. Appeal 2 is adjourned at each sitting, and
+// appeal 3 settles at once. No two time limits are equal, so a field that's swapped would show.
+func sample(lastDay int32) Scenario {
+	return Scenario{
+		LastDay:   lastDay,
+		Procedure: Procedure{NoticeDays: 4, AdjournmentDays: 6, DaysToAppeal: 5, FurtherAppealDays: 30},
+		Judges:    []Judge{{}, {SittingDays: []int32{0, 1, 3, 5, 12, 28}, LastStart: pointer[int32](9)}},
+		Questions: []Question{
+			{Policy: NoTestCase},
+			{Policy: TestCaseAndPause, GroupSize: 2, ArgumentDays: 1, LongestPause: pointer[int32](20)},
+		},
+		Appeals: []Appeal{
+			{Filed: -40, Questions: []int64{1}, HearingDays: 2, WritingDays: 10, FurtherAppealChance: 1},
+			{Filed: -30, Questions: []int64{1}, HearingDays: 1, WritingDays: 1, SettlementChanceAfterRuling: 1},
+			{Filed: -2, Questions: []int64{0}, HearingDays: 1, WritingDays: 1, AdjournmentChance: 1},
+			{Filed: 2, HearingDays: 1, WritingDays: 1, SettlementChance: 1},
+		},
+	}
+}
+
+func mustRun(t *testing.T, scenario Scenario) Report {
+	t.Helper()
+	report, err := Run(scenario)
+	if err != nil {
+		t.Fatal(err)
+	}
+	return report
+}
+
+func expectEqual(t *testing.T, got, want any) {
+	t.Helper()
+	if !reflect.DeepEqual(got, want) {
+		t.Errorf("got %+v, want %+v", got, want)
+	}
+}
+
+func TestBacklog(t *testing.T) {
+	report := mustRun(t, sample(5))
+	judge := pointer[int64](1)
+	expectEqual(t, report.Waiting, []Waiting{
+		{Appeal: 0, Age: 45, Reason: WrittenDecision, Until: pointer[int64](13), Judge: judge, Holds: []Hold{}},
+		{Appeal: 1, Age: 35, Reason: TestCases, Holds: []Hold{{Question: 1, Lead: 0}}},
+		{Appeal: 2, Age: 7, Reason: Adjournment, Until: pointer[int64](11), Judge: judge, Holds: []Hold{}},
+	})
+	expectEqual(t, report.Age, &Age{Median: 35, Mean: 29, Oldest: 45})
+	expectEqual(t, report.BacklogByDay, []int64{3, 3, 3, 3, 3, 3})
+}
+
+func TestOtherReasons(t *testing.T) {
+	for day, want := range map[int32][]Reason{
+		0:  {ItsJudge, TestCases, Notice},
+		13: {TimeToAppeal, TestCases, Adjournment},
+		24: {FurtherAppeal, FirstHearingDay, ItsJudge},
+	} {
+		var got []Reason
+		for _, waiting := range mustRun(t, sample(day)).Waiting {
+			got = append(got, waiting.Reason)
+		}
+		expectEqual(t, got, want)
+	}
+}
+
+func TestHistory(t *testing.T) {
+	report := mustRun(t, sample(60))
+	question := pointer[int64](1)
+	expectEqual(t, report.Sittings, []Sitting{
+		{0, 1, 0, false}, {1, 1, 0, false}, {3, 1, 0, false}, {5, 1, 2, true}, {12, 1, 2, true}, {28, 1, 2, true},
+	})
+	expectEqual(t, report.Events, []Event{
+		{0, ChosenAsLead, 0, question},
+		{0, Paused, 1, question},
+		{2, Settled, 3, nil},
+		{13, DecisionWritten, 0, nil},
+		{18, AppealedFurther, 0, nil},
+		{20, QuestionReleased, 0, question},
+		{20, Resumed, 1, nil},
+		{48, DecisionFinal, 0, nil},
+		{48, QuestionDecided, 0, question},
+		{48, Settled, 1, nil},
+	})
+}
+
+func TestEmptyTribunal(t *testing.T) {
+	report := mustRun(t, Scenario{Procedure: Procedure{AdjournmentDays: 1}})
+	expectEqual(t, report, Report{[]Waiting{}, nil, []int64{0}, []Sitting{}, []Event{}})
+}
+
+func TestRefusals(t *testing.T) {
+	for want, spoil := range map[string]func(*Scenario){
+		"appeal 2 was filed before":  func(s *Scenario) { s.Appeals[2].Filed = -31 },
+		"appeal 1 raises a question": func(s *Scenario) { s.Appeals[1].Questions[0] = 2 },
+		"question 0 has an unknown":  func(s *Scenario) { s.Questions[0].Policy = "" },
+		"a valid Size":               func(s *Scenario) { s.Appeals[1].Questions[0] = -1 },
+		"a valid PositiveDays":       func(s *Scenario) { s.Appeals[3].HearingDays = 0 },
+		"a valid Chance":             func(s *Scenario) { s.Appeals[0].SettlementChance = math.NaN() },
+		"a valid Days":               func(s *Scenario) { s.LastDay = -1 },
+	} {
+		scenario := sample(5)
+		spoil(&scenario)
+		if _, err := Run(scenario); err == nil || !strings.Contains(err.Error(), want) {
+			t.Errorf("got %v, want an error with %q", err, want)
+		}
+	}
+}
+
+func TestRunsAtTheSameTime(t *testing.T) {
+	scenario := sample(60)
+	want := mustRun(t, scenario)
+	var group sync.WaitGroup
+	for range 8 {
+		group.Add(1)
+		go func() {
+			defer group.Done()
+			for range 200 {
+				if _, err := Run(sample(-1)); err == nil {
+					t.Error("a negative last day was accepted")
+				}
+				got, err := Run(scenario)
+				expectEqual(t, err, nil)
+				expectEqual(t, got, want)
+			}
+		}()
+	}
+	group.Wait()
+}
