@@ -2,7 +2,7 @@
 // so it has the same luck under any policy, and two runs can be compared fairly.
 
 import random
-import ./scenario { Appeal, Chance, Scenario }
+import ./scenario { Appeal, Scenario }
 
 pub data Luck {
   // The day on which it settles, unless its hearing has ended by then.
@@ -31,7 +31,7 @@ fn draw_one(appeal: Appeal, take dice: random.Rng) -> Luck {
 
 // Settlement is equally likely on each day, so the wait for it has an exponential distribution.
 // Returns none if it's longer than any scenario. `roll` is at least 0 and less than 1.
-fn days_to_settle(yearly_chance: Chance, roll: F64) -> Int? {
+fn days_to_settle(yearly_chance: F64, roll: F64) -> Int? {
   if yearly_chance == 0.0 { return none }
   years = (-roll).log1p() / (-yearly_chance).log1p()
   (years * 365.0).floor().to_int(0, i32.max_value())

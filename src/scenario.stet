@@ -4,9 +4,7 @@
 // A calendar day. The simulation starts on day 0, so an appeal from the existing backlog was filed
 // on a negative day.
 pub type Day = i32
-pub type Days = i32 where it >= 0
-pub type PositiveDays = i32 where it >= 1
-pub type Chance = F64 where 0.0 <= it <= 1.0
+pub type Days = i32
 
 // How the registry handles the appeals that share a question: each by itself, or with one of them
 // heard early as a test case whose decision answers the question for the rest. The rest either keep
@@ -16,30 +14,30 @@ pub type Policy = no_test_case | test_case | test_case_and_pause
 pub data Question {
   policy: Policy,
   // A test case is picked once this many unheard appeals raise the question.
-  group_size: Size,
+  group_size: Int,
   // The sitting days that it adds to each hearing, until a test case decides it.
   argument_days: Days,
   // If the question is still undecided this many days after its pause began, it's released. Its
   // appeals resume, and its test case goes on.
-  longest_pause: PositiveDays? = none,
+  longest_pause: Days? = none,
 }
 
 pub data Appeal {
   filed: Day,
   // The legal questions that it raises.
-  questions: List<Size> = [],
+  questions: List<Int> = [],
   // The sitting days that it takes to hear its facts.
-  hearing_days: PositiveDays,
+  hearing_days: Days,
   // The calendar days from the end of its hearing to the written decision.
-  writing_days: PositiveDays,
+  writing_days: Days,
   // The chance that it settles within a year, if its hearing doesn't end first.
-  settlement_chance: Chance = 0.0,
+  settlement_chance: F64 = 0.0,
   // The chance that it settles as soon as test cases have decided all of its questions.
-  settlement_chance_after_ruling: Chance = 0.0,
+  settlement_chance_after_ruling: F64 = 0.0,
   // The chance that each of its sittings is lost to an adjournment.
-  adjournment_chance: Chance = 0.0,
+  adjournment_chance: F64 = 0.0,
   // The chance that the loser appeals against the written decision.
-  further_appeal_chance: Chance = 0.0,
+  further_appeal_chance: F64 = 0.0,
 }
 
 pub data Judge {
@@ -54,7 +52,7 @@ pub data Procedure {
   // From filing, or from the end of a pause, until an appeal can be heard.
   notice_days: Days,
   // From an adjournment until the appeal can be heard again.
-  adjournment_days: PositiveDays,
+  adjournment_days: Days,
   // From a written decision until it's either final or under further appeal.
   days_to_appeal: Days,
   // From then until a further appeal is decided.
@@ -73,23 +71,59 @@ pub data Scenario {
   appeals: List<Appeal>,
 }
 
-pub type Problem = filed_out_of_order(appeal: Size) | unknown_question(appeal: Size)
+// Why a scenario was refused: a field, such as "appeals[3].hearing_days", and what it has to be.
+pub data Problem { field: Text, must_be: Text }
 
 Problem is Shown {
-  fn text(self) -> Text {
-    match self {
-      :filed_out_of_order(appeal) => "appeal {appeal} was filed before the one listed above it"
-      :unknown_question(appeal) => "appeal {appeal} raises a question that isn't in the scenario"
-    }
+  fn text(self) -> Text { "{@field} must be {@must_be}" }
+}
+
+// The ranges are checked here, and not by the fields' types, so that a refusal can say which of
+// many thousand appeals is at fault.
+pub fn Scenario.validate(self) fails Problem {
+  check_at_least(0, @last_day, "last_day")
+  check_at_least(0, @procedure.notice_days, "procedure.notice_days")
+  check_at_least(1, @procedure.adjournment_days, "procedure.adjournment_days")
+  check_at_least(0, @procedure.days_to_appeal, "procedure.days_to_appeal")
+  check_at_least(0, @procedure.further_appeal_days, "procedure.further_appeal_days")
+
+  for number, question in @questions {
+    question.validate() catch e { fail Problem { ..e, field: "questions[{number}].{e.field}" } }
+  }
+
+  for number in 0..@appeals.size {
+    @validate_appeal(number) catch e { fail Problem { ..e, field: "appeals[{number}].{e.field}" } }
   }
 }
 
-// Checks what the types can't.
-pub fn Scenario.validate(self) fails Problem {
-  for number, appeal in @appeals {
-    if number > 0 and appeal.filed < @appeals[number - 1].filed { fail :filed_out_of_order(number) }
-    if appeal.questions.any(question => question >= @questions.size) {
-      fail :unknown_question(number)
-    }
+fn Question.validate(self) fails Problem {
+  check_at_least(0, @group_size, "group_size")
+  check_at_least(0, @argument_days, "argument_days")
+  if @longest_pause is some(days) { check_at_least(1, days, "longest_pause") }
+}
+
+fn Scenario.validate_appeal(self, number: Size) fails Problem {
+  appeal = @appeals[number]
+  if number > 0 and appeal.filed < @appeals[number - 1].filed {
+    fail Problem { field: "filed", must_be: "no earlier than that of the appeal before it" }
   }
+
+  if not appeal.questions.all(question => 0 <= question < @questions.size) {
+    fail Problem { field: "questions", must_be: "among the scenario's questions" }
+  }
+
+  check_at_least(1, appeal.hearing_days, "hearing_days")
+  check_at_least(1, appeal.writing_days, "writing_days")
+  check_chance(appeal.settlement_chance, "settlement_chance")
+  check_chance(appeal.settlement_chance_after_ruling, "settlement_chance_after_ruling")
+  check_chance(appeal.adjournment_chance, "adjournment_chance")
+  check_chance(appeal.further_appeal_chance, "further_appeal_chance")
+}
+
+fn check_at_least(least: Int, value: Int, field: Str) fails Problem {
+  if value < least { fail Problem { field, must_be: "at least {least}" } }
+}
+
+fn check_chance(chance: F64, field: Str) fails Problem {
+  if not 0.0 <= chance <= 1.0 { fail Problem { field, must_be: "from 0 to 1" } }
 }

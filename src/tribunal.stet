@@ -83,7 +83,7 @@ pub fn simulate_days(scenario: Scenario, take lucks: List<Luck>) -> Report {
 fn Tribunal.file_appeals(edit self) {
   while @scenario.appeals.get(@docket.cases.size) is some(appeal) and appeal.filed <= @today {
     number = @docket.cases.size
-    @docket.file(appeal.questions)
+    @docket.file(appeal.questions.map(question => Size(question)))
     @progress.push(Progress { due: appeal.filed })
     @give_notice(number, appeal.filed)
     for question in copy @docket.cases[number].holds { @record(:paused, number, question) }

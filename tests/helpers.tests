@@ -2,12 +2,10 @@
 
 import /src/luck
 import /src/report { EventKind, Report }
-import /src/scenario {
-  Appeal, Day, Days, Judge, Policy, PositiveDays, Procedure, Question, Scenario,
-}
+import /src/scenario { Appeal, Day, Days, Judge, Policy, Procedure, Question, Scenario }
 import /src/tribunal
 
-pub fn appeal(filed: Day = 0, hearing_days: PositiveDays = 1) -> Appeal {
+pub fn appeal(filed: Day = 0, hearing_days: Days = 1) -> Appeal {
   Appeal { filed, hearing_days, writing_days: 10 }
 }
 
@@ -26,9 +24,7 @@ pub fn small(take appeals: List<Appeal>, last_day: Days = 100) -> Scenario {
   Scenario { seed: 1, last_day, procedure, judges: [daily_judge()], questions: [], appeals }
 }
 
-pub fn raising(questions: [Size], filed: Day = 0) -> Appeal {
-  Appeal { ..appeal(filed), questions }
-}
+pub fn raising(questions: [Int], filed: Day = 0) -> Appeal { Appeal { ..appeal(filed), questions } }
 
 // As `small`, with three questions. Each takes two days to argue, and two appeals make a group.
 pub fn grouped(policy: Policy, take appeals: List<Appeal>, last_day: Days = 100) -> Scenario {

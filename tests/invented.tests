@@ -40,7 +40,7 @@ fn invent_judge(edit rng: random.Rng) -> Judge {
 fn invent_appeal(edit rng: random.Rng, question_count: Int) -> Appeal {
   Appeal {
     filed: days(edit rng, -15, 50),
-    questions: List.filled_by(rng.between(0, 3), _ => Size(rng.below(question_count))),
+    questions: List.filled_by(rng.between(0, 3), _ => rng.below(question_count)),
     hearing_days: days(edit rng, 1, 3),
     writing_days: days(edit rng, 1, 8),
     settlement_chance: [0.0, 0.9, 0.999_999, 0.999_999_999_999, 1.0][rng.below(5)],

@@ -34,7 +34,3 @@ test "a judge who is leaving finishes an appeal, but starts no more" {
 test "the last day is run, and no more" {
   expect diary(run(small([appeal(0, 5)], last_day: 1))) == [(0, 0, 0), (1, 0, 0)]
 }
-
-test "appeals have to be in the order of filing" {
-  expect run(small([appeal(1), appeal(3), appeal(2)])) fails :filed_out_of_order(2)
-}

@@ -33,7 +33,7 @@ fn Model.open(self) -> List<Int> {
     .filter(n => @files[n].is_filed and @files[n].closed_on is none)
 }
 
-fn Model.raised(self, n: Int) -> List<Size> { Set.of(@scenario.appeals[n].questions).keys() }
+fn Model.raised(self, n: Int) -> List<Int> { Set.of(@scenario.appeals[n].questions).keys() }
 
 fn Model.leads(self, n: Int) -> Bool { @issues.any(issue => issue.lead == n) }
 

@@ -48,7 +48,3 @@ test "an appeal may settle on a ruling, but only once all of its questions are d
   for edit each_appeal in scenario.appeals { each_appeal.settlement_chance_after_ruling = 1.0 }
   expect days_of(run(scenario), :settled) == [(17, 1), (30, 4)]
 }
-
-test "an appeal can't raise a question that isn't in the scenario" {
-  expect run(grouped(:test_case, [raising([2]), raising([0, 3])])) fails :unknown_question(1)
-}

@@ -87,7 +87,7 @@ func lendScenario(pins *runtime.Pinner, s Scenario) (C.appeals_Scenario, error) 
 	for i, q := range s.Questions {
 		policy, isKnown := policies[q.Policy]
 		if !isKnown {
-			return C.appeals_Scenario{}, fmt.Errorf("question %d has an unknown policy, %q", i, q.Policy)
+			return C.appeals_Scenario{}, fmt.Errorf("questions[%d].policy must be a known policy, not %q", i, q.Policy)
 		}
 		questions[i] = C.appeals_Question{
 			policy:        policy,

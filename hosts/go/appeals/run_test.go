@@ -100,13 +100,13 @@ func TestEmptyTribunal(t *testing.T) {
 
 func TestRefusals(t *testing.T) {
 	for want, spoil := range map[string]func(*Scenario){
-		"appeal 2 was filed before":  func(s *Scenario) { s.Appeals[2].Filed = -31 },
-		"appeal 1 raises a question": func(s *Scenario) { s.Appeals[1].Questions[0] = 2 },
-		"question 0 has an unknown":  func(s *Scenario) { s.Questions[0].Policy = "" },
-		"a valid Size":               func(s *Scenario) { s.Appeals[1].Questions[0] = -1 },
-		"a valid PositiveDays":       func(s *Scenario) { s.Appeals[3].HearingDays = 0 },
-		"a valid Chance":             func(s *Scenario) { s.Appeals[0].SettlementChance = math.NaN() },
-		"a valid Days":               func(s *Scenario) { s.LastDay = -1 },
+		"appeals[2].filed":             func(s *Scenario) { s.Appeals[2].Filed = -31 },
+		"appeals[1].questions":         func(s *Scenario) { s.Appeals[1].Questions[0] = 2 },
+		"questions[0].policy":          func(s *Scenario) { s.Questions[0].Policy = "" },
+		"appeals[2].questions":         func(s *Scenario) { s.Appeals[2].Questions[0] = -1 },
+		"appeals[3].hearing_days":      func(s *Scenario) { s.Appeals[3].HearingDays = 0 },
+		"appeals[0].settlement_chance": func(s *Scenario) { s.Appeals[0].SettlementChance = math.NaN() },
+		"last_day":                     func(s *Scenario) { s.LastDay = -1 },
 	} {
 		scenario := sample(5)
 		spoil(&scenario)

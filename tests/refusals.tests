@@ -1,0 +1,67 @@
+import /appeals { describe, run }
+import /src/scenario { Appeal, Problem, Scenario }
+import ./helpers { appeal, grouped, raising, small }
+
+// Spoils a valid scenario, and returns the field that's blamed.
+fn blamed(spoil: fn(edit Scenario)) -> Text {
+  var scenario = grouped(:test_case, [appeal(), appeal()])
+  spoil(edit scenario)
+  _ = run(scenario) catch e { return e.field }
+  "nothing"
+}
+
+test "appeals have to be in the order of filing" {
+  expect run(small([appeal(1), appeal(3), appeal(2)])) fails Problem {
+    field: "appeals[2].filed",
+    ..,
+  }
+}
+
+test "an appeal can't raise a question that isn't in the scenario" {
+  scenario = grouped(:test_case, [raising([2]), raising([0, each(-1, 3)])])
+  expect run(scenario) fails Problem { field: "appeals[1].questions", .. }
+}
+
+test "a number that's too small is named" {
+  expect blamed((edit s) => s.last_day = -1) == "last_day"
+  expect blamed((edit s) => s.procedure.notice_days = -1) == "procedure.notice_days"
+  expect blamed((edit s) => s.procedure.adjournment_days = 0) == "procedure.adjournment_days"
+  expect blamed((edit s) => s.procedure.days_to_appeal = -1) == "procedure.days_to_appeal"
+  expect blamed((edit s) => s.procedure.further_appeal_days = -1) == "procedure.further_appeal_days"
+  expect blamed((edit s) => s.questions[2].group_size = -1) == "questions[2].group_size"
+  expect blamed((edit s) => s.questions[2].argument_days = -1) == "questions[2].argument_days"
+  expect blamed((edit s) => s.questions[2].longest_pause = 0) == "questions[2].longest_pause"
+  expect blamed((edit s) => s.appeals[1].hearing_days = 0) == "appeals[1].hearing_days"
+  expect blamed((edit s) => s.appeals[1].writing_days = 0) == "appeals[1].writing_days"
+}
+
+test "a chance that isn't from 0 to 1 is named" {
+  bad = each(-0.01, 1.01, F64.nan())
+  expect blamed((edit s) => s.appeals[0].settlement_chance = bad) == "appeals[0].settlement_chance"
+  expect blamed((edit s) => s.appeals[0].settlement_chance_after_ruling = bad)
+    == "appeals[0].settlement_chance_after_ruling"
+  expect blamed((edit s) => s.appeals[0].adjournment_chance = bad)
+    == "appeals[0].adjournment_chance"
+  expect blamed((edit s) => s.appeals[0].further_appeal_chance = bad)
+    == "appeals[0].further_appeal_chance"
+}
+
+expect describe(Problem { field: "last_day", must_be: "at least 0" })
+  == "last_day must be at least 0"
+
+test "the most extreme days are accepted" {
+  most = i32.max_value()
+  ancient = Appeal {
+    ..raising([0], i32.min_value()),
+    hearing_days: each(1, most),
+    writing_days: most,
+  }
+
+  var scenario = grouped(:test_case_and_pause, [ancient, ancient, appeal(most)], last_day: 3)
+  scenario.procedure.notice_days = most
+  scenario.questions[0].argument_days = each(0, most)
+  scenario.questions[0].longest_pause = most
+  report = run(scenario)
+  expect report.waiting.map(entry => entry.age) == [2_147_483_651, 2_147_483_651]
+  expect report.sittings[0].appeal == 0 and report.waiting[1].reason == :test_cases
+}
