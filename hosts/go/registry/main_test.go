@@ -1,0 +1,115 @@
+package main
+
+import (
+	"encoding/json"
+	"os"
+	"path/filepath"
+	"reflect"
+	"slices"
+	"strings"
+	"testing"
+
+	"tribunal/appeals"
+)
+
+func must(t *testing.T, err error) {
+	t.Helper()
+	if err != nil {
+		t.Fatal(err)
+	}
+}
+
+func TestSavedScenarioGivesTheSameReport(t *testing.T) {
+	scenarioPath, reportPath := filepath.Join(t.TempDir(), "s.json"), filepath.Join(t.TempDir(), "r.json")
+	var out strings.Builder
+	must(t, command(&out, []string{"invent", "2", "7", scenarioPath}))
+	must(t, command(&out, []string{"run", scenarioPath, reportPath}))
+
+	text, err := os.ReadFile(reportPath)
+	must(t, err)
+	var saved appeals.Report
+	must(t, json.Unmarshal(text, &saved))
+	want, err := appeals.Run(invent(7, 2))
+	must(t, err)
+	if !reflect.DeepEqual(saved, want) {
+		t.Error("the saved report differs from a direct run's")
+	}
+}
+
+// Three appeals share a question that takes two days to argue. A decision is final the day after
+// its hearing, and the one judge sits every day.
+func threeAppeals() appeals.Scenario {
+	appeal := appeals.Appeal{Questions: []int64{0}, HearingDays: 1, WritingDays: 1}
+	return appeals.Scenario{
+		LastDay:   4,
+		Procedure: appeals.Procedure{AdjournmentDays: 1},
+		Judges:    []appeals.Judge{{SittingDays: []int32{0, 1, 2, 3, 4}}},
+		Questions: []appeals.Question{{Policy: appeals.NoTestCase, GroupSize: 2, ArgumentDays: 2}},
+		Appeals:   []appeals.Appeal{appeal, appeal, appeal},
+	}
+}
+
+func TestTables(t *testing.T) {
+	var out strings.Builder
+	report, err := appeals.Run(threeAppeals())
+	must(t, err)
+	must(t, summarize(&out, report))
+	must(t, compare(&out, threeAppeals()))
+	want := `Open appeals: 2. Age in days: median 4, mean 4, oldest 4.
+waiting for        appeals
+first hearing day  1
+its judge          1
+Means of 20 runs to day 4, with ages in days:
+policy               average backlog  final backlog  (range)  median age  oldest  sittings
+no test case         3                2              (2-2)    4           4       5
+test case            2                1              (1-1)    4           4       5
+test case and pause  2                1              (1-1)    4           4       5
+`
+	if out.String() != want {
+		t.Errorf("got\n%s", out.String())
+	}
+}
+
+func TestBadCommands(t *testing.T) {
+	path := filepath.Join(t.TempDir(), "s.json")
+	must(t, os.WriteFile(path, []byte(`{"LastDays": 9}`), 0o666))
+	for want, args := range map[string][]string{
+		"usage":    {"run", path},
+		"JUDGES":   {"invent", "0", "1", path},
+		"SEED":     {"invent", "1", "-1", path},
+		"LastDays": {"compare", path},
+	} {
+		if err := command(&strings.Builder{}, args); err == nil || !strings.Contains(err.Error(), want) {
+			t.Errorf("%v gave %v", args, err)
+		}
+	}
+}
+
+func TestRulesHoldInALargeTribunal(t *testing.T) {
+	scenario := invent(1, 250) // 110,000 appeals
+	report, err := appeals.Run(scenario)
+	must(t, err)
+
+	isBooked := map[[2]int64]bool{}
+	judgeOf := map[int64]int64{}
+	for _, sitting := range report.Sittings {
+		slot := [2]int64{sitting.Day, sitting.Judge}
+		if isBooked[slot] || !slices.Contains(scenario.Judges[sitting.Judge].SittingDays, int32(sitting.Day)) {
+			t.Fatalf("the judge wasn't free for %+v", sitting)
+		}
+		if judge, hasBegun := judgeOf[sitting.Appeal]; hasBegun && judge != sitting.Judge {
+			t.Fatalf("the judge changed at %+v", sitting)
+		}
+		isBooked[slot], judgeOf[sitting.Appeal] = true, sitting.Judge
+	}
+
+	closed := 0
+	for _, event := range report.Events {
+		if event.Kind == appeals.Settled || event.Kind == appeals.DecisionFinal {
+			closed++
+		}
+	}
+	if closed+len(report.Waiting) != len(scenario.Appeals) {
+		t.Errorf("%d closed and %d waiting, of %d", closed, len(report.Waiting), len(scenario.Appeals))
+	}
+}
