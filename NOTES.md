@@ -16,3 +16,38 @@
 4. No judge is booked twice on a day, or on a day that isn't in their calendar.
 5. A question isn't decided until its test case's decision is written and can't be appealed further.
 6. No appeal is lost: each one that's filed is either closed or reported as waiting, with the reason.
+
+## Other rules
+**Days and hearings**
+- A day goes in this order: filings; settlements and decisions, oldest appeal first; test cases and
+  releases, in order of question; and then sittings, in order of judge.
+- Appeals have to be listed in the order of filing, and one that's listed earlier counts as older.
+  The existing backlog starts unheard, and its notice runs from its filing.
+- A judge goes on with a part-heard appeal that isn't adjourned before starting another. Among
+  either kind, test cases come first, and then the oldest.
+- A hearing takes the appeal's own days, plus the argument days of each of its questions that's
+  undecided when it begins. Writing a decision takes no sitting days.
+- An adjournment uses up the sitting. It ties the appeal to that judge, even on its first day.
+- If a judge's calendar ends, their part-heard appeals stay open, and are reported as waiting for
+  their judge with no date. If one is a test case, only `longest_pause` frees its group. To retire a
+  judge, set `last_start` well before the calendar's end.
+- A calendar day or an appeal's question that's listed twice counts once.
+
+**Test cases**
+- Only unheard appeals count toward a group, are picked as test cases, or are paused.
+- The test case is the oldest that no other question holds. If they're all held, it's the oldest,
+  which stays paused behind its other questions.
+- An appeal that's already a test case is never paused behind a further question. It may lead
+  several, and only decides those that it leads.
+- An appeal that's filed during a pause is paused at once. One that resumes gets fresh notice, and
+  keeps its age and its priority.
+- A test case that settles is replaced that day, however small the group. If nobody is left, the
+  question waits for a new group, which may be paused afresh.
+- Replacing a test case doesn't restart `longest_pause`, or pause a released group again.
+- A further appeal delays a ruling. It never sends a case back, and can't be settled.
+
+**Chances**
+- An appeal may settle until its hearing ends, even while it's paused.
+- It has one more chance to settle when the last of its questions is decided, or at its filing if
+  they all are already. That applies whether or not it was paused.
+- An appeal has the same luck under every policy, given the seed and its number.
