@@ -53,6 +53,7 @@ fn Tribunal.fill_sittings(edit self) {
   while pop_due(edit @notices, @today) is some(appeal) { @enqueue(appeal) }
 
   for judge in 0..@benches.size {
+    // Judges are taken in order, each once, so this one has no sitting yet today.
     invariant @docket.is_free_from(@today, judge)
 
     if @benches[judge].next_sitting(@today) != @today { continue }

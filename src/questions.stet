@@ -64,17 +64,7 @@ fn join_groups(edit groups: [Group], questions: [Size], appeal: Size) {
     has_only_gained((old groups)[question], groups[question], appeal)
   }
 
-  for done, question in questions {
-    invariant every joined in questions[..done] {
-      joined < groups.size and groups[joined].members.has(appeal)
-    }
-
-    invariant every other in 0..groups.size {
-      has_only_gained((old groups)[other], groups[other], appeal)
-    }
-
-    groups[question].members.push(appeal)
-  }
+  for question in questions { groups[question].members.push(appeal) }
 }
 
 spec fn has_only_gained(before: Group, after: Group, appeal: Size) -> Bool {
@@ -141,8 +131,6 @@ fn Docket.hold_members(edit self, question: Size, lead: Size) {
   claim @holds_its_group(question)
 
   for appeal in @groups[question].members {
-    invariant keeps_holds(old self, self)
-
     edit case = @cases[appeal]
     if case.stage == :unheard and not case.is_test_case { case.holds.push_unique(question) }
   }

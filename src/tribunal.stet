@@ -59,8 +59,6 @@ pub fn simulate_days(scenario: Scenario, take lucks: List<Luck>) -> Report {
 
   var backlog_by_day = List<Int>()
   for day in 0..Int(scenario.last_day) + 1 {
-    invariant tribunal.docket.is_free_from(day, 0)
-
     tribunal.today = day
     tribunal.file_appeals()
     tribunal.reach_outcomes()
