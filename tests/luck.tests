@@ -109,3 +109,23 @@ test "an appeal's luck doesn't depend on the policy, the judges or the other app
   other.appeals[0] = appeal(-9)
   expect luck.draw(other)[1..20].map(tosses) == luck.draw(scenario)[1..].map(tosses)
 }
+
+// A saved scenario has to keep giving its saved report. The Go package's TestLuckIsTheLibrarys
+// expects these figures too, which shows that the seed and the chances reach the library unchanged.
+test "a known seed gives known figures" {
+  each_appeal = Appeal {
+    ..raising([0]),
+    settlement_chance: 0.7,
+    settlement_chance_after_ruling: 0.4,
+    adjournment_chance: 0.2,
+    further_appeal_chance: 0.3,
+  }
+
+  var scenario = grouped(:test_case_and_pause, List.filled(300, each_appeal), last_day: 199)
+  scenario.seed = 0xfedc_ba98_7654_3210
+  report = run(scenario)
+  expect report.backlog_by_day.sum() == 22443
+  expect days_of(report, :settled).size == 159
+  expect report.sittings.count(sitting => sitting.is_adjourned) == 36
+  expect days_of(report, :appealed_further).size == 41
+}
