@@ -51,3 +51,7 @@
 - It has one more chance to settle when the last of its questions is decided, or at its filing if
   they all are already. That applies whether or not it was paused.
 - An appeal has the same luck under every policy, given the seed and its number.
+
+**The registry's `compare`**
+- Each policy is run with the scenario's seed and the 19 after it.
+- Its two ages are means over the runs that end with a backlog, and are a dash if none does.

@@ -1,0 +1,148 @@
+package main
+
+import (
+	"fmt"
+	"os"
+	"path/filepath"
+	"regexp"
+	"slices"
+	"strings"
+	"testing"
+
+	"tribunal/appeals"
+)
+
+// compared returns the cells of compare's table, by policy and then by heading.
+func compared(t *testing.T, scenario appeals.Scenario) map[string]map[string]string {
+	t.Helper()
+	var out strings.Builder
+	must(t, compare(&out, scenario))
+	lines := strings.Split(strings.TrimSpace(out.String()), "\n")
+	gap := regexp.MustCompile("  +")
+	headings := gap.Split(lines[1], -1)
+	rows := map[string]map[string]string{}
+	for _, line := range lines[2:] {
+		row := map[string]string{}
+		for i, text := range gap.Split(line, -1) {
+			row[headings[i]] = text
+		}
+		rows[row["policy"]] = row
+	}
+	return rows
+}
+
+// plainRow works out a row from twenty direct runs, with none of compare's helpers. It takes the
+// ages from the waiting list. It also returns how many of the runs left a backlog.
+func plainRow(t *testing.T, scenario appeals.Scenario, policy appeals.Policy) (map[string]string, float64) {
+	t.Helper()
+	scenario.Questions = slices.Clone(scenario.Questions)
+	for i := range scenario.Questions {
+		scenario.Questions[i].Policy = policy
+	}
+
+	var daysOpen, final, median, oldest, sittings, withBacklog float64
+	least, most := len(scenario.Appeals), 0
+	for range 20 {
+		report, err := appeals.Run(scenario)
+		must(t, err)
+		scenario.Seed++
+		for _, backlog := range report.BacklogByDay {
+			daysOpen += float64(backlog)
+		}
+		sittings += float64(len(report.Sittings))
+		open := len(report.Waiting)
+		final += float64(open)
+		least, most = min(least, open), max(most, open)
+		if open > 0 {
+			withBacklog++
+			median += float64(report.Waiting[(open-1)/2].Age+report.Waiting[open/2].Age) / 2
+			oldest += float64(report.Waiting[0].Age)
+		}
+	}
+
+	return map[string]string{
+		"policy":          string(policy),
+		"average backlog": fmt.Sprintf("%.0f", daysOpen/float64(scenario.LastDay+1)/20),
+		"final backlog":   fmt.Sprintf("%.0f", final/20),
+		"(range)":         fmt.Sprintf("(%d-%d)", least, most),
+		"median age":      fmt.Sprintf("%.0f", median/withBacklog),
+		"oldest":          fmt.Sprintf("%.0f", oldest/withBacklog),
+		"sittings":        fmt.Sprintf("%.0f", sittings/20),
+	}, withBacklog
+}
+
+func expectRow(t *testing.T, got, want map[string]string) {
+	t.Helper()
+	if fmt.Sprint(got) != fmt.Sprint(want) {
+		t.Errorf("got %v, want %v", got, want)
+	}
+}
+
+func TestCompareAveragesTwentySeeds(t *testing.T) {
+	scenario := invent(7, 2)
+	rows := compared(t, scenario)
+	isSeen := map[string]bool{}
+	for _, policy := range []appeals.Policy{appeals.NoTestCase, appeals.TestCase, appeals.TestCaseAndPause} {
+		want, _ := plainRow(t, scenario, policy)
+		expectRow(t, rows[string(policy)], want)
+		for _, text := range want {
+			if isSeen[text] {
+				t.Errorf("two cells are %s, so this scenario wouldn't show if they were swapped", text)
+			}
+			isSeen[text] = true
+		}
+	}
+}
+
+func TestCompareTakesAgesFromRunsWithABacklog(t *testing.T) {
+	scenario := threeAppeals()
+	scenario.LastDay = 400
+	want := map[string]string{"median age": "-", "oldest": "-"}
+	for i := range scenario.Appeals {
+		scenario.Appeals[i].SettlementChance = 1
+	}
+	row := compared(t, scenario)[string(appeals.NoTestCase)]
+	expectRow(t, map[string]string{"median age": row["median age"], "oldest": row["oldest"]}, want)
+
+	for i := range scenario.Appeals {
+		scenario.Appeals[i].SettlementChance = 0.6
+	}
+	want, withBacklog := plainRow(t, scenario, appeals.NoTestCase)
+	if withBacklog == 0 || withBacklog == 20 {
+		t.Fatalf("%v runs left a backlog, and this test needs some of each kind", withBacklog)
+	}
+	expectRow(t, compared(t, scenario)[string(appeals.NoTestCase)], want)
+}
+
+func TestReadmeShowsWhatCompareSays(t *testing.T) {
+	path := filepath.Join(t.TempDir(), "s.json")
+	var out strings.Builder
+	must(t, command(&out, []string{"invent", "10", "1", path}))
+	must(t, command(&out, []string{"compare", path}))
+	readme, err := os.ReadFile("../../../README.md")
+	must(t, err)
+	if !strings.Contains(string(readme), "```\n"+out.String()+"```\n") {
+		t.Errorf("README.md doesn't show\n%s", out.String())
+	}
+}
+
+func TestSummaryTellsItsFiguresApart(t *testing.T) {
+	scenario := threeAppeals()
+	scenario.Judges = nil
+	scenario.Procedure.NoticeDays = 10
+	scenario.Appeals[0].Filed, scenario.Appeals[1].Filed = -100, -8
+	path := filepath.Join(t.TempDir(), "s.json")
+	must(t, save(path, scenario))
+	var out strings.Builder
+	must(t, command(&out, []string{"run", path, filepath.Join(t.TempDir(), "r.json")}))
+	must(t, summarize(&out, appeals.Report{}))
+	want := `Open appeals: 3. Age in days: median 12, mean 40, oldest 104.
+waiting for        appeals
+first hearing day  2
+notice             1
+No appeals are open.
+`
+	if out.String() != want {
+		t.Errorf("got\n%s", out.String())
+	}
+}
