@@ -93,6 +93,26 @@ func TestHistory(t *testing.T) {
 	})
 }
 
+func TestLeavingJudgeStartsNothing(t *testing.T) {
+	scenario := sample(5)
+	scenario.Judges[1].LastStart = pointer[int32](4)
+	expectEqual(t, mustRun(t, scenario).Sittings, []Sitting{{0, 1, 0, false}, {1, 1, 0, false}, {3, 1, 0, false}})
+}
+
+func TestLaterLeadAndFractionalAges(t *testing.T) {
+	scenario := sample(5)
+	scenario.Judges = nil
+	scenario.Appeals = append(make([]Appeal, 5), scenario.Appeals...)
+	for i := range 5 {
+		scenario.Appeals[i] = Appeal{Filed: -41, HearingDays: 1, WritingDays: 1}
+	}
+	scenario.Appeals[4].Filed = -40
+	report := mustRun(t, scenario)
+	expectEqual(t, report.Waiting[6].Holds, []Hold{{Question: 1, Lead: 5}})
+	expectEqual(t, report.Events[0], Event{0, ChosenAsLead, 5, pointer[int64](1)})
+	expectEqual(t, report.Age, &Age{Median: 45.5, Mean: 39.5, Oldest: 46})
+}
+
 func TestEmptyTribunal(t *testing.T) {
 	report := mustRun(t, Scenario{Procedure: Procedure{AdjournmentDays: 1}})
 	expectEqual(t, report, Report{[]Waiting{}, nil, []int64{0}, []Sitting{}, []Event{}})
