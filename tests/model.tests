@@ -1,8 +1,10 @@
 // A slow, plain tribunal, written from README.md and NOTES.md. It has no queues or reminders, and
-// looks at every appeal on every day. It takes each appeal's luck as given.
+// looks at every appeal on every day. It takes each appeal's luck as given, and luck.tests checks
+// that.
 
 import /appeals { run }
 import /src/luck { Luck }
+import /src/report { Event, EventKind, Hold, Reason, Waiting }
 import /src/scenario { Scenario }
 import ./invented { invent }
 
@@ -13,6 +15,8 @@ type File {
   holds: Set<Int> = Set(),
   judge: Int? = none,
   days_left: Int = 0,
+  // These two are known once its hearing has ended.
+  written_on: Int? = none,
   final_on: Int? = none,
   closed_on: Int? = none,
 }
@@ -25,6 +29,11 @@ type Model {
   issues: List<Issue>,
   today: Int = 0,
   sittings: List<(Int, Int, Int, Bool)> = [],
+  events: List<Event> = [],
+}
+
+fn Model.note(edit self, kind: EventKind, n: Int, question: Int? = none) {
+  @events.push(Event { day: @today, kind, appeal: n, question: question.map(q => Size(q)) })
 }
 
 fn Model.open(self) -> List<Int> {
@@ -33,7 +42,9 @@ fn Model.open(self) -> List<Int> {
     .filter(n => @files[n].is_filed and @files[n].closed_on is none)
 }
 
-fn Model.raised(self, n: Int) -> List<Int> { Set.of(@scenario.appeals[n].questions).keys() }
+fn Model.raised(self, n: Int) -> List<Int> {
+  Set.of(@scenario.appeals[n].questions).keys().sorted()
+}
 
 fn Model.leads(self, n: Int) -> Bool { @issues.any(issue => issue.lead == n) }
 
@@ -41,6 +52,12 @@ fn Model.lift(edit self, n: Int, question: Int) {
   if not @files[n].holds.has(question) { return }
   @files[n].holds.retain(other => other != question)
   @files[n].ready_on = @today + @scenario.procedure.notice_days
+  if @files[n].holds.is_empty() { @note(:resumed, n) }
+}
+
+fn Model.hold(edit self, n: Int, question: Int) {
+  @files[n].holds.add(question)
+  @note(:paused, n, question)
 }
 
 fn Model.lift_all(edit self, question: Int) {
@@ -53,28 +70,50 @@ fn Model.file_appeals(edit self) {
     if max(@scenario.appeals[n].filed, 0) != @today { continue }
     @files[n].is_filed = true
     for question in @raised(n) {
-      if @issues[question].paused_on is not none { @files[n].holds.add(question) }
+      if @issues[question].paused_on is not none { @hold(n, question) }
     }
+
+    if @settles_on_rulings(n) { @settle(n) }
   }
+}
+
+fn Model.settles_on_rulings(self, n: Int) -> Bool {
+  raised = @raised(n)
+  is_answered = raised.size > 0 and raised.all(question => @issues[question].is_decided)
+  is_answered and @files[n].luck.settles_after_ruling
+}
+
+fn Model.settle(edit self, n: Int) {
+  if @files[n].written_on is not none or @files[n].closed_on is not none { return }
+  @files[n].closed_on = @today
+  @note(:settled, n)
 }
 
 fn Model.close_appeals(edit self) {
   for n in @open() {
-    if @files[n].final_on != @today { continue }
-    @files[n].closed_on = @today
-    for question in 0..@issues.size {
-      if @issues[question].lead != n { continue }
-      @issues[question].is_decided = true
-      @lift_all(question)
+    if @files[n].luck.settles_on == @today { @settle(n) }
+    written_on = @files[n].written_on else continue
+    if written_on == @today { @note(:decision_written, n) }
+    if @files[n].luck.is_appealed_further
+        and written_on + @scenario.procedure.days_to_appeal == @today {
+      @note(:appealed_further, n)
     }
-  }
 
-  for n in @open() {
-    raised = @raised(n)
-    is_answered = raised.size > 0 and raised.all(question => @issues[question].is_decided)
-    edit file = @files[n]
-    settles = file.luck.settles_on == @today or (is_answered and file.luck.settles_after_ruling)
-    if settles and file.final_on is none { file.closed_on = @today }
+    if @files[n].final_on == @today { @make_final(n) }
+  }
+}
+
+fn Model.make_final(edit self, n: Int) {
+  @files[n].closed_on = @today
+  @note(:decision_final, n)
+  for question in 0..@issues.size {
+    if @issues[question].lead != n { continue }
+    @issues[question].is_decided = true
+    @note(:question_decided, n, question)
+    @lift_all(question)
+    for other in @open() {
+      if @settles_on_rulings(other) { @settle(other) }
+    }
   }
 }
 
@@ -93,11 +132,12 @@ fn Model.review(edit self, question: Size) {
     }
 
     @issues[question].lead = chosen
+    @note(:chosen_as_lead, chosen, question)
     @lift(chosen, question)
     if is_new and rules.policy == :test_case_and_pause {
       @issues[question].paused_on = @today
       for n in unheard {
-        if not @leads(n) { @files[n].holds.add(question) }
+        if not @leads(n) { @hold(n, question) }
       }
     }
   }
@@ -105,6 +145,7 @@ fn Model.review(edit self, question: Size) {
   if @issues[question].paused_on is some(start)
       and rules.longest_pause is some(limit)
       and start + limit == @today {
+    @note(:question_released, @issues[question].lead else panic("no test case"), question)
     @lift_all(question)
   }
 }
@@ -137,10 +178,40 @@ fn Model.sit(edit self, judge: Int) {
 
   if file.days_left == 0 {
     further_days = if file.luck.is_appealed_further { procedure.further_appeal_days } else { 0 }
+    file.written_on = @today + appeal.writing_days
     file.final_on = @today + appeal.writing_days + procedure.days_to_appeal + further_days
   }
 
   @sittings.push((@today, judge, n, is_adjourned))
+}
+
+fn Model.reason(self, n: Int) -> (Reason, Int?) {
+  file = @files[n]
+  if file.written_on is some(written_on) {
+    last_chance = written_on + @scenario.procedure.days_to_appeal
+    if @today < written_on { return (:written_decision, written_on) }
+    if @today < last_chance { return (:time_to_appeal, last_chance) }
+    return (:further_appeal, file.final_on)
+  }
+
+  if file.judge is some(judge) {
+    if @today < file.ready_on { return (:adjournment, file.ready_on) }
+    later_days = @scenario.judges[judge].sitting_days.filter(day => day > @today)
+    return (:its_judge, later_days.min().map(day => Int(day)))
+  }
+
+  if not file.holds.is_empty() { return (:test_cases, none) }
+  if @today < file.ready_on { (:notice, file.ready_on) } else { (:first_hearing_day, none) }
+}
+
+fn Model.waiting(self, n: Int) -> Waiting {
+  (reason, until) = @reason(n)
+  holds = @files[n].holds.keys().map(question => {
+    Hold { question, lead: @issues[question].lead else panic("no test case") }
+  })
+
+  age = @today - @scenario.appeals[n].filed
+  Waiting { appeal: n, age, reason, until, judge: @files[n].judge.map(judge => Size(judge)), holds }
 }
 
 test "the tribunal agrees with a plain model" (seed: u64) {
@@ -163,15 +234,6 @@ test "the tribunal agrees with a plain model" (seed: u64) {
 
   expect report.sittings.map(s => (s.day, Int(s.judge), Int(s.appeal), s.is_adjourned))
     == model.sittings
-  expect report.waiting.map(entry => Int(entry.appeal)) == model.open()
-  for entry in report.waiting {
-    expect Set.of(entry.holds.map(hold => Int(hold.question))) == model.files[entry.appeal].holds
-    expect entry.holds.all(hold => model.issues[hold.question].lead == Int(hold.lead))
-  }
-
-  for event in report.events {
-    if event.kind is :settled | :decision_final {
-      expect model.files[event.appeal].closed_on == event.day
-    }
-  }
+  expect report.events == model.events
+  expect report.waiting == model.open().map(n => model.waiting(n))
 }
