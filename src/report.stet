@@ -1,6 +1,7 @@
 // What the caller gets back.
 
 import ./docket { Sitting }
+import ./scenario { Judge }
 
 pub type EventKind =
   | chosen_as_lead
@@ -73,6 +74,14 @@ pub spec fn books_no_judge_twice(sittings: [Sitting]) -> Bool {
       sittings[i].day != sittings[j].day or sittings[i].judge != sittings[j].judge
     }
   }
+}
+
+pub spec fn keeps_to_calendars(sittings: [Sitting], judges: [Judge]) -> Bool {
+  every sitting in sittings { sits_on(judges, sitting.judge, sitting.day) }
+}
+
+pub spec fn sits_on(judges: [Judge], judge: Int, day: Int) -> Bool {
+  0 <= judge < judges.size and any listed in judges[judge].sitting_days { listed == day }
 }
 
 pub spec fn keeps_each_judge(sittings: [Sitting]) -> Bool {

@@ -33,6 +33,11 @@ type Tribunal {
   events: List<Event> = [],
   closed_count: Int = 0,
 }
+  claim @benches.size == @scenario.judges.size
+  claim every judge in 0..@benches.size {
+    @benches[judge].sitting_days == @scenario.judges[judge].sitting_days.sorted()
+  }
+  claim report.keeps_to_calendars(@docket.sittings, @scenario.judges)
 
 type Reminder { day: Int, appeal: Size }
 
@@ -47,6 +52,7 @@ fn pop_due(edit reminders: Heap<Reminder>, today: Int) -> Size? {
 // Runs a scenario that has been validated, given each appeal's luck.
 pub fn simulate_days(scenario: Scenario, take lucks: List<Luck>) -> Report {
   claim report.books_no_judge_twice(result.sittings)
+  claim report.keeps_to_calendars(result.sittings, scenario.judges)
   claim report.keeps_each_judge(result.sittings)
 
   var tribunal = Tribunal {
@@ -59,6 +65,8 @@ pub fn simulate_days(scenario: Scenario, take lucks: List<Luck>) -> Report {
 
   var backlog_by_day = List<Int>()
   for day in 0..Int(scenario.last_day) + 1 {
+    invariant identical(tribunal.scenario, scenario)
+
     tribunal.today = day
     tribunal.file_appeals()
     tribunal.reach_outcomes()
