@@ -78,9 +78,43 @@ Problem is Shown {
   fn text(self) -> Text { "{@field} must be {@must_be}" }
 }
 
+// The scenarios that have to be run. All others are refused.
+pub spec fn Scenario.is_valid(self) -> Bool {
+  @last_day >= 0
+    and @procedure.notice_days >= 0
+    and @procedure.adjournment_days >= 1
+    and @procedure.days_to_appeal >= 0
+    and @procedure.further_appeal_days >= 0
+    and (every question in @questions { question.is_valid() })
+    and (every appeal in @appeals { appeal.is_valid(@questions.size) })
+    and is_in_filing_order(@appeals)
+}
+
+spec fn Question.is_valid(self) -> Bool {
+  @group_size >= 0 and @argument_days >= 0 and if @longest_pause is some(days) { days >= 1 }
+}
+
+spec fn Appeal.is_valid(self, question_count: Int) -> Bool {
+  (every question in @questions { 0 <= question < question_count })
+    and @hearing_days >= 1
+    and @writing_days >= 1
+    and 0.0 <= @settlement_chance <= 1.0
+    and 0.0 <= @settlement_chance_after_ruling <= 1.0
+    and 0.0 <= @adjournment_chance <= 1.0
+    and 0.0 <= @further_appeal_chance <= 1.0
+}
+
+pub spec fn is_in_filing_order(appeals: [Appeal]) -> Bool {
+  every later in 0..appeals.size {
+    every earlier in 0..later { appeals[earlier].filed <= appeals[later].filed }
+  }
+}
+
 // The ranges are checked here, and not by the fields' types, so that a refusal can say which of
 // many thousand appeals is at fault.
 pub fn Scenario.validate(self) fails Problem {
+  claim succeeds == @is_valid()
+
   check_at_least(0, @last_day, "last_day")
   check_at_least(0, @procedure.notice_days, "procedure.notice_days")
   check_at_least(1, @procedure.adjournment_days, "procedure.adjournment_days")
