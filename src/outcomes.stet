@@ -24,27 +24,27 @@ fn Tribunal.settle(edit self, appeal: Size) {
   proved require appeal < @docket.cases.size and @docket.cases[appeal].stage.may_settle
 
   @docket.settle(appeal)
-  @leave_bench(appeal)
   @closed_count += 1
-  @record(:settled, appeal)
+  @history.record(@today, :settled, appeal)
+  @leave_bench(appeal)
 }
 
 fn Tribunal.end_wait(edit self, appeal: Size) {
   match @docket.cases[appeal].stage {
     :awaiting_decision => {
       @docket.advance(appeal, :open_to_appeal)
-      @record(:decision_written, appeal)
+      @history.record(@today, :decision_written, appeal)
       @wait(appeal, @scenario.procedure.days_to_appeal)
     }
     :open_to_appeal if @lucks[appeal].is_appealed_further => {
       @docket.advance(appeal, :under_appeal)
-      @record(:appealed_further, appeal)
+      @history.record(@today, :appealed_further, appeal)
       @wait(appeal, @scenario.procedure.further_appeal_days)
     }
     :open_to_appeal | :under_appeal => {
       @docket.advance(appeal, :decided)
       @closed_count += 1
-      @record(:decision_final, appeal)
+      @history.record(@today, :decision_final, appeal)
       @decide_questions(appeal)
     }
     :unheard | :part_heard | :decided | :settled => {}

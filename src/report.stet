@@ -1,7 +1,8 @@
 // What the caller gets back.
 
 import ./docket { Sitting }
-import ./scenario { Judge }
+import ./history
+import ./scenario { Judge, Scenario }
 
 pub type EventKind =
   | chosen_as_lead
@@ -89,5 +90,15 @@ pub spec fn keeps_each_judge(sittings: [Sitting]) -> Bool {
     every b in sittings {
       if a.appeal == b.appeal { a.judge == b.judge }
     }
+  }
+}
+
+// Each appeal that's filed by the last day is either closed once or listed once as waiting.
+pub spec fn loses_no_appeal(report: Report, scenario: Scenario) -> Bool {
+  every appeal: Size {
+    is_filed =
+      appeal < scenario.appeals.size and scenario.appeals[appeal].filed <= scenario.last_day
+    listings = report.waiting.count(entry => entry.appeal == appeal)
+    history.endings(report.events, appeal) + listings == if is_filed { 1 } else { 0 }
   }
 }

@@ -31,7 +31,7 @@ fn Tribunal.start_test_case(edit self, question: Size) {
 
   @tested_since[question] = @today
   @appoint_lead(question, pauses: @scenario.questions[question].policy == :test_case_and_pause)
-  for appeal in @docket.held_by(question) { @record(:paused, appeal, question) }
+  for appeal in @docket.held_by(question) { @history.record(@today, :paused, appeal, question) }
 }
 
 fn Tribunal.replace_lead(edit self, question: Size) {
@@ -47,7 +47,7 @@ fn Tribunal.appoint_lead(edit self, question: Size, pauses: Bool) {
   proved require pauses or not @docket.is_pausing(question)
 
   lead = @docket.appoint_lead(question, pauses) else return
-  @record(:chosen_as_lead, lead, question)
+  @history.record(@today, :chosen_as_lead, lead, question)
   @enqueue(lead)  // Its priority has risen.
 }
 
@@ -58,7 +58,7 @@ fn Tribunal.release_if_overdue(edit self, question: Size) {
 
   held = @docket.held_by(question)
   @docket.release(question, lead)
-  @record(:question_released, lead, question)
+  @history.record(@today, :question_released, lead, question)
   @resume(held)
 }
 
@@ -66,7 +66,7 @@ fn Tribunal.release_if_overdue(edit self, question: Size) {
 fn Tribunal.resume(edit self, appeals: [Size]) {
   for appeal in appeals {
     if @docket.cases[appeal].is_paused() { continue }
-    @record(:resumed, appeal)
+    @history.record(@today, :resumed, appeal)
     @give_notice(appeal, @today)
   }
 }
@@ -76,12 +76,18 @@ fn Tribunal.decide_questions(edit self, appeal: Size) {
   proved require appeal < @docket.cases.size and @docket.cases[appeal].stage == :decided
 
   for question in copy @docket.cases[appeal].questions {
+    invariant appeal < @docket.cases.size and @docket.cases[appeal].stage == :decided
+
     if @docket.pending_lead(question) != appeal { continue }
     held = @docket.held_by(question)
     @docket.decide(question, appeal)
-    @record(:question_decided, appeal, question)
+    @history.record(@today, :question_decided, appeal, question)
     @resume(held)
-    for member in copy @docket.groups[question].members { @settle_if_answered(member) }
+    for member in copy @docket.groups[question].members {
+      invariant appeal < @docket.cases.size and @docket.cases[appeal].stage == :decided
+
+      @settle_if_answered(member)
+    }
   }
 }
 

@@ -1,8 +1,9 @@
 // Runs a scenario a day at a time.
 
 import ./docket { Docket, Sitting, Stage }
+import ./history { History }
 import ./luck { Luck }
-import ./report { Event, EventKind, Report }
+import ./report { Report }
 import ./scenario { Scenario }
 
 part listing, outcomes, test_cases, waiting
@@ -30,7 +31,7 @@ type Tribunal {
   queue: Heap<Place> = Heap(),
   // The days on which an appeal may settle, or its decision may move on a stage.
   outcomes: Heap<Reminder> = Heap(),
-  events: List<Event> = [],
+  history: History = History(),
   closed_count: Int = 0,
 }
   claim @benches.size == @scenario.judges.size
@@ -38,6 +39,15 @@ type Tribunal {
     @benches[judge].sitting_days == @scenario.judges[judge].sitting_days.sorted()
   }
   claim report.keeps_to_calendars(@docket.sittings, @scenario.judges)
+  // The history closes each appeal that the docket has closed, once.
+  claim every appeal: Size {
+    is_closed = appeal < @docket.cases.size and not @docket.cases[appeal].stage.is_open
+    history.endings(@history.events, appeal) == if is_closed { 1 } else { 0 }
+  }
+  claim @closed_count == @docket.cases.count(case => not case.stage.is_open)
+  // Nothing is in the docket before it's filed.
+  claim @docket.cases.size <= @scenario.appeals.size
+  claim every appeal in 0..@docket.cases.size { @scenario.appeals[appeal].filed <= @today }
 
 type Reminder { day: Int, appeal: Size }
 
@@ -51,6 +61,9 @@ fn pop_due(edit reminders: Heap<Reminder>, today: Int) -> Size? {
 
 // Runs a scenario that has been validated, given each appeal's luck.
 pub fn simulate_days(scenario: Scenario, take lucks: List<Luck>) -> Report {
+  proved require scenario.is_valid()
+  claim report.loses_no_appeal(result, scenario)
+  claim result.backlog_by_day.last() == result.waiting.size
   claim report.books_no_judge_twice(result.sittings)
   claim report.keeps_to_calendars(result.sittings, scenario.judges)
   claim report.keeps_each_judge(result.sittings)
@@ -66,6 +79,11 @@ pub fn simulate_days(scenario: Scenario, take lucks: List<Luck>) -> Report {
   var backlog_by_day = List<Int>()
   for day in 0..Int(scenario.last_day) + 1 {
     invariant identical(tribunal.scenario, scenario)
+    invariant tribunal.today == max(day - 1, 0)
+    invariant if day > 0 { tribunal.has_filed_all() }
+    invariant if day > 0 {
+      backlog_by_day.last() == tribunal.docket.cases.size - tribunal.closed_count
+    }
 
     tribunal.today = day
     tribunal.file_appeals()
@@ -82,25 +100,30 @@ pub fn simulate_days(scenario: Scenario, take lucks: List<Luck>) -> Report {
     age,
     backlog_by_day,
     sittings: tribunal.docket.sittings,
-    events: tribunal.events,
+    events: tribunal.history.events,
   }
 }
 
+spec fn Tribunal.has_filed_all(self) -> Bool {
+  if @scenario.appeals.get(@docket.cases.size) is some(next) { next.filed > @today }
+}
+
 fn Tribunal.file_appeals(edit self) {
+  claim @has_filed_all()
+
   while @scenario.appeals.get(@docket.cases.size) is some(appeal) and appeal.filed <= @today {
     number = @docket.cases.size
     @docket.file(appeal.questions.map(question => Size(question)))
     @progress.push(Progress { due: appeal.filed })
     @give_notice(number, appeal.filed)
-    for question in copy @docket.cases[number].holds { @record(:paused, number, question) }
+    for question in copy @docket.cases[number].holds {
+      @history.record(@today, :paused, number, question)
+    }
+
     if @lucks[number].settles_on is some(day) {
       @outcomes.push(Reminder { day, appeal: number }, is_sooner)
     }
 
     @settle_if_answered(number)
   }
-}
-
-fn Tribunal.record(edit self, kind: EventKind, appeal: Size, question: Size? = none) {
-  @events.push(Event { day: @today, kind, appeal, question })
 }

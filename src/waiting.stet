@@ -8,9 +8,17 @@ fn Tribunal.list_waiting(self) -> List<Waiting> {
   // Each open appeal is listed once, and no closed one is.
   claim result.map(entry => Int(entry.appeal))
     == range_list(0, @docket.cases.size).filter(appeal => @docket.cases[appeal].stage.is_open)
+  claim every appeal: Size {
+    is_open = appeal < @docket.cases.size and @docket.cases[appeal].stage.is_open
+    result.count(entry => entry.appeal == appeal) == if is_open { 1 } else { 0 }
+  }
+
+  claim result.size == @docket.cases.size - @closed_count
 
   var waiting = List<Waiting>()
   for appeal, case in @docket.cases {
+    invariant waiting.size == appeal - @docket.cases[..appeal].count(each => not each.stage.is_open)
+
     (reason, until) = @reason_for(appeal) else continue
     age = @today - @scenario.appeals[appeal].filed
     holds = case.holds.map(question => @hold(question))
