@@ -11,6 +11,7 @@ export fn run(scenario: Scenario) -> Report fails Problem {
   claim succeeds == scenario.is_valid()
   claim if succeeds { report.loses_no_appeal(result, scenario) }
   claim if succeeds { result.backlog_by_day.last() == result.waiting.size }
+  claim if succeeds { report.has_no_circle(result.waiting) }
   claim if succeeds { report.books_no_judge_twice(result.sittings) }
   claim if succeeds { report.keeps_to_calendars(result.sittings, scenario.judges) }
   claim if succeeds { report.keeps_each_judge(result.sittings) }

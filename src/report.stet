@@ -4,6 +4,8 @@ import ./docket { Sitting }
 import ./history
 import ./scenario { Judge, Scenario }
 
+part lemmas/circles
+
 pub type EventKind =
   | chosen_as_lead
   | paused
@@ -100,5 +102,22 @@ pub spec fn loses_no_appeal(report: Report, scenario: Scenario) -> Bool {
       appeal < scenario.appeals.size and scenario.appeals[appeal].filed <= scenario.last_day
     listings = report.waiting.count(entry => entry.appeal == appeal)
     history.endings(report.events, appeal) + listings == if is_filed { 1 } else { 0 }
+  }
+}
+
+spec fn waits_on(waiting: [Waiting], appeal: Int, other: Int) -> Bool {
+  any entry in waiting {
+    entry.appeal == appeal and any hold in entry.holds { hold.lead == other }
+  }
+}
+
+spec fn is_chain(waiting: [Waiting], chain: [Size]) -> Bool {
+  chain.size >= 2 and every i in 1..chain.size { waits_on(waiting, chain[i - 1], chain[i]) }
+}
+
+// No chain of appeals, each waiting on the next, ends where it began.
+pub spec fn has_no_circle(waiting: [Waiting]) -> Bool {
+  every chain: List<Size> {
+    if is_chain(waiting, chain) { chain[chain.size - 1] != chain[0] }
   }
 }

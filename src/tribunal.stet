@@ -64,6 +64,7 @@ pub fn simulate_days(scenario: Scenario, take lucks: List<Luck>) -> Report {
   proved require scenario.is_valid()
   claim report.loses_no_appeal(result, scenario)
   claim result.backlog_by_day.last() == result.waiting.size
+  claim report.has_no_circle(result.waiting)
   claim report.books_no_judge_twice(result.sittings)
   claim report.keeps_to_calendars(result.sittings, scenario.judges)
   claim report.keeps_each_judge(result.sittings)
@@ -94,6 +95,7 @@ pub fn simulate_days(scenario: Scenario, take lucks: List<Luck>) -> Report {
   }
 
   waiting = tribunal.list_waiting()
+  proof report.older_leads_make_no_circle(waiting)
   age = report.summarize(waiting.map(entry => entry.age))
   Report {
     waiting,

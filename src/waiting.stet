@@ -14,6 +14,7 @@ fn Tribunal.list_waiting(self) -> List<Waiting> {
   }
 
   claim result.size == @docket.cases.size - @closed_count
+  claim every entry in result { @shows_holds(entry) }
 
   var waiting = List<Waiting>()
   for appeal, case in @docket.cases {
@@ -26,6 +27,15 @@ fn Tribunal.list_waiting(self) -> List<Waiting> {
   }
 
   waiting
+}
+
+spec fn Tribunal.shows_holds(self, entry: Waiting) -> Bool {
+  entry.appeal < @docket.cases.size
+    and entry.holds.size == @docket.cases[entry.appeal].holds.size
+    and every at, hold in entry.holds {
+      hold.question == @docket.cases[entry.appeal].holds[at]
+        and @docket.pending_lead(hold.question) == hold.lead
+    }
 }
 
 fn Tribunal.hold(self, question: Size) -> Hold {
