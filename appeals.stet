@@ -1,6 +1,7 @@
 // Simulates a tax tribunal's list, to show whether pausing similar appeals behind a test case
 // shortens its backlog.
 
+import ./src/history
 import ./src/luck
 import ./src/report { Report }
 import ./src/scenario { Problem, Scenario }
@@ -11,6 +12,8 @@ export fn run(scenario: Scenario) -> Report fails Problem {
   claim succeeds == scenario.is_valid()
   claim if succeeds { report.loses_no_appeal(result, scenario) }
   claim if succeeds { result.backlog_by_day.last() == result.waiting.size }
+  claim if succeeds { history.is_in_order(result.events) }
+  claim if succeeds { history.resumes_only_when_free(result.events) }
   claim if succeeds { report.has_no_circle(result.waiting) }
   claim if succeeds { report.books_no_judge_twice(result.sittings) }
   claim if succeeds { report.keeps_to_calendars(result.sittings, scenario.judges) }

@@ -74,8 +74,10 @@ pub type Docket {
   claim every group in @groups {
     if group.standing is :pausing(lead) { lead < @cases.size and @cases[lead].is_test_case }
   }
-  claim every group in @groups {
-    every appeal in group.members { appeal < @cases.size }
+  claim every question, group in @groups {
+    every appeal in group.members {
+      appeal < @cases.size and @cases[appeal].questions.has(question)
+    }
   }
   claim every appeal in 0..@cases.size {
     every question in @cases[appeal].holds { is_sound_hold(@cases, @groups, appeal, question) }
@@ -102,6 +104,10 @@ pub fn Docket.file(edit self, raised: [Size]) {
   // It's paused behind each of its questions that holds others.
   claim every question in raised {
     @cases[@cases.size - 1].holds.has(question) == @is_pausing(question)
+  }
+
+  claim every question in 0..@groups.size {
+    if @is_pausing(question) and (old self).holds_its_group(question) { @holds_its_group(question) }
   }
 
   var questions = raised.sorted()

@@ -1,16 +1,109 @@
-// The events of a run, and what a caller can tell from them.
+// The events of a run, and what a caller can tell from them. Its rules look at nothing but the
+// events, so they don't depend on how the docket keeps its own record.
 
 import ./report { Event, EventKind }
 
 pub type History { pub readonly events: List<Event> = [] }
+  claim is_in_order(@events)
+  claim resumes_only_when_free(@events)
 
 pub fn History.new() -> History { History {} }
 
 pub fn History.record(edit self, day: Int, kind: EventKind, appeal: Size, question: Size? = none) {
+  spec event = Event { day, kind, appeal, question }
+
+  proved require every earlier in @events { earlier.day <= day }
+  proved require if kind == :resumed { is_free(@events, appeal) }
+  claim @events == old @events + [event]
+  claim every other: Size {
+    endings(@events, other)
+      == endings(old @events, other) + if closes(event, other) { 1 } else { 0 }
+  }
+
+  claim every other: Size {
+    every held_by: Size {
+      is_held(@events, other, held_by)
+        == is_held_after(event, other, held_by, is_held(old @events, other, held_by))
+    }
+  }
+
   @events.push(Event { day, kind, appeal, question })
+}
+
+// Records that each of these appeals is paused behind each of these questions.
+pub fn History.record_pauses(edit self, day: Int, appeals: [Size], questions: [Size]) {
+  proved require every earlier in @events { earlier.day <= day }
+  claim every event in @events { event.day <= day }
+  claim every appeal: Size { endings(@events, appeal) == endings(old @events, appeal) }
+  claim every appeal: Size {
+    every question: Size {
+      is_held(@events, appeal, question)
+        == (is_held(old @events, appeal, question)
+          or (appeals.has(appeal) and questions.has(question)))
+    }
+  }
+
+  for i, appeal in appeals {
+    invariant every other: Size {
+      every held_by: Size {
+        is_held(@events, other, held_by)
+          == (is_held(old @events, other, held_by)
+            or (appeals[..i].has(other) and questions.has(held_by)))
+      }
+    }
+
+    for j, question in questions {
+      invariant every other: Size {
+        every held_by: Size {
+          is_held(@events, other, held_by)
+            == (is_held(old @events, other, held_by)
+              or (appeals[..i].has(other) and questions.has(held_by))
+              or (other == appeal and questions[..j].has(held_by)))
+        }
+      }
+
+      @record(day, :paused, appeal, question)
+    }
+  }
+}
+
+pub spec fn is_in_order(events: [Event]) -> Bool {
+  every later in 0..events.size {
+    every earlier in 0..later { events[earlier].day <= events[later].day }
+  }
 }
 
 // How many times an appeal has been closed.
 pub spec fn endings(events: [Event], appeal: Int) -> Int {
-  events.count(event => event.appeal == appeal and event.kind is :settled | :decision_final)
+  events.count(event => closes(event, appeal))
+}
+
+spec fn closes(event: Event, appeal: Int) -> Bool {
+  event.appeal == appeal and event.kind is :settled | :decision_final
+}
+
+// Whether an appeal has been paused behind a question, and nothing since has ended that hold.
+pub spec fn is_held(events: [Event], appeal: Size, question: Size) -> Bool {
+  last = events.last() else return false
+  is_held_after(last, appeal, question, is_held(events[..events.size - 1], appeal, question))
+}
+
+spec fn is_held_after(event: Event, appeal: Size, question: Size, was_held: Bool) -> Bool {
+  match event.kind {
+    :paused => was_held or (event.appeal == appeal and event.question == question)
+    :question_decided | :question_released => was_held and event.question != question
+    :chosen_as_lead => was_held and not (event.appeal == appeal and event.question == question)
+    :settled => was_held and event.appeal != appeal
+    :resumed | :decision_written | :appealed_further | :decision_final => was_held
+  }
+}
+
+pub spec fn is_free(events: [Event], appeal: Size) -> Bool {
+  every question: Size { not is_held(events, appeal, question) }
+}
+
+pub spec fn resumes_only_when_free(events: [Event]) -> Bool {
+  every at, event in events {
+    if event.kind == :resumed { is_free(events[..at], event.appeal) }
+  }
 }

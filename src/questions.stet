@@ -36,7 +36,11 @@ spec fn ends_hold(standing: Standing, appeal: Int) -> Bool {
   }
 }
 
-spec fn Docket.holds_its_group(self, question: Size) -> Bool {
+pub spec fn Docket.holds(self, appeal: Size, question: Size) -> Bool {
+  appeal < @cases.size and @cases[appeal].holds.has(question)
+}
+
+pub spec fn Docket.holds_its_group(self, question: Size) -> Bool {
   every appeal in @groups[question].members {
     case = @cases[appeal]
     if case.stage == :unheard and not case.is_test_case { case.holds.has(question) }
@@ -64,6 +68,10 @@ fn join_groups(edit groups: [Group], questions: [Size], appeal: Size) {
     has_only_gained((old groups)[question], groups[question], appeal)
   }
 
+  claim every question in 0..groups.size {
+    if not questions.has(question) { groups[question].members == (old groups)[question].members }
+  }
+
   for question in questions { groups[question].members.push(appeal) }
 }
 
@@ -78,6 +86,8 @@ pub fn Docket.unheard_members(self, question: Size) -> List<Size> {
 }
 
 pub fn Docket.held_by(self, question: Size) -> List<Size> {
+  claim every appeal: Size { result.has(appeal) == @holds(appeal, question) }
+
   @groups[question].members.filter(appeal => @cases[appeal].holds.has(question))
 }
 
@@ -112,6 +122,30 @@ pub fn Docket.appoint_lead(edit self, question: Size, pauses: Bool) -> Size? {
   claim (result is none)
     == every appeal in @groups[question].members { @cases[appeal].stage != :unheard }
   claim if pauses { @holds_its_group(question) }
+  claim @cases.size == old @cases.size and every appeal, case in @cases {
+    case.stage == (old @cases)[appeal].stage
+      and case.is_test_case == ((old @cases)[appeal].is_test_case or result == appeal)
+  }
+
+  claim @groups.size == old @groups.size and every other, group in @groups {
+    group.members == (old @groups)[other].members
+      and if other != question { group.standing == (old @groups)[other].standing }
+  }
+
+  claim @pending_lead(question) == result and not @is_decided(question)
+  claim @is_pausing(question) == (pauses and result is not none)
+  claim if result is some(lead) { lead < @cases.size and @cases[lead].stage == :unheard }
+  claim every appeal: Size {
+    every other: Size {
+      if other != question { @holds(appeal, other) == (old self).holds(appeal, other) }
+    }
+  }
+
+  claim if (old self).is_pausing(question) and (old self).holds_its_group(question) {
+    every appeal: Size {
+      @holds(appeal, question) == ((old self).holds(appeal, question) and result != appeal)
+    }
+  }
 
   lead = @choose_lead(question) else {
     @groups[question].standing = :untested
@@ -129,6 +163,14 @@ fn Docket.hold_members(edit self, question: Size, lead: Size) {
   proved require question < @groups.size and @groups[question].standing == :pausing(lead)
   proved require @is_safe_lead(question, lead) and not @cases[lead].holds.has(question)
   claim @holds_its_group(question)
+  claim every appeal in 0..@cases.size {
+    was = (old @cases)[appeal]
+    is_caught =
+      @groups[question].members.has(appeal) and was.stage == :unheard and not was.is_test_case
+    identical(@cases[appeal], Case { ..was, holds: @cases[appeal].holds }) and every other: Size {
+      @cases[appeal].holds.has(other) == (was.holds.has(other) or (other == question and is_caught))
+    }
+  }
 
   for appeal in @groups[question].members {
     edit case = @cases[appeal]

@@ -31,7 +31,6 @@ fn Tribunal.start_test_case(edit self, question: Size) {
 
   @tested_since[question] = @today
   @appoint_lead(question, pauses: @scenario.questions[question].policy == :test_case_and_pause)
-  for appeal in @docket.held_by(question) { @history.record(@today, :paused, appeal, question) }
 }
 
 fn Tribunal.replace_lead(edit self, question: Size) {
@@ -46,8 +45,13 @@ fn Tribunal.appoint_lead(edit self, question: Size, pauses: Bool) {
   proved require question < @docket.groups.size and not @docket.is_decided(question)
   proved require pauses or not @docket.is_pausing(question)
 
+  was_pausing = @docket.is_pausing(question)
   lead = @docket.appoint_lead(question, pauses) else return
   @history.record(@today, :chosen_as_lead, lead, question)
+  if not was_pausing {
+    @history.record_pauses(@today, @docket.held_by(question), [question])
+  }
+
   @enqueue(lead)  // Its priority has risen.
 }
 

@@ -45,6 +45,16 @@ type Tribunal {
     history.endings(@history.events, appeal) == if is_closed { 1 } else { 0 }
   }
   claim @closed_count == @docket.cases.count(case => not case.stage.is_open)
+  claim every event in @history.events { event.day <= @today }
+  // The history shows the same holds as the docket.
+  claim every appeal: Size {
+    every question: Size {
+      history.is_held(@history.events, appeal, question) == @docket.holds(appeal, question)
+    }
+  }
+  claim every question in 0..@docket.groups.size {
+    if @docket.is_pausing(question) { @docket.holds_its_group(question) }
+  }
   // Nothing is in the docket before it's filed.
   claim @docket.cases.size <= @scenario.appeals.size
   claim every appeal in 0..@docket.cases.size { @scenario.appeals[appeal].filed <= @today }
@@ -65,6 +75,8 @@ pub fn simulate_days(scenario: Scenario, take lucks: List<Luck>) -> Report {
   claim report.loses_no_appeal(result, scenario)
   claim result.backlog_by_day.last() == result.waiting.size
   claim report.has_no_circle(result.waiting)
+  claim history.is_in_order(result.events)
+  claim history.resumes_only_when_free(result.events)
   claim report.books_no_judge_twice(result.sittings)
   claim report.keeps_to_calendars(result.sittings, scenario.judges)
   claim report.keeps_each_judge(result.sittings)
@@ -117,11 +129,8 @@ fn Tribunal.file_appeals(edit self) {
     number = @docket.cases.size
     @docket.file(appeal.questions.map(question => Size(question)))
     @progress.push(Progress { due: appeal.filed })
+    @history.record_pauses(@today, [number], @docket.cases[number].holds)
     @give_notice(number, appeal.filed)
-    for question in copy @docket.cases[number].holds {
-      @history.record(@today, :paused, number, question)
-    }
-
     if @lucks[number].settles_on is some(day) {
       @outcomes.push(Reminder { day, appeal: number }, is_sooner)
     }
