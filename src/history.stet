@@ -1,7 +1,8 @@
 // The events of a run, and what a caller can tell from them. Its rules look at nothing but the
 // events, so they don't depend on how the docket keeps its own record.
 
-import ./report { Event, EventKind }
+import ./docket { Sitting }
+import ./report { Event, EventKind, Waiting }
 
 pub type History { pub readonly events: List<Event> = [] }
   claim is_in_order(@events)
@@ -27,6 +28,14 @@ pub fn History.record(edit self, day: Int, kind: EventKind, appeal: Size, questi
     }
   }
 
+  claim every other: Size {
+    every then: Int {
+      if was_free_on(old @events, then, other) and not (kind == :paused and appeal == other) {
+        was_free_on(@events, then, other)
+      }
+    }
+  }
+
   @events.push(Event { day, kind, appeal, question })
 }
 
@@ -40,6 +49,14 @@ pub fn History.record_pauses(edit self, day: Int, appeals: [Size], questions: [S
       is_held(@events, appeal, question)
         == (is_held(old @events, appeal, question)
           or (appeals.has(appeal) and questions.has(question)))
+    }
+  }
+
+  claim every appeal: Size {
+    every then: Int {
+      if was_free_on(old @events, then, appeal) and not appeals.has(appeal) {
+        was_free_on(@events, then, appeal)
+      }
     }
   }
 
@@ -105,5 +122,24 @@ pub spec fn is_free(events: [Event], appeal: Size) -> Bool {
 pub spec fn resumes_only_when_free(events: [Event]) -> Bool {
   every at, event in events {
     if event.kind == :resumed { is_free(events[..at], event.appeal) }
+  }
+}
+
+// Whether nothing held an appeal at the end of a day, which is when that day's sittings are listed.
+pub spec fn was_free_on(events: [Event], day: Int, appeal: Size) -> Bool {
+  is_free(events.filter(event => event.day <= day), appeal)
+}
+
+pub spec fn hears_only_when_free(events: [Event], sittings: [Sitting]) -> Bool {
+  every sitting in sittings { was_free_on(events, sitting.day, sitting.appeal) }
+}
+
+// The waiting list gives just the holds that haven't ended, and calls those appeals paused.
+pub spec fn shows_each_hold(events: [Event], waiting: [Waiting]) -> Bool {
+  every entry in waiting {
+    (entry.reason == :test_cases) == (entry.holds.size > 0) and every question: Size {
+      is_held(events, entry.appeal, question)
+        == any hold in entry.holds { hold.question == question }
+    }
   }
 }

@@ -55,6 +55,7 @@ type Tribunal {
   claim every question in 0..@docket.groups.size {
     if @docket.is_pausing(question) { @docket.holds_its_group(question) }
   }
+  claim history.hears_only_when_free(@history.events, @docket.sittings)
   // Nothing is in the docket before it's filed.
   claim @docket.cases.size <= @scenario.appeals.size
   claim every appeal in 0..@docket.cases.size { @scenario.appeals[appeal].filed <= @today }
@@ -77,6 +78,8 @@ pub fn simulate_days(scenario: Scenario, take lucks: List<Luck>) -> Report {
   claim report.has_no_circle(result.waiting)
   claim history.is_in_order(result.events)
   claim history.resumes_only_when_free(result.events)
+  claim history.hears_only_when_free(result.events, result.sittings)
+  claim history.shows_each_hold(result.events, result.waiting)
   claim report.books_no_judge_twice(result.sittings)
   claim report.keeps_to_calendars(result.sittings, scenario.judges)
   claim report.keeps_each_judge(result.sittings)

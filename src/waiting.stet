@@ -15,6 +15,7 @@ fn Tribunal.list_waiting(self) -> List<Waiting> {
 
   claim result.size == @docket.cases.size - @closed_count
   claim every entry in result { @shows_holds(entry) }
+  claim history.shows_each_hold(@history.events, result)
 
   var waiting = List<Waiting>()
   for appeal, case in @docket.cases {
