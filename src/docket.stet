@@ -74,6 +74,11 @@ pub type Docket {
   claim every group in @groups {
     if group.standing is :pausing(lead) { lead < @cases.size and @cases[lead].is_test_case }
   }
+  claim every group in @groups {
+    if group.standing is :testing(lead) | :pausing(lead) {
+      lead < @cases.size and group.members.has(lead)
+    }
+  }
   claim every question, group in @groups {
     every appeal in group.members {
       appeal < @cases.size and @cases[appeal].questions.has(question)

@@ -7,6 +7,7 @@ import ./report { Event, EventKind, Waiting }
 pub type History { pub readonly events: List<Event> = [] }
   claim is_in_order(@events)
   claim resumes_only_when_free(@events)
+  claim respects_leads(@events)
 
 pub fn History.new() -> History { History {} }
 
@@ -15,6 +16,7 @@ pub fn History.record(edit self, day: Int, kind: EventKind, appeal: Size, questi
 
   proved require every earlier in @events { earlier.day <= day }
   proved require if kind == :resumed { is_free(@events, appeal) }
+  proved require respects_lead(@events, event)
   claim @events == old @events + [event]
   claim every other: Size {
     endings(@events, other)
@@ -34,6 +36,15 @@ pub fn History.record(edit self, day: Int, kind: EventKind, appeal: Size, questi
         was_free_on(@events, then, other)
       }
     }
+  }
+
+  claim every other: Size {
+    ending(@events, other) == if closes(event, other) { event } else { ending(old @events, other) }
+  }
+
+  claim every other: Size {
+    lead_of(@events, other)
+      == if chooses(event, other) { appeal } else { lead_of(old @events, other) }
   }
 
   @events.push(Event { day, kind, appeal, question })
@@ -59,6 +70,9 @@ pub fn History.record_pauses(edit self, day: Int, appeals: [Size], questions: [S
       }
     }
   }
+
+  claim every appeal: Size { ending(@events, appeal) == ending(old @events, appeal) }
+  claim every question: Size { lead_of(@events, question) == lead_of(old @events, question) }
 
   for i, appeal in appeals {
     invariant every other: Size {
@@ -142,4 +156,36 @@ pub spec fn shows_each_hold(events: [Event], waiting: [Waiting]) -> Bool {
         == any hold in entry.holds { hold.question == question }
     }
   }
+}
+
+// The event that closed an appeal.
+pub spec fn ending(events: [Event], appeal: Size) -> Event? {
+  last = events.last() else return none
+  if closes(last, appeal) { last } else { ending(events[..events.size - 1], appeal) }
+}
+
+// The appeal that was last chosen as a question's test case.
+pub spec fn lead_of(events: [Event], question: Size) -> Size? {
+  last = events.last() else return none
+  if chooses(last, question) { last.appeal } else { lead_of(events[..events.size - 1], question) }
+}
+
+spec fn chooses(event: Event, question: Size) -> Bool {
+  event.kind == :chosen_as_lead and event.question == question
+}
+
+// A test case is only replaced once it has settled, and only its final decision decides a question.
+spec fn respects_lead(before: [Event], event: Event) -> Bool {
+  match event.kind {
+    :chosen_as_lead => event.question is some(question)
+      and if lead_of(before, question) is some(lead) { ending(before, lead)?.kind == :settled }
+    :question_decided => event.question is some(question)
+      and lead_of(before, question) == event.appeal
+      and ending(before, event.appeal)?.kind == :decision_final
+    else => true
+  }
+}
+
+pub spec fn respects_leads(events: [Event]) -> Bool {
+  every at, event in events { respects_lead(events[..at], event) }
 }

@@ -34,7 +34,7 @@ fn Tribunal.start_test_case(edit self, question: Size) {
 }
 
 fn Tribunal.replace_lead(edit self, question: Size) {
-  proved require question < @docket.groups.size and not @docket.is_decided(question)
+  proved require question < @docket.groups.size and @has_lost_lead(question)
 
   held = @docket.held_by(question)
   @appoint_lead(question, pauses: @docket.is_pausing(question))
@@ -42,7 +42,8 @@ fn Tribunal.replace_lead(edit self, question: Size) {
 }
 
 fn Tribunal.appoint_lead(edit self, question: Size, pauses: Bool) {
-  proved require question < @docket.groups.size and not @docket.is_decided(question)
+  proved require question < @docket.groups.size
+  proved require @docket.groups[question].standing == :untested or @has_lost_lead(question)
   proved require pauses or not @docket.is_pausing(question)
 
   was_pausing = @docket.is_pausing(question)

@@ -56,6 +56,23 @@ type Tribunal {
     if @docket.is_pausing(question) { @docket.holds_its_group(question) }
   }
   claim history.hears_only_when_free(@history.events, @docket.sittings)
+  claim every appeal, case in @docket.cases {
+    if case.stage == :settled { history.ending(@history.events, appeal)?.kind == :settled }
+  }
+  claim every appeal, case in @docket.cases {
+    if case.stage == :decided {
+      history.ending(@history.events, appeal)?.kind == :decision_final
+    }
+  }
+  claim every question, group in @docket.groups {
+    latest = history.lead_of(@history.events, question)
+    match group.standing {
+      :untested => if latest is some(lead) {
+        lead < @docket.cases.size and @docket.cases[lead].stage == :settled
+      }
+      :testing(lead) | :pausing(lead) | :decided(lead) => latest == lead
+    }
+  }
   // Nothing is in the docket before it's filed.
   claim @docket.cases.size <= @scenario.appeals.size
   claim every appeal in 0..@docket.cases.size { @scenario.appeals[appeal].filed <= @today }
@@ -80,6 +97,7 @@ pub fn simulate_days(scenario: Scenario, take lucks: List<Luck>) -> Report {
   claim history.resumes_only_when_free(result.events)
   claim history.hears_only_when_free(result.events, result.sittings)
   claim history.shows_each_hold(result.events, result.waiting)
+  claim history.respects_leads(result.events)
   claim report.books_no_judge_twice(result.sittings)
   claim report.keeps_to_calendars(result.sittings, scenario.judges)
   claim report.keeps_each_judge(result.sittings)
