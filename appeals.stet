@@ -17,6 +17,7 @@ export fn run(scenario: Scenario) -> Report fails Problem {
   claim if succeeds { history.hears_only_when_free(result.events, result.sittings) }
   claim if succeeds { history.shows_each_hold(result.events, result.waiting) }
   claim if succeeds { history.respects_leads(result.events) }
+  claim if succeeds { history.waits_on_open_leads(result.events, result.waiting) }
   claim if succeeds { report.has_no_circle(result.waiting) }
   claim if succeeds { report.books_no_judge_twice(result.sittings) }
   claim if succeeds { report.keeps_to_calendars(result.sittings, scenario.judges) }

@@ -189,3 +189,12 @@ spec fn respects_lead(before: [Event], event: Event) -> Bool {
 pub spec fn respects_leads(events: [Event]) -> Bool {
   every at, event in events { respects_lead(events[..at], event) }
 }
+
+// Each hold names its question's latest test case, which is still open.
+pub spec fn waits_on_open_leads(events: [Event], waiting: [Waiting]) -> Bool {
+  every entry in waiting {
+    every hold in entry.holds {
+      lead_of(events, hold.question) == hold.lead and endings(events, hold.lead) == 0
+    }
+  }
+}

@@ -11,6 +11,9 @@ fn Tribunal.wait(edit self, appeal: Size, days: Int) {
 // A reminder may have been overtaken, as when a hearing ends before the day on which the appeal
 // would have settled. So this goes by the appeal's own record.
 fn Tribunal.reach_outcomes(edit self) {
+  proved require not @docket.has_lead_at(:decided)
+  claim not @docket.has_lead_at(:decided)
+
   while pop_due(edit @outcomes, @today) is some(appeal) {
     if @docket.cases[appeal].stage.may_settle {
       @settle(appeal)
@@ -22,6 +25,7 @@ fn Tribunal.reach_outcomes(edit self) {
 
 fn Tribunal.settle(edit self, appeal: Size) {
   proved require appeal < @docket.cases.size and @docket.cases[appeal].stage.may_settle
+  claim docket.only_settles(old @docket, @docket)
 
   @docket.settle(appeal)
   @closed_count += 1
@@ -30,6 +34,9 @@ fn Tribunal.settle(edit self, appeal: Size) {
 }
 
 fn Tribunal.end_wait(edit self, appeal: Size) {
+  proved require not @docket.has_lead_at(:decided)
+  claim not @docket.has_lead_at(:decided)
+
   match @docket.cases[appeal].stage {
     :awaiting_decision => {
       @docket.advance(appeal, :open_to_appeal)

@@ -59,6 +59,38 @@ pub fn Docket.pending_lead(self, question: Size) -> Size? {
   }
 }
 
+// Whether a question is waiting for a test case that's at this stage.
+pub spec fn Docket.waits_at(self, question: Size, stage: Stage) -> Bool {
+  question < @groups.size
+    and @groups[question].standing is :testing(lead) | :pausing(lead)
+    and lead < @cases.size
+    and @cases[lead].stage == stage
+}
+
+pub spec fn Docket.has_lead_at(self, stage: Stage) -> Bool {
+  any question in 0..@groups.size { @waits_at(question, stage) }
+}
+
+// Whether no appeal has moved on a stage, and no question has moved on but this one.
+pub spec fn changes_one_question(before: Docket, after: Docket, question: Size) -> Bool {
+  after.cases.size == before.cases.size
+    and after.groups.size == before.groups.size
+    and (every appeal, case in after.cases { case.stage == before.cases[appeal].stage })
+    and every other, group in after.groups {
+      if other != question { group.standing == before.groups[other].standing }
+    }
+}
+
+// Whether no question has moved on, and no appeal has except by settling.
+pub spec fn only_settles(before: Docket, after: Docket) -> Bool {
+  after.cases.size == before.cases.size
+    and after.groups == before.groups
+    and every appeal, case in after.cases {
+      was = before.cases[appeal].stage
+      case.stage == was or (was.may_settle and case.stage == :settled)
+    }
+}
+
 fn join_groups(edit groups: [Group], questions: [Size], appeal: Size) {
   claim every question in questions {
     question < groups.size and groups[question].members.has(appeal)

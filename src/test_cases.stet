@@ -4,7 +4,13 @@
 part of tribunal
 
 fn Tribunal.review_questions(edit self) {
+  proved require not @docket.has_lead_at(:decided)
+  claim not @docket.has_lead_at(:decided) and not @docket.has_lead_at(:settled)
+
   for question in 0..@docket.groups.size {
+    invariant not @docket.has_lead_at(:decided)
+    invariant every earlier in 0..question { not @docket.waits_at(earlier, :settled) }
+
     if @has_lost_lead(question) {
       @replace_lead(question)
     } else if @has_new_group(question) {
@@ -28,6 +34,8 @@ fn Tribunal.has_new_group(self, question: Size) -> Bool {
 
 fn Tribunal.start_test_case(edit self, question: Size) {
   proved require question < @docket.groups.size and @docket.groups[question].standing == :untested
+  claim docket.changes_one_question(old @docket, @docket, question)
+  claim not @docket.waits_at(question, :settled) and not @docket.waits_at(question, :decided)
 
   @tested_since[question] = @today
   @appoint_lead(question, pauses: @scenario.questions[question].policy == :test_case_and_pause)
@@ -35,6 +43,8 @@ fn Tribunal.start_test_case(edit self, question: Size) {
 
 fn Tribunal.replace_lead(edit self, question: Size) {
   proved require question < @docket.groups.size and @has_lost_lead(question)
+  claim docket.changes_one_question(old @docket, @docket, question)
+  claim not @docket.waits_at(question, :settled) and not @docket.waits_at(question, :decided)
 
   held = @docket.held_by(question)
   @appoint_lead(question, pauses: @docket.is_pausing(question))
@@ -45,6 +55,8 @@ fn Tribunal.appoint_lead(edit self, question: Size, pauses: Bool) {
   proved require question < @docket.groups.size
   proved require @docket.groups[question].standing == :untested or @has_lost_lead(question)
   proved require pauses or not @docket.is_pausing(question)
+  claim docket.changes_one_question(old @docket, @docket, question)
+  claim not @docket.waits_at(question, :settled) and not @docket.waits_at(question, :decided)
 
   was_pausing = @docket.is_pausing(question)
   lead = @docket.appoint_lead(question, pauses) else return
@@ -57,6 +69,10 @@ fn Tribunal.appoint_lead(edit self, question: Size, pauses: Bool) {
 }
 
 fn Tribunal.release_if_overdue(edit self, question: Size) {
+  proved require question < @docket.groups.size
+  claim docket.changes_one_question(old @docket, @docket, question)
+  claim @docket.pending_lead(question) == (old @docket).pending_lead(question)
+
   :pausing(lead) = @docket.groups[question].standing else return
   limit = @scenario.questions[question].longest_pause else return
   if @today - @tested_since[question] < limit { return }
@@ -69,6 +85,8 @@ fn Tribunal.release_if_overdue(edit self, question: Size) {
 
 // Takes appeals that were paused a moment ago, and gives notice to those that nothing holds now.
 fn Tribunal.resume(edit self, appeals: [Size]) {
+  claim @docket == old @docket
+
   for appeal in appeals {
     if @docket.cases[appeal].is_paused() { continue }
     @history.record(@today, :resumed, appeal)
@@ -79,25 +97,49 @@ fn Tribunal.resume(edit self, appeals: [Size]) {
 // Decides each question that this appeal leads, now that its decision is final.
 fn Tribunal.decide_questions(edit self, appeal: Size) {
   proved require appeal < @docket.cases.size and @docket.cases[appeal].stage == :decided
+  proved require every question in 0..@docket.groups.size {
+    if @docket.waits_at(question, :decided) { @docket.pending_lead(question) == appeal }
+  }
 
-  for question in copy @docket.cases[appeal].questions {
+  claim not @docket.has_lead_at(:decided)
+
+  raised = copy @docket.cases[appeal].questions
+  for at, question in raised {
+    invariant every other in 0..@docket.groups.size {
+      if @docket.waits_at(other, :decided) {
+        @docket.pending_lead(other) == appeal and raised[at..].has(other)
+      }
+    }
+
     invariant appeal < @docket.cases.size and @docket.cases[appeal].stage == :decided
 
     if @docket.pending_lead(question) != appeal { continue }
-    held = @docket.held_by(question)
-    @docket.decide(question, appeal)
-    @history.record(@today, :question_decided, appeal, question)
-    @resume(held)
-    for member in copy @docket.groups[question].members {
-      invariant appeal < @docket.cases.size and @docket.cases[appeal].stage == :decided
-
-      @settle_if_answered(member)
-    }
+    @decide_question(question, appeal)
+    @settle_on_ruling(question)
   }
+}
+
+fn Tribunal.decide_question(edit self, question: Size, lead: Size) {
+  proved require @docket.waits_at(question, :decided) and @docket.pending_lead(question) == lead
+  claim docket.changes_one_question(old @docket, @docket, question)
+  claim @docket.is_decided(question)
+
+  held = @docket.held_by(question)
+  @docket.decide(question, lead)
+  @history.record(@today, :question_decided, lead, question)
+  @resume(held)
+}
+
+fn Tribunal.settle_on_ruling(edit self, question: Size) {
+  claim docket.only_settles(old @docket, @docket)
+
+  for member in copy @docket.groups[question].members { @settle_if_answered(member) }
 }
 
 // The parties may settle once they know the answers to all of their questions.
 fn Tribunal.settle_if_answered(edit self, appeal: Size) {
+  claim docket.only_settles(old @docket, @docket)
+
   case = @docket.cases[appeal]
   is_answered =
     not case.questions.is_empty() and case.questions.all(question => @docket.is_decided(question))

@@ -98,6 +98,7 @@ pub fn simulate_days(scenario: Scenario, take lucks: List<Luck>) -> Report {
   claim history.hears_only_when_free(result.events, result.sittings)
   claim history.shows_each_hold(result.events, result.waiting)
   claim history.respects_leads(result.events)
+  claim history.waits_on_open_leads(result.events, result.waiting)
   claim report.books_no_judge_twice(result.sittings)
   claim report.keeps_to_calendars(result.sittings, scenario.judges)
   claim report.keeps_each_judge(result.sittings)
@@ -113,6 +114,8 @@ pub fn simulate_days(scenario: Scenario, take lucks: List<Luck>) -> Report {
   var backlog_by_day = List<Int>()
   for day in 0..Int(scenario.last_day) + 1 {
     invariant identical(tribunal.scenario, scenario)
+    invariant not tribunal.docket.has_lead_at(:settled)
+      and not tribunal.docket.has_lead_at(:decided)
     invariant tribunal.today == max(day - 1, 0)
     invariant if day > 0 { tribunal.has_filed_all() }
     invariant if day > 0 {
@@ -144,9 +147,13 @@ spec fn Tribunal.has_filed_all(self) -> Bool {
 }
 
 fn Tribunal.file_appeals(edit self) {
+  proved require not @docket.has_lead_at(:decided)
+  claim not @docket.has_lead_at(:decided)
   claim @has_filed_all()
 
   while @scenario.appeals.get(@docket.cases.size) is some(appeal) and appeal.filed <= @today {
+    invariant not @docket.has_lead_at(:decided)
+
     number = @docket.cases.size
     @docket.file(appeal.questions.map(question => Size(question)))
     @progress.push(Progress { due: appeal.filed })
