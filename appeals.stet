@@ -18,6 +18,14 @@ export fn run(scenario: Scenario) -> Report fails Problem {
   claim if succeeds { history.shows_each_hold(result.events, result.waiting) }
   claim if succeeds { history.respects_leads(result.events) }
   claim if succeeds { history.waits_on_open_leads(result.events, result.waiting) }
+  claim if succeeds {
+    history.releases_only_at_limit(result.events, scenario.questions)
+  }
+
+  claim if succeeds {
+    history.has_no_overdue_hold(result.events, result.waiting, scenario)
+  }
+
   claim if succeeds { report.has_no_circle(result.waiting) }
   claim if succeeds { report.books_no_judge_twice(result.sittings) }
   claim if succeeds { report.keeps_to_calendars(result.sittings, scenario.judges) }

@@ -3,13 +3,20 @@
 
 import ./docket { Sitting }
 import ./report { Event, EventKind, Waiting }
+import ./scenario { Question, Scenario }
 
-pub type History { pub readonly events: List<Event> = [] }
+pub type History {
+  pub readonly events: List<Event> = [],
+  pub readonly questions: ProofOnly<List<Question>>,
+}
   claim is_in_order(@events)
   claim resumes_only_when_free(@events)
   claim respects_leads(@events)
+  claim releases_only_at_limit(@events, @questions)
 
-pub fn History.new() -> History { History {} }
+pub fn History.new(questions: [Question]) -> History {
+  History { questions: proof_only(questions) }
+}
 
 pub fn History.record(edit self, day: Int, kind: EventKind, appeal: Size, question: Size? = none) {
   spec event = Event { day, kind, appeal, question }
@@ -17,6 +24,7 @@ pub fn History.record(edit self, day: Int, kind: EventKind, appeal: Size, questi
   proved require every earlier in @events { earlier.day <= day }
   proved require if kind == :resumed { is_free(@events, appeal) }
   proved require respects_lead(@events, event)
+  proved require is_on_time(@events, event, @questions)
   claim @events == old @events + [event]
   claim every other: Size {
     endings(@events, other)
@@ -47,6 +55,15 @@ pub fn History.record(edit self, day: Int, kind: EventKind, appeal: Size, questi
       == if chooses(event, other) { appeal } else { lead_of(old @events, other) }
   }
 
+  claim every other: Size {
+    tested_since(@events, other)
+      == if starts_group(old @events, event, other) {
+        day
+      } else {
+        tested_since(old @events, other)
+      }
+  }
+
   @events.push(Event { day, kind, appeal, question })
 }
 
@@ -73,6 +90,10 @@ pub fn History.record_pauses(edit self, day: Int, appeals: [Size], questions: [S
 
   claim every appeal: Size { ending(@events, appeal) == ending(old @events, appeal) }
   claim every question: Size { lead_of(@events, question) == lead_of(old @events, question) }
+
+  claim every question: Size {
+    tested_since(@events, question) == tested_since(old @events, question)
+  }
 
   for i, appeal in appeals {
     invariant every other: Size {
@@ -195,6 +216,48 @@ pub spec fn waits_on_open_leads(events: [Event], waiting: [Waiting]) -> Bool {
   every entry in waiting {
     every hold in entry.holds {
       lead_of(events, hold.question) == hold.lead and endings(events, hold.lead) == 0
+    }
+  }
+}
+
+pub spec fn lost_lead_on(events: [Event], question: Size, day: Int) -> Bool {
+  lead_of(events, question) is some(lead) and ending(events, lead)?.day == day
+}
+
+// The day on which a question's latest group got its first test case, and so any pause began. One
+// that's chosen on the day that the last one settled is a replacement, and doesn't count.
+pub spec fn tested_since(events: [Event], question: Size) -> Int? {
+  last = events.last() else return none
+  before = events[..events.size - 1]
+  if starts_group(before, last, question) { last.day } else { tested_since(before, question) }
+}
+
+spec fn starts_group(before: [Event], event: Event, question: Size) -> Bool {
+  chooses(event, question) and not lost_lead_on(before, question, event.day)
+}
+
+// The day on which a question's pause reaches its limit, if it has one.
+pub spec fn release_day(events: [Event], questions: [Question], question: Size) -> Int? {
+  limit = try (try questions.get(question)).longest_pause
+  (try tested_since(events, question)) + limit
+}
+
+spec fn is_on_time(before: [Event], event: Event, questions: [Question]) -> Bool {
+  if event.kind == :question_released {
+    event.question is some(question) and release_day(before, questions, question) == event.day
+  }
+}
+
+pub spec fn releases_only_at_limit(events: [Event], questions: [Question]) -> Bool {
+  every at, event in events { is_on_time(events[..at], event, questions) }
+}
+
+pub spec fn has_no_overdue_hold(events: [Event], waiting: [Waiting], scenario: Scenario) -> Bool {
+  every entry in waiting {
+    every hold in entry.holds {
+      if release_day(events, scenario.questions, hold.question) is some(day) {
+        scenario.last_day < day
+      }
     }
   }
 }

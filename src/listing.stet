@@ -50,6 +50,7 @@ fn Tribunal.fill_sittings(edit self) {
   proved require @docket.is_free_from(@today, 0)
   proved require not @docket.has_lead_at(:decided) and not @docket.has_lead_at(:settled)
   claim not @docket.has_lead_at(:decided) and not @docket.has_lead_at(:settled)
+  claim @docket.groups == old @docket.groups
   claim @docket.is_free_from(@today + 1, 0)
 
   while pop_due(edit @notices, @today) is some(appeal) { @enqueue(appeal) }

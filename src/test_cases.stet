@@ -5,12 +5,17 @@ part of tribunal
 
 fn Tribunal.review_questions(edit self) {
   proved require not @docket.has_lead_at(:decided)
+  proved require @reviewed == 0
   claim not @docket.has_lead_at(:decided) and not @docket.has_lead_at(:settled)
+  claim every question in 0..@docket.groups.size { not @is_overdue(question, @today) }
 
   for question in 0..@docket.groups.size {
     invariant not @docket.has_lead_at(:decided)
     invariant every earlier in 0..question { not @docket.waits_at(earlier, :settled) }
+    invariant every earlier in 0..question { not @is_overdue(earlier, @today) }
+    invariant @reviewed == question
 
+    @reviewed = proof_only(question + 1)
     if @has_lost_lead(question) {
       @replace_lead(question)
     } else if @has_new_group(question) {
@@ -34,6 +39,12 @@ fn Tribunal.has_new_group(self, question: Size) -> Bool {
 
 fn Tribunal.start_test_case(edit self, question: Size) {
   proved require question < @docket.groups.size and @docket.groups[question].standing == :untested
+  proved require question < @reviewed
+    and not history.lost_lead_on(@history.events, question, @today)
+  claim every other in 0..@tested_since.size {
+    if other != question { @tested_since[other] == (old @tested_since)[other] }
+  }
+
   claim docket.changes_one_question(old @docket, @docket, question)
   claim not @docket.waits_at(question, :settled) and not @docket.waits_at(question, :decided)
 
@@ -43,6 +54,7 @@ fn Tribunal.start_test_case(edit self, question: Size) {
 
 fn Tribunal.replace_lead(edit self, question: Size) {
   proved require question < @docket.groups.size and @has_lost_lead(question)
+  proved require question < @reviewed
   claim docket.changes_one_question(old @docket, @docket, question)
   claim not @docket.waits_at(question, :settled) and not @docket.waits_at(question, :decided)
 
@@ -52,8 +64,15 @@ fn Tribunal.replace_lead(edit self, question: Size) {
 }
 
 fn Tribunal.appoint_lead(edit self, question: Size, pauses: Bool) {
-  proved require question < @docket.groups.size
-  proved require @docket.groups[question].standing == :untested or @has_lost_lead(question)
+  proved require question < @docket.groups.size and question < @reviewed
+  proved require @has_lost_lead(question)
+    or (@docket.groups[question].standing == :untested
+      and @tested_since[question] == @today
+      and not history.lost_lead_on(@history.events, question, @today))
+  proved require if pauses {
+    @docket.is_pausing(question) or @tested_since[question] == @today
+  }
+
   proved require pauses or not @docket.is_pausing(question)
   claim docket.changes_one_question(old @docket, @docket, question)
   claim not @docket.waits_at(question, :settled) and not @docket.waits_at(question, :decided)
@@ -72,6 +91,7 @@ fn Tribunal.release_if_overdue(edit self, question: Size) {
   proved require question < @docket.groups.size
   claim docket.changes_one_question(old @docket, @docket, question)
   claim @docket.pending_lead(question) == (old @docket).pending_lead(question)
+  claim not @is_overdue(question, @today)
 
   :pausing(lead) = @docket.groups[question].standing else return
   limit = @scenario.questions[question].longest_pause else return

@@ -31,8 +31,10 @@ type Tribunal {
   queue: Heap<Place> = Heap(),
   // The days on which an appeal may settle, or its decision may move on a stage.
   outcomes: Heap<Reminder> = Heap(),
-  history: History = History(),
+  history: History,
   closed_count: Int = 0,
+  // How many questions have come up for review today.
+  reviewed: ProofOnly<Int> = proof_only(0),
 }
   claim @benches.size == @scenario.judges.size
   claim every judge in 0..@benches.size {
@@ -73,9 +75,37 @@ type Tribunal {
       :testing(lead) | :pausing(lead) | :decided(lead) => latest == lead
     }
   }
+  claim @history.questions == @scenario.questions
+  claim @tested_since.size == @docket.groups.size == @scenario.questions.size
+  claim every question, group in @docket.groups {
+    if group.standing is :testing(_) | :pausing(_) {
+      history.tested_since(@history.events, question) == @tested_since[question]
+    }
+  }
+  claim every question in 0..@docket.groups.size {
+    if @docket.waits_at(question, :settled) {
+      history.lost_lead_on(@history.events, question, @today)
+    }
+  }
+  claim every question in 0..@docket.groups.size { not @is_overdue(question, @today - 1) }
+  claim every question in @scenario.questions {
+    if question.longest_pause is some(limit) { limit >= 1 }
+  }
+  claim every question, group in @docket.groups {
+    if question >= @reviewed and group.standing == :untested {
+      not history.lost_lead_on(@history.events, question, @today)
+    }
+  }
   // Nothing is in the docket before it's filed.
   claim @docket.cases.size <= @scenario.appeals.size
   claim every appeal in 0..@docket.cases.size { @scenario.appeals[appeal].filed <= @today }
+
+spec fn Tribunal.is_overdue(self, question: Size, day: Int) -> Bool {
+  question < min(@docket.groups.size, min(@tested_since.size, @scenario.questions.size))
+    and @docket.groups[question].standing is :pausing(_)
+    and @scenario.questions[question].longest_pause is some(limit)
+    and day >= @tested_since[question] + limit
+}
 
 type Reminder { day: Int, appeal: Size }
 
@@ -99,6 +129,8 @@ pub fn simulate_days(scenario: Scenario, take lucks: List<Luck>) -> Report {
   claim history.shows_each_hold(result.events, result.waiting)
   claim history.respects_leads(result.events)
   claim history.waits_on_open_leads(result.events, result.waiting)
+  claim history.releases_only_at_limit(result.events, scenario.questions)
+  claim history.has_no_overdue_hold(result.events, result.waiting, scenario)
   claim report.books_no_judge_twice(result.sittings)
   claim report.keeps_to_calendars(result.sittings, scenario.judges)
   claim report.keeps_each_judge(result.sittings)
@@ -107,6 +139,7 @@ pub fn simulate_days(scenario: Scenario, take lucks: List<Luck>) -> Report {
     scenario,
     lucks,
     docket: Docket.new(scenario.questions.size),
+    history: History(scenario.questions),
     benches: scenario.judges.map(Bench.new),
     tested_since: List.filled(scenario.questions.size, 0),
   }
@@ -116,6 +149,11 @@ pub fn simulate_days(scenario: Scenario, take lucks: List<Luck>) -> Report {
     invariant identical(tribunal.scenario, scenario)
     invariant not tribunal.docket.has_lead_at(:settled)
       and not tribunal.docket.has_lead_at(:decided)
+    invariant every question in 0..scenario.questions.size {
+      not tribunal.is_overdue(question, day - 1)
+    }
+
+    invariant if day == 0 { tribunal.reviewed == 0 }
     invariant tribunal.today == max(day - 1, 0)
     invariant if day > 0 { tribunal.has_filed_all() }
     invariant if day > 0 {
@@ -123,6 +161,7 @@ pub fn simulate_days(scenario: Scenario, take lucks: List<Luck>) -> Report {
     }
 
     tribunal.today = day
+    tribunal.reviewed = proof_only(0)
     tribunal.file_appeals()
     tribunal.reach_outcomes()
     tribunal.review_questions()
