@@ -26,6 +26,10 @@ export fn run(scenario: Scenario) -> Report fails Problem {
     history.has_no_overdue_hold(result.events, result.waiting, scenario)
   }
 
+  claim if succeeds {
+    history.allows_time_to_appeal(result.events, scenario.procedure)
+  }
+
   claim if succeeds { report.has_no_circle(result.waiting) }
   claim if succeeds { report.books_no_judge_twice(result.sittings) }
   claim if succeeds { report.keeps_to_calendars(result.sittings, scenario.judges) }

@@ -3,19 +3,21 @@
 
 import ./docket { Sitting }
 import ./report { Event, EventKind, Waiting }
-import ./scenario { Question, Scenario }
+import ./scenario { Procedure, Question, Scenario }
 
 pub type History {
   pub readonly events: List<Event> = [],
   pub readonly questions: ProofOnly<List<Question>>,
+  pub readonly procedure: ProofOnly<Procedure>,
 }
   claim is_in_order(@events)
   claim resumes_only_when_free(@events)
   claim respects_leads(@events)
+  claim allows_time_to_appeal(@events, @procedure)
   claim releases_only_at_limit(@events, @questions)
 
-pub fn History.new(questions: [Question]) -> History {
-  History { questions: proof_only(questions) }
+pub fn History.new(questions: [Question], procedure: Procedure) -> History {
+  History { questions: proof_only(questions), procedure: proof_only(procedure) }
 }
 
 pub fn History.record(edit self, day: Int, kind: EventKind, appeal: Size, question: Size? = none) {
@@ -25,6 +27,7 @@ pub fn History.record(edit self, day: Int, kind: EventKind, appeal: Size, questi
   proved require if kind == :resumed { is_free(@events, appeal) }
   proved require respects_lead(@events, event)
   proved require is_on_time(@events, event, @questions)
+  proved require is_not_hasty(@events, event, @procedure)
   claim @events == old @events + [event]
   claim every other: Size {
     endings(@events, other)
@@ -64,6 +67,11 @@ pub fn History.record(edit self, day: Int, kind: EventKind, appeal: Size, questi
       }
   }
 
+  claim every other: Size {
+    last_decision(@events, other)
+      == if is_decision(event, other) { event } else { last_decision(old @events, other) }
+  }
+
   @events.push(Event { day, kind, appeal, question })
 }
 
@@ -93,6 +101,10 @@ pub fn History.record_pauses(edit self, day: Int, appeals: [Size], questions: [S
 
   claim every question: Size {
     tested_since(@events, question) == tested_since(old @events, question)
+  }
+
+  claim every appeal: Size {
+    last_decision(@events, appeal) == last_decision(old @events, appeal)
   }
 
   for i, appeal in appeals {
@@ -260,4 +272,42 @@ pub spec fn has_no_overdue_hold(events: [Event], waiting: [Waiting], scenario: S
       }
     }
   }
+}
+
+// The event that began an appeal's time to appeal, or its further appeal if it has got that far.
+pub spec fn last_decision(events: [Event], appeal: Size) -> Event? {
+  last = events.last() else return none
+  if is_decision(last, appeal) { last } else { last_decision(events[..events.size - 1], appeal) }
+}
+
+spec fn is_decision(event: Event, appeal: Size) -> Bool {
+  event.appeal == appeal and event.kind is :decision_written | :appealed_further
+}
+
+// Whether an appeal's decision is written, and its time to appeal or further appeal is over by a
+// day.
+pub spec fn has_run_its_time(
+  events: [Event],
+  appeal: Size,
+  day: Int,
+  procedure: Procedure,
+) -> Bool {
+  began = last_decision(events, appeal) else return false
+  days = if began.kind == :decision_written {
+    procedure.days_to_appeal
+  } else {
+    procedure.further_appeal_days
+  }
+
+  day >= began.day + days
+}
+
+spec fn is_not_hasty(before: [Event], event: Event, procedure: Procedure) -> Bool {
+  if event.kind is :appealed_further | :decision_final {
+    has_run_its_time(before, event.appeal, event.day, procedure)
+  }
+}
+
+pub spec fn allows_time_to_appeal(events: [Event], procedure: Procedure) -> Bool {
+  every at, event in events { is_not_hasty(events[..at], event, procedure) }
 }

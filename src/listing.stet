@@ -41,6 +41,8 @@ fn Tribunal.place(self, appeal: Size) -> Place {
 fn Tribunal.enqueue(edit self, appeal: Size) { @queue.push(@place(appeal), goes_first) }
 
 fn Tribunal.give_notice(edit self, appeal: Size, from: Int) {
+  proved require appeal < @docket.cases.size and @docket.cases[appeal].stage == :unheard
+
   due = from + @scenario.procedure.notice_days
   @progress[appeal].due = due
   @notices.push(Reminder { day: due, appeal }, is_sooner)

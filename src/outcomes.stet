@@ -4,6 +4,10 @@ part of tribunal
 
 // Starts a wait after which an appeal that has been heard moves on a stage.
 fn Tribunal.wait(edit self, appeal: Size, days: Int) {
+  proved require appeal < @docket.cases.size
+  proved require @docket.cases[appeal].stage == :awaiting_decision
+    or @progress[appeal].due <= @today + days
+
   @progress[appeal].due = @today + days
   @outcomes.push(Reminder { day: @today + days, appeal }, is_sooner)
 }
@@ -34,19 +38,20 @@ fn Tribunal.settle(edit self, appeal: Size) {
 }
 
 fn Tribunal.end_wait(edit self, appeal: Size) {
+  proved require appeal < @progress.size and @progress[appeal].due <= @today
   proved require not @docket.has_lead_at(:decided)
   claim not @docket.has_lead_at(:decided)
 
   match @docket.cases[appeal].stage {
     :awaiting_decision => {
+      @wait(appeal, @scenario.procedure.days_to_appeal)
       @docket.advance(appeal, :open_to_appeal)
       @history.record(@today, :decision_written, appeal)
-      @wait(appeal, @scenario.procedure.days_to_appeal)
     }
     :open_to_appeal if @lucks[appeal].is_appealed_further => {
+      @wait(appeal, @scenario.procedure.further_appeal_days)
       @docket.advance(appeal, :under_appeal)
       @history.record(@today, :appealed_further, appeal)
-      @wait(appeal, @scenario.procedure.further_appeal_days)
     }
     :open_to_appeal | :under_appeal => {
       @docket.advance(appeal, :decided)

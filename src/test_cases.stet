@@ -105,6 +105,10 @@ fn Tribunal.release_if_overdue(edit self, question: Size) {
 
 // Takes appeals that were paused a moment ago, and gives notice to those that nothing holds now.
 fn Tribunal.resume(edit self, appeals: [Size]) {
+  proved require every appeal in appeals {
+    appeal < @docket.cases.size and @docket.cases[appeal].stage == :unheard
+  }
+
   claim @docket == old @docket
 
   for appeal in appeals {

@@ -75,7 +75,7 @@ type Tribunal {
       :testing(lead) | :pausing(lead) | :decided(lead) => latest == lead
     }
   }
-  claim @history.questions == @scenario.questions
+  claim @history.questions == @scenario.questions and @history.procedure == @scenario.procedure
   claim @tested_since.size == @docket.groups.size == @scenario.questions.size
   claim every question, group in @docket.groups {
     if group.standing is :testing(_) | :pausing(_) {
@@ -88,8 +88,12 @@ type Tribunal {
     }
   }
   claim every question in 0..@docket.groups.size { not @is_overdue(question, @today - 1) }
-  claim every question in @scenario.questions {
-    if question.longest_pause is some(limit) { limit >= 1 }
+  claim @scenario.is_valid()
+  claim @progress.size == @docket.cases.size
+  claim every appeal, case in @docket.cases {
+    if case.stage is :open_to_appeal | :under_appeal {
+      history.has_run_its_time(@history.events, appeal, @progress[appeal].due, @scenario.procedure)
+    }
   }
   claim every question, group in @docket.groups {
     if question >= @reviewed and group.standing == :untested {
@@ -131,6 +135,7 @@ pub fn simulate_days(scenario: Scenario, take lucks: List<Luck>) -> Report {
   claim history.waits_on_open_leads(result.events, result.waiting)
   claim history.releases_only_at_limit(result.events, scenario.questions)
   claim history.has_no_overdue_hold(result.events, result.waiting, scenario)
+  claim history.allows_time_to_appeal(result.events, scenario.procedure)
   claim report.books_no_judge_twice(result.sittings)
   claim report.keeps_to_calendars(result.sittings, scenario.judges)
   claim report.keeps_each_judge(result.sittings)
@@ -139,7 +144,7 @@ pub fn simulate_days(scenario: Scenario, take lucks: List<Luck>) -> Report {
     scenario,
     lucks,
     docket: Docket.new(scenario.questions.size),
-    history: History(scenario.questions),
+    history: History(scenario.questions, scenario.procedure),
     benches: scenario.judges.map(Bench.new),
     tested_since: List.filled(scenario.questions.size, 0),
   }
