@@ -15,7 +15,8 @@ spec fn is_sound_hold(cases: [Case], groups: [Group], appeal: Int, question: Int
 }
 
 // A hold only ends if its question is decided or released, or the appeal itself settles or takes
-// over as that question's test case.
+// over as that question's test case. The docket doesn't know the date, so that a release comes only
+// at its limit is claimed of the history.
 spec fn keeps_holds(before: Docket, after: Docket) -> Bool {
   before.cases.size <= after.cases.size
     and before.groups.size == after.groups.size
@@ -164,8 +165,11 @@ pub fn Docket.appoint_lead(edit self, question: Size, pauses: Bool) -> Size? {
       and if other != question { group.standing == (old @groups)[other].standing }
   }
 
-  claim @pending_lead(question) == result and not @is_decided(question)
-  claim @is_pausing(question) == (pauses and result is not none)
+  claim @groups[question].standing == match result {
+    some(lead) => if pauses { Standing.pausing(lead) } else { :testing(lead) }
+    none => :untested
+  }
+
   claim if result is some(lead) { lead < @cases.size and @cases[lead].stage == :unheard }
   claim every appeal: Size {
     every other: Size {

@@ -90,7 +90,10 @@ fn Tribunal.appoint_lead(edit self, question: Size, pauses: Bool) {
 fn Tribunal.release_if_overdue(edit self, question: Size) {
   proved require question < @docket.groups.size
   claim docket.changes_one_question(old @docket, @docket, question)
-  claim @docket.pending_lead(question) == (old @docket).pending_lead(question)
+  claim every stage: Stage {
+    @docket.waits_at(question, stage) == (old @docket).waits_at(question, stage)
+  }
+
   claim not @is_overdue(question, @today)
 
   :pausing(lead) = @docket.groups[question].standing else return

@@ -4,6 +4,7 @@ import ./docket { Docket, Sitting, Stage }
 import ./history { History }
 import ./luck { Luck }
 import ./report { Report }
+import ./rules
 import ./scenario { Scenario }
 
 part listing, outcomes, test_cases, waiting
@@ -36,36 +37,49 @@ type Tribunal {
   // How many questions have come up for review today.
   reviewed: ProofOnly<Int> = proof_only(0),
 }
+  claim @scenario.is_valid()
+  claim @history.questions == @scenario.questions and @history.procedure == @scenario.procedure
   claim @benches.size == @scenario.judges.size
+  claim @progress.size == @docket.cases.size <= @scenario.appeals.size
+  claim @tested_since.size == @docket.groups.size == @scenario.questions.size
+  // Nothing is filed or recorded ahead of its day.
+  claim every appeal in 0..@docket.cases.size { @scenario.appeals[appeal].filed <= @today }
+  claim every event in @history.events { event.day <= @today }
+  // Sittings keep to the judges' calendars, and to the pauses.
   claim every judge in 0..@benches.size {
     @benches[judge].sitting_days == @scenario.judges[judge].sitting_days.sorted()
   }
   claim report.keeps_to_calendars(@docket.sittings, @scenario.judges)
-  // The history closes each appeal that the docket has closed, once.
+  claim history.hears_only_when_free(@history.events, @docket.sittings)
+  // The history closes each appeal that the docket has closed, once and in the same way.
   claim every appeal: Size {
     is_closed = appeal < @docket.cases.size and not @docket.cases[appeal].stage.is_open
     history.endings(@history.events, appeal) == if is_closed { 1 } else { 0 }
   }
+  claim every appeal, case in @docket.cases {
+    match case.stage {
+      :settled => history.ending(@history.events, appeal)?.kind == :settled
+      :decided => history.ending(@history.events, appeal)?.kind == :decision_final
+      :open_to_appeal | :under_appeal => history.has_run_its_time(
+        @history.events,
+        appeal,
+        @progress[appeal].due,
+        @scenario.procedure,
+      )
+      :unheard | :part_heard | :awaiting_decision => true
+    }
+  }
   claim @closed_count == @docket.cases.count(case => not case.stage.is_open)
-  claim every event in @history.events { event.day <= @today }
-  // The history shows the same holds as the docket.
+  // The history shows the same holds as the docket, and a pause holds the whole of its group.
   claim every appeal: Size {
     every question: Size {
       history.is_held(@history.events, appeal, question) == @docket.holds(appeal, question)
     }
   }
-  claim every question in 0..@docket.groups.size {
-    if @docket.is_pausing(question) { @docket.holds_its_group(question) }
+  claim every question, group in @docket.groups {
+    if group.standing is :pausing(_) { @docket.holds_its_group(question) }
   }
-  claim history.hears_only_when_free(@history.events, @docket.sittings)
-  claim every appeal, case in @docket.cases {
-    if case.stage == :settled { history.ending(@history.events, appeal)?.kind == :settled }
-  }
-  claim every appeal, case in @docket.cases {
-    if case.stage == :decided {
-      history.ending(@history.events, appeal)?.kind == :decision_final
-    }
-  }
+  // The history shows the same test cases as the docket, and the same start to each pause.
   claim every question, group in @docket.groups {
     latest = history.lead_of(@history.events, question)
     match group.standing {
@@ -75,24 +89,17 @@ type Tribunal {
       :testing(lead) | :pausing(lead) | :decided(lead) => latest == lead
     }
   }
-  claim @history.questions == @scenario.questions and @history.procedure == @scenario.procedure
-  claim @tested_since.size == @docket.groups.size == @scenario.questions.size
   claim every question, group in @docket.groups {
     if group.standing is :testing(_) | :pausing(_) {
       history.tested_since(@history.events, question) == @tested_since[question]
     }
   }
+  claim every question in 0..@docket.groups.size { not @is_overdue(question, @today - 1) }
+  // A test case is replaced on the day that it settles, and a new group never starts on such a day.
+  // That's how the history tells the two apart.
   claim every question in 0..@docket.groups.size {
     if @docket.waits_at(question, :settled) {
       history.lost_lead_on(@history.events, question, @today)
-    }
-  }
-  claim every question in 0..@docket.groups.size { not @is_overdue(question, @today - 1) }
-  claim @scenario.is_valid()
-  claim @progress.size == @docket.cases.size
-  claim every appeal, case in @docket.cases {
-    if case.stage is :open_to_appeal | :under_appeal {
-      history.has_run_its_time(@history.events, appeal, @progress[appeal].due, @scenario.procedure)
     }
   }
   claim every question, group in @docket.groups {
@@ -100,9 +107,6 @@ type Tribunal {
       not history.lost_lead_on(@history.events, question, @today)
     }
   }
-  // Nothing is in the docket before it's filed.
-  claim @docket.cases.size <= @scenario.appeals.size
-  claim every appeal in 0..@docket.cases.size { @scenario.appeals[appeal].filed <= @today }
 
 spec fn Tribunal.is_overdue(self, question: Size, day: Int) -> Bool {
   question < min(@docket.groups.size, min(@tested_since.size, @scenario.questions.size))
@@ -124,21 +128,7 @@ fn pop_due(edit reminders: Heap<Reminder>, today: Int) -> Size? {
 // Runs a scenario that has been validated, given each appeal's luck.
 pub fn simulate_days(scenario: Scenario, take lucks: List<Luck>) -> Report {
   proved require scenario.is_valid()
-  claim report.loses_no_appeal(result, scenario)
-  claim result.backlog_by_day.last() == result.waiting.size
-  claim report.has_no_circle(result.waiting)
-  claim history.is_in_order(result.events)
-  claim history.resumes_only_when_free(result.events)
-  claim history.hears_only_when_free(result.events, result.sittings)
-  claim history.shows_each_hold(result.events, result.waiting)
-  claim history.respects_leads(result.events)
-  claim history.waits_on_open_leads(result.events, result.waiting)
-  claim history.releases_only_at_limit(result.events, scenario.questions)
-  claim history.has_no_overdue_hold(result.events, result.waiting, scenario)
-  claim history.allows_time_to_appeal(result.events, scenario.procedure)
-  claim report.books_no_judge_twice(result.sittings)
-  claim report.keeps_to_calendars(result.sittings, scenario.judges)
-  claim report.keeps_each_judge(result.sittings)
+  claim rules.are_kept(result, scenario)
 
   var tribunal = Tribunal {
     scenario,

@@ -24,6 +24,13 @@ fn Tribunal.list_waiting(self) -> List<Waiting> {
     (reason, until) = @reason_for(appeal) else continue
     age = @today - @scenario.appeals[appeal].filed
     holds = case.holds.map(question => @hold(question))
+
+    // This step keeps the proof quick.
+    prove every question: Size {
+      history.is_held(@history.events, appeal, question)
+        == any hold in holds { hold.question == question }
+    }
+
     waiting.push(Waiting { appeal, age, reason, until, judge: case.judge, holds })
   }
 

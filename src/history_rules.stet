@@ -1,0 +1,85 @@
+// The rules about a run's events. They don't look at the docket, so a slip there can't
+// change what they mean.
+
+part of history
+
+pub spec fn is_in_order(events: [Event]) -> Bool {
+  every later in 0..events.size {
+    every earlier in 0..later { events[earlier].day <= events[later].day }
+  }
+}
+
+pub spec fn resumes_only_when_free(events: [Event]) -> Bool {
+  every at, event in events {
+    if event.kind == :resumed { is_free(events[..at], event.appeal) }
+  }
+}
+
+pub spec fn hears_only_when_free(events: [Event], sittings: [Sitting]) -> Bool {
+  every sitting in sittings { was_free_on(events, sitting.day, sitting.appeal) }
+}
+
+// The waiting list gives just the holds that haven't ended, and calls those appeals paused.
+pub spec fn shows_each_hold(events: [Event], waiting: [Waiting]) -> Bool {
+  every entry in waiting {
+    (entry.reason == :test_cases) == (entry.holds.size > 0) and every question: Size {
+      is_held(events, entry.appeal, question)
+        == any hold in entry.holds { hold.question == question }
+    }
+  }
+}
+
+pub spec fn releases_only_at_limit(events: [Event], questions: [Question]) -> Bool {
+  every at, event in events { is_on_time(events[..at], event, questions) }
+}
+
+spec fn is_on_time(before: [Event], event: Event, questions: [Question]) -> Bool {
+  if event.kind == :question_released {
+    event.question is some(question) and release_day(before, questions, question) == event.day
+  }
+}
+
+pub spec fn has_no_overdue_hold(events: [Event], waiting: [Waiting], scenario: Scenario) -> Bool {
+  every entry in waiting {
+    every hold in entry.holds {
+      if release_day(events, scenario.questions, hold.question) is some(day) {
+        scenario.last_day < day
+      }
+    }
+  }
+}
+
+// Each hold names its question's latest test case, which is still open.
+pub spec fn waits_on_open_leads(events: [Event], waiting: [Waiting]) -> Bool {
+  every entry in waiting {
+    every hold in entry.holds {
+      lead_of(events, hold.question) == hold.lead and endings(events, hold.lead) == 0
+    }
+  }
+}
+
+pub spec fn respects_leads(events: [Event]) -> Bool {
+  every at, event in events { respects_lead(events[..at], event) }
+}
+
+// A test case is only replaced once it has settled, and only its final decision decides a question.
+spec fn respects_lead(before: [Event], event: Event) -> Bool {
+  match event.kind {
+    :chosen_as_lead => event.question is some(question)
+      and if lead_of(before, question) is some(lead) { ending(before, lead)?.kind == :settled }
+    :question_decided => event.question is some(question)
+      and lead_of(before, question) == event.appeal
+      and ending(before, event.appeal)?.kind == :decision_final
+    else => true
+  }
+}
+
+pub spec fn allows_time_to_appeal(events: [Event], procedure: Procedure) -> Bool {
+  every at, event in events { is_not_hasty(events[..at], event, procedure) }
+}
+
+spec fn is_not_hasty(before: [Event], event: Event, procedure: Procedure) -> Bool {
+  if event.kind is :appealed_further | :decision_final {
+    has_run_its_time(before, event.appeal, event.day, procedure)
+  }
+}

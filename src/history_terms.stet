@@ -1,0 +1,103 @@
+// What a caller can work out from the events alone.
+
+part of history
+
+// How many times an appeal has been closed.
+pub spec fn endings(events: [Event], appeal: Int) -> Int {
+  events.count(event => closes(event, appeal))
+}
+
+spec fn closes(event: Event, appeal: Int) -> Bool {
+  event.appeal == appeal and event.kind is :settled | :decision_final
+}
+
+// The event that closed an appeal.
+pub spec fn ending(events: [Event], appeal: Size) -> Event? {
+  last = events.last() else return none
+  if closes(last, appeal) { last } else { ending(events[..events.size - 1], appeal) }
+}
+
+// Whether an appeal has been paused behind a question, and nothing since has ended that hold.
+pub spec fn is_held(events: [Event], appeal: Size, question: Size) -> Bool {
+  last = events.last() else return false
+  is_held_after(last, appeal, question, is_held(events[..events.size - 1], appeal, question))
+}
+
+spec fn is_held_after(event: Event, appeal: Size, question: Size, was_held: Bool) -> Bool {
+  match event.kind {
+    :paused => was_held or (event.appeal == appeal and event.question == question)
+    :question_decided | :question_released => was_held and event.question != question
+    :chosen_as_lead => was_held and not (event.appeal == appeal and event.question == question)
+    :settled => was_held and event.appeal != appeal
+    :resumed | :decision_written | :appealed_further | :decision_final => was_held
+  }
+}
+
+pub spec fn is_free(events: [Event], appeal: Size) -> Bool {
+  every question: Size { not is_held(events, appeal, question) }
+}
+
+// Whether nothing held an appeal at the end of a day, which is when that day's sittings are listed.
+pub spec fn was_free_on(events: [Event], day: Int, appeal: Size) -> Bool {
+  is_free(events.filter(event => event.day <= day), appeal)
+}
+
+// The appeal that was last chosen as a question's test case.
+pub spec fn lead_of(events: [Event], question: Size) -> Size? {
+  last = events.last() else return none
+  if chooses(last, question) { last.appeal } else { lead_of(events[..events.size - 1], question) }
+}
+
+spec fn chooses(event: Event, question: Size) -> Bool {
+  event.kind == :chosen_as_lead and event.question == question
+}
+
+pub spec fn lost_lead_on(events: [Event], question: Size, day: Int) -> Bool {
+  lead_of(events, question) is some(lead) and ending(events, lead)?.day == day
+}
+
+// The day on which a question's latest group got its first test case, and so any pause began. One
+// that's chosen on the day that the last one settled is a replacement, and doesn't count.
+pub spec fn tested_since(events: [Event], question: Size) -> Int? {
+  last = events.last() else return none
+  before = events[..events.size - 1]
+  if starts_group(before, last, question) { last.day } else { tested_since(before, question) }
+}
+
+spec fn starts_group(before: [Event], event: Event, question: Size) -> Bool {
+  chooses(event, question) and not lost_lead_on(before, question, event.day)
+}
+
+// The day on which a question's pause reaches its limit, if it has one.
+pub spec fn release_day(events: [Event], questions: [Question], question: Size) -> Int? {
+  limit = try (try questions.get(question)).longest_pause
+  (try tested_since(events, question)) + limit
+}
+
+// The event that began an appeal's time to appeal, or its further appeal if it has got that far.
+pub spec fn last_decision(events: [Event], appeal: Size) -> Event? {
+  last = events.last() else return none
+  if is_decision(last, appeal) { last } else { last_decision(events[..events.size - 1], appeal) }
+}
+
+spec fn is_decision(event: Event, appeal: Size) -> Bool {
+  event.appeal == appeal and event.kind is :decision_written | :appealed_further
+}
+
+// Whether an appeal's decision is written, and its time to appeal or its further appeal is over by
+// this day.
+pub spec fn has_run_its_time(
+  events: [Event],
+  appeal: Size,
+  day: Int,
+  procedure: Procedure,
+) -> Bool {
+  began = last_decision(events, appeal) else return false
+  days = if began.kind == :decision_written {
+    procedure.days_to_appeal
+  } else {
+    procedure.further_appeal_days
+  }
+
+  day >= began.day + days
+}

@@ -1,0 +1,49 @@
+// The rules of NOTES.md, as they show in a report.
+
+import ./history
+import ./report { Report }
+import ./scenario { Scenario }
+
+pub spec fn are_kept(outcome: Report, scenario: Scenario) -> Bool {
+  history.is_in_order(outcome.events)
+    and keeps_pauses(outcome, scenario)
+    and waits_can_end(outcome)
+    and keeps_to_judges(outcome, scenario)
+    and waits_for_final_decisions(outcome, scenario)
+    and accounts_for_each_appeal(outcome, scenario)
+}
+
+// Rule 1. A paused appeal neither resumes nor is heard until each of its holds has ended, and a
+// question is released on the day of its limit and no other.
+spec fn keeps_pauses(outcome: Report, scenario: Scenario) -> Bool {
+  history.resumes_only_when_free(outcome.events)
+    and history.hears_only_when_free(outcome.events, outcome.sittings)
+    and history.releases_only_at_limit(outcome.events, scenario.questions)
+    and history.has_no_overdue_hold(outcome.events, outcome.waiting, scenario)
+}
+
+// Rule 2. No appeal waits in a circle, or for a test case that has closed.
+spec fn waits_can_end(outcome: Report) -> Bool {
+  report.has_no_circle(outcome.waiting)
+    and history.waits_on_open_leads(outcome.events, outcome.waiting)
+}
+
+// Rules 3 and 4.
+spec fn keeps_to_judges(outcome: Report, scenario: Scenario) -> Bool {
+  report.keeps_each_judge(outcome.sittings)
+    and report.books_no_judge_twice(outcome.sittings)
+    and report.keeps_to_calendars(outcome.sittings, scenario.judges)
+}
+
+// Rule 5.
+spec fn waits_for_final_decisions(outcome: Report, scenario: Scenario) -> Bool {
+  history.respects_leads(outcome.events)
+    and history.allows_time_to_appeal(outcome.events, scenario.procedure)
+}
+
+// Rule 6.
+spec fn accounts_for_each_appeal(outcome: Report, scenario: Scenario) -> Bool {
+  report.loses_no_appeal(outcome, scenario)
+    and history.shows_each_hold(outcome.events, outcome.waiting)
+    and outcome.backlog_by_day.last() == outcome.waiting.size
+}
