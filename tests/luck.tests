@@ -71,7 +71,7 @@ test "an appeal is as likely to settle on each day from its filing" {
   days = draw_crowd(Appeal { ..appeal(1000), settlement_chance: chance })
     .filter_map(drawn => { drawn.settles_on.map(day => day - 1000) })
 
-  for span in [0, 30, 365, 730, 3650] {
+  for span in [0, 30, 365, 730, 3650, 36_500] {
     expect is_about(days.count(day => day < span), 1.0 - (1.0 - chance).pow(F64(span) / 365.0))
   }
 }
