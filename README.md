@@ -54,22 +54,46 @@ The same scenario always gives the same report, so to see an earlier day, lower 
 110,000 appeals and 250 judges over six years takes about 0.2 s.
 
 ## What's proved
-These hold for every scenario. The first four are about the docket (src/docket.stet), which is the
-record that every sitting and pause goes through.
-- A paused appeal is given no sitting. Each hold on it lasts until that question is decided or
-  released, unless the appeal settles or becomes that question's test case. No hold outlasts that.
-- Cases never wait on one another in a circle.
-- A question is only decided by a test case whose decision is final.
-- Each appeal that's open in the docket is in the waiting list once, and no closed one is.
-- In the sittings that the library returns, no judge is booked twice on a day, and all of an
-  appeal's sittings are before one judge.
+`run` refuses a scenario only if a figure is out of range, an appeal raises an unknown question, or
+the appeals aren't in filing order, and it always refuses those. For every other scenario, these
+hold of the report that it returns. They're stated in src/rules.stet, and numbered as in NOTES.md.
+1. Once the history shows an appeal as paused, it doesn't resume or get a sitting until each
+   question that holds it is decided or released, or has it as its test case. A question is only
+   released on the day that its pause reaches `longest_pause`, and no waiting appeal is still held
+   by one that has reached it.
+2. The waiting appeals never wait on one another in a circle. Each hold names its question's latest
+   test case, which hasn't closed.
+3. All of an appeal's sittings are before one judge.
+4. No judge is booked twice on a day, or on a day that isn't in their calendar.
+5. A test case is only replaced if it has settled, and a question is only decided once its latest
+   test case's decision is final. No decision is final until it's written, and the time to appeal
+   and the time for any further appeal have run.
+6. Each appeal that's filed by the last day is either closed once in the history or listed once as
+   waiting, and no other is. The list gives just the holds that haven't ended, and gives "test
+   cases" as the reason for just those appeals. The last day's backlog is the length of that list.
+
+The events are also proved to be in order of day. The docket (src/docket.stet), which every sitting
+and pause goes through, is proved to have no circle after any change, and not only on the last day.
+
+## Where the proofs stop
+- They rule out what mustn't happen, and say little about what must. A tribunal that never paused or
+  heard anything would keep all six rules.
+- They end at the report that `run` returns, and don't cover the Go code that copies it.
+- They cover the calls that return. Indexes and arithmetic are checked at run time, as are two
+  lookups in src/waiting.stet, and `Run` returns an error if such a check fails.
 
 ## What's only tested
-- Whatever depends on a date: judges' calendars, notice, adjournments, the time for decisions and
-  further appeals, and the day on which a pause is released.
-- Filing each appeal, the order of hearings, when a test case is picked or replaced, settlements,
-  and that every appeal ends if judges keep sitting.
-- The reasons, holds, ages and events in the report, the refusal of bad scenarios, and the Go code.
-
-The tests use worked examples, a check of the rules on invented scenarios, and a slow, plain model.
-Indexes and arithmetic are checked at run time, and `Run` returns an error if such a check fails.
+- **By worked examples, and a slow, plain model** that has to give the same sittings, events,
+  waiting list and daily backlog on invented scenarios: when a test case is picked and which, who is
+  paused, that an appeal resumes once it's free, the order and length of hearings, notice,
+  adjournments, `last_start`, writing time, settlements, that a decision isn't late, and the other
+  reasons, dates and ages in the waiting list.
+- **By counting over thousands of appeals,** since the model takes its luck from the library: that
+  each chance comes up as often as it says, that an appeal's chances are independent, and that
+  appeals and neighboring seeds don't share their luck.
+- **By examples and invented scenarios:** that an appeal has the same luck under every policy, that
+  every appeal ends if a judge keeps sitting, the backlog's median, mean and oldest age, and which
+  field a refusal names.
+- **In Go:** that the scenario, with its seed and chances, reaches the library and the report comes
+  back, and that each cell of `compare` is what twenty direct runs give. The table above is checked
+  against the command.
