@@ -4,6 +4,8 @@ import (
 	"encoding/json"
 	"os"
 	"path/filepath"
+	"regexp"
+	"slices"
 	"strings"
 	"testing"
 )
@@ -21,5 +23,49 @@ func TestSlipsOfTheHandAreRefused(t *testing.T) {
 		if _, err := load(path); err == nil || err.Error() != path+": "+slip.want {
 			t.Errorf("%s gave %v, want %s", slip.is, err, slip.want)
 		}
+	}
+}
+
+func figuresIn(text string) []string {
+	return slices.Sorted(slices.Values(regexp.MustCompile(`\d+`).FindAllString(text, -1)))
+}
+
+// Inserts each scrap at each place in a scenario that gives every field.
+func TestLoadedScenarioHasJustTheFiguresInItsFile(t *testing.T) {
+	scenario, days := threeAppeals(), int32(9)
+	scenario.Appeals = scenario.Appeals[:1]
+	scenario.Judges[0].LastStart, scenario.Questions[0].LongestPause = &days, &days
+	saved, err := json.Marshal(scenario)
+	must(t, err)
+	text := string(saved)
+
+	scraps := []string{"}", "]", "{", "[", ",", "\n", "77", "77,", "null,", ",null", text}
+	for _, field := range regexp.MustCompile(`"\w+":`).FindAllString(text, -1) {
+		scraps = append(scraps, field+"77,", field+"[77],", ","+strings.ToLower(field)+"77")
+	}
+
+	path := filepath.Join(t.TempDir(), "s.json")
+	accepted := 0
+	for at := range len(text) + 1 {
+		if 0 < at && at < len(text) && !strings.ContainsAny(text[at-1:at+1], "{}[],:") {
+			continue // This is inside a word or a number.
+		}
+		for _, scrap := range scraps {
+			edited := text[:at] + scrap + text[at:]
+			must(t, os.WriteFile(path, []byte(edited), 0o666))
+			loaded, err := load(path)
+			if err != nil {
+				continue
+			}
+			accepted++
+			again, err := json.Marshal(loaded)
+			must(t, err)
+			if !slices.Equal(figuresIn(string(again)), figuresIn(edited)) {
+				t.Errorf("%s at byte %d was accepted, and read as something else", scrap, at)
+			}
+		}
+	}
+	if accepted < 100 {
+		t.Errorf("only %d edits were accepted, though line breaks and new figures should be", accepted)
 	}
 }
