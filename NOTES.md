@@ -52,6 +52,10 @@
   they all are already. That applies whether or not it was paused.
 - An appeal has the same luck under every policy, given the seed and its number.
 
+**The registry's files**
+- A scenario is refused if it has an unknown or repeated field, a null in a list, or anything after
+  its closing brace. A field that's left out or null is 0, empty or unset.
+
 **The registry's `compare`**
 - Each policy is run with the scenario's seed and the 19 after it.
 - Its two ages are means over the runs that end with a backlog, and are a dash if none does.

@@ -2,7 +2,6 @@
 package main
 
 import (
-	"encoding/json"
 	"errors"
 	"fmt"
 	"io"
@@ -59,29 +58,4 @@ func command(out io.Writer, args []string) error {
 		return compare(out, scenario)
 	}
 	return errUsage
-}
-
-func load(path string) (appeals.Scenario, error) {
-	var scenario appeals.Scenario
-	file, err := os.Open(path)
-	if err != nil {
-		return scenario, err
-	}
-	defer file.Close()
-
-	// A misspelled field would otherwise be left as 0, and quietly change the answer.
-	decoder := json.NewDecoder(file)
-	decoder.DisallowUnknownFields()
-	if err := decoder.Decode(&scenario); err != nil {
-		return scenario, fmt.Errorf("%s: %w", path, err)
-	}
-	return scenario, nil
-}
-
-func save(path string, value any) error {
-	text, err := json.MarshalIndent(value, "", " ")
-	if err != nil {
-		return err
-	}
-	return os.WriteFile(path, append(text, '\n'), 0o666)
 }
