@@ -55,6 +55,8 @@
 **The registry's files**
 - A scenario is refused if it has an unknown or repeated field, a null in a list, or anything after
   its closing brace. A field that's left out or null is 0, empty or unset.
+- `run` won't save a report over a file that reads as a scenario. `invent` replaces any file.
+- A save that fails leaves the earlier file as it was.
 
 **The registry's `compare`**
 - Each policy is run with the scenario's seed and the 19 after it.

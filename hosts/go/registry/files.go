@@ -2,11 +2,13 @@ package main
 
 import (
 	"bytes"
+	"cmp"
 	"encoding/json"
 	"errors"
 	"fmt"
 	"io"
 	"os"
+	"path/filepath"
 	"slices"
 	"strings"
 
@@ -82,10 +84,53 @@ func checkValue(tokens *json.Decoder, isInList bool) error {
 	return err
 }
 
+// saveReport won't replace a scenario, since that may have been edited by hand.
+func saveReport(path string, report appeals.Report) error {
+	if info, err := os.Stat(path); err == nil && info.Mode().IsRegular() {
+		if _, err := load(path); err == nil {
+			return fmt.Errorf("%s is a scenario, so the report needs another name", path)
+		}
+	}
+	return save(path, report)
+}
+
 func save(path string, value any) error {
 	text, err := json.MarshalIndent(value, "", " ")
 	if err != nil {
 		return err
 	}
-	return os.WriteFile(path, append(text, '\n'), 0o666)
+	text = append(text, '\n')
+	if info, err := os.Stat(path); err == nil && info.Mode().IsRegular() {
+		return replace(path, text, info.Mode())
+	}
+	return os.WriteFile(path, text, 0o666) // A new file, a pipe or a device has nothing to lose.
+}
+
+// replace keeps a file's old contents until all of the new ones are on the disk.
+func replace(path string, text []byte, mode os.FileMode) error {
+	path, err := filepath.EvalSymlinks(path)
+	if err != nil {
+		return err
+	}
+	// A rename would replace even a read-only file.
+	old, err := os.OpenFile(path, os.O_WRONLY, 0)
+	if err != nil {
+		return err
+	}
+	old.Close()
+
+	draft, err := os.CreateTemp(filepath.Dir(path), ".registry-*")
+	if err != nil {
+		return err
+	}
+	_, err = draft.Write(text)
+	err = cmp.Or(err, draft.Chmod(mode), draft.Sync(), draft.Close())
+	if err == nil {
+		err = os.Rename(draft.Name(), path)
+	}
+	if err != nil {
+		os.Remove(draft.Name())
+		return fmt.Errorf("%s is unchanged: %w", path, err)
+	}
+	return nil
 }

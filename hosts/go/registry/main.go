@@ -45,7 +45,7 @@ func command(out io.Writer, args []string) error {
 		if err != nil {
 			return err
 		}
-		if err := save(args[2], report); err != nil {
+		if err := saveReport(args[2], report); err != nil {
 			return err
 		}
 		return summarize(out, report)
