@@ -114,6 +114,16 @@ func TestCompareTakesAgesFromRunsWithABacklog(t *testing.T) {
 	expectRow(t, compared(t, scenario)[string(appeals.NoTestCase)], want)
 }
 
+// With no judge, the one appeal is 400 days old unless it has settled, which it nearly always has.
+func TestCompareSaysWhenAnAgeIsFromFewerRuns(t *testing.T) {
+	scenario := threeAppeals()
+	scenario.LastDay, scenario.Judges, scenario.Appeals = 400, nil, scenario.Appeals[:1]
+	scenario.Appeals[0].SettlementChance = 0.9
+	if got := compared(t, scenario)[string(appeals.NoTestCase)]["oldest"]; got != "400 (1 of 20 runs)" {
+		t.Errorf("the oldest is %s", got)
+	}
+}
+
 func TestReadmeShowsWhatCompareSays(t *testing.T) {
 	path := filepath.Join(t.TempDir(), "s.json")
 	var out strings.Builder
