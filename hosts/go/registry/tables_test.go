@@ -60,13 +60,22 @@ func plainRow(t *testing.T, scenario appeals.Scenario, policy appeals.Policy) (m
 		}
 	}
 
+	age := func(total float64) string {
+		switch withBacklog {
+		case 0:
+			return "-"
+		case 20:
+			return fmt.Sprintf("%.0f", total/20)
+		}
+		return fmt.Sprintf("%.0f (%.0f of 20 runs)", total/withBacklog, withBacklog)
+	}
 	return map[string]string{
 		"policy":          string(policy),
 		"average backlog": fmt.Sprintf("%.0f", daysOpen/float64(scenario.LastDay+1)/20),
 		"final backlog":   fmt.Sprintf("%.0f", final/20),
 		"(range)":         fmt.Sprintf("(%d-%d)", least, most),
-		"median age":      fmt.Sprintf("%.0f", median/withBacklog),
-		"oldest":          fmt.Sprintf("%.0f", oldest/withBacklog),
+		"median age":      age(median),
+		"oldest":          age(oldest),
 		"sittings":        fmt.Sprintf("%.0f", sittings/20),
 	}, withBacklog
 }
@@ -112,6 +121,26 @@ func TestCompareTakesAgesFromRunsWithABacklog(t *testing.T) {
 		t.Fatalf("%v runs left a backlog, and this test needs some of each kind", withBacklog)
 	}
 	expectRow(t, compared(t, scenario)[string(appeals.NoTestCase)], want)
+}
+
+func TestEachCellIsOfTwentyRunsOrSaysHowMany(t *testing.T) {
+	scenario := threeAppeals()
+	scenario.LastDay = 400
+	isSeen := map[float64]bool{}
+	for percent := range 101 {
+		scenario.Seed += 20
+		for i := range scenario.Appeals {
+			scenario.Appeals[i].SettlementChance = float64(percent) / 100
+		}
+		for policy, row := range compared(t, scenario) {
+			want, withBacklog := plainRow(t, scenario, appeals.Policy(policy))
+			expectRow(t, row, want)
+			isSeen[withBacklog] = true
+		}
+	}
+	if !isSeen[0] || !isSeen[1] || !isSeen[19] || !isSeen[20] {
+		t.Errorf("these counts of runs with a backlog miss an edge: %v", isSeen)
+	}
 }
 
 // With no judge, the one appeal is 400 days old unless it has settled, which it nearly always has.
