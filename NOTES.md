@@ -60,4 +60,5 @@
 
 **The registry's `compare`**
 - Each policy is run with the scenario's seed and the 19 after it.
-- Its two ages are means over the runs that end with a backlog, and are a dash if none does.
+- Its two ages are means over the runs that end with a backlog. They say how many runs that is if
+  it's fewer than 20, and are a dash if it's none.

@@ -75,10 +75,13 @@ func mean[T int64 | float64](values []T) float64 {
 	return float64(total) / float64(len(values))
 }
 
-// cell shows a mean, or a dash if no run had a value.
+// cell shows a mean. If only some runs had a value, it says how many, and if none did, it's a dash.
 func cell(values []float64) string {
-	if len(values) == 0 {
+	switch len(values) {
+	case 0:
 		return "-"
+	case runs:
+		return fmt.Sprintf("%.0f", mean(values))
 	}
-	return fmt.Sprintf("%.0f", mean(values))
+	return fmt.Sprintf("%.0f (%d of %d runs)", mean(values), len(values), runs)
 }
