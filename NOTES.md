@@ -16,6 +16,7 @@
 4. No judge is booked twice on a day, or on a day that isn't in their calendar.
 5. A question isn't decided until its test case's decision is written and can't be appealed further.
 6. No appeal is lost: each one that's filed is either closed or reported as waiting, with the reason.
+7. An appeal that has settled or been finally decided stays closed, and takes no more sitting days.
 
 ## Other rules
 **Days and hearings**

@@ -71,13 +71,15 @@ hold of the report that it returns. They're stated in src/rules.stet, and number
 6. Each appeal that's filed by the last day is either closed once in the history or listed once as
    waiting, and no other is. The list gives just the holds that haven't ended, and gives "test
    cases" as the reason for just those appeals. The last day's backlog is the length of that list.
+7. Once an appeal has settled or its decision is final, it's never paused, resumed, picked as a test
+   case or given a decision. It gets no sitting on that day or any later one.
 
 The events are also proved to be in order of day. The docket (src/docket.stet), which every sitting
 and pause goes through, is proved to have no circle after any change, and not only on the last day.
 
 ## Where the proofs stop
 - They rule out what mustn't happen, and say little about what must. A tribunal that never paused or
-  heard anything would keep all six rules.
+  heard anything would keep all seven rules.
 - They end at the report that `run` returns, and don't cover the Go code that copies it.
 - They cover the calls that return. Indexes and arithmetic are checked at run time, as are two
   lookups in src/waiting.stet, and `Run` returns an error if such a check fails.

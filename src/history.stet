@@ -14,6 +14,7 @@ pub type History {
 }
   claim is_in_order(@events)
   claim resumes_only_when_free(@events)
+  claim leaves_closed_alone(@events)
   claim respects_leads(@events)
   claim allows_time_to_appeal(@events, @procedure)
   claim releases_only_at_limit(@events, @questions)
@@ -27,6 +28,7 @@ pub fn History.record(edit self, day: Int, kind: EventKind, appeal: Size, questi
 
   proved require every earlier in @events { earlier.day <= day }
   proved require if kind == :resumed { is_free(@events, appeal) }
+  proved require is_still_open(@events, event)
   proved require respects_lead(@events, event)
   proved require is_on_time(@events, event, @questions)
   proved require is_not_hasty(@events, event, @procedure)
@@ -82,6 +84,7 @@ pub fn History.record(edit self, day: Int, kind: EventKind, appeal: Size, questi
 // Records that each of these appeals is paused behind each of these questions.
 pub fn History.record_pauses(edit self, day: Int, appeals: [Size], questions: [Size]) {
   proved require every earlier in @events { earlier.day <= day }
+  proved require every appeal in appeals { endings(@events, appeal) == 0 }
   claim every event in @events { event.day <= day }
   claim every appeal: Size { endings(@events, appeal) == endings(old @events, appeal) }
   claim every appeal: Size {

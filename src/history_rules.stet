@@ -19,6 +19,22 @@ pub spec fn hears_only_when_free(events: [Event], sittings: [Sitting]) -> Bool {
   every sitting in sittings { was_free_on(events, sitting.day, sitting.appeal) }
 }
 
+pub spec fn leaves_closed_alone(events: [Event]) -> Bool {
+  every at, event in events { is_still_open(events[..at], event) }
+}
+
+// An event that's about a question as a whole only names an appeal as its test case.
+spec fn is_still_open(before: [Event], event: Event) -> Bool {
+  event.kind is :question_decided | :question_released or endings(before, event.appeal) == 0
+}
+
+// A day's sittings come after its events, so the day on which an appeal closes is too late.
+pub spec fn hears_only_while_open(events: [Event], sittings: [Sitting]) -> Bool {
+  every sitting in sittings {
+    if ending(events, sitting.appeal) is some(end) { sitting.day < end.day }
+  }
+}
+
 // The waiting list gives just the holds that haven't ended, and calls those appeals paused.
 pub spec fn shows_each_hold(events: [Event], waiting: [Waiting]) -> Bool {
   every entry in waiting {

@@ -13,6 +13,8 @@ spec fn closes(event: Event, appeal: Int) -> Bool {
 
 // The event that closed an appeal.
 pub spec fn ending(events: [Event], appeal: Size) -> Event? {
+  claim (result is none) == (endings(events, appeal) == 0)
+
   last = events.last() else return none
   if closes(last, appeal) { last } else { ending(events[..events.size - 1], appeal) }
 }

@@ -15,6 +15,7 @@ fn Tribunal.wait(edit self, appeal: Size, days: Int) {
 // A reminder may have been overtaken, as when a hearing ends before the day on which the appeal
 // would have settled. So this goes by the appeal's own record.
 fn Tribunal.reach_outcomes(edit self) {
+  proved require @docket.is_free_from(@today, 0)
   proved require not @docket.has_lead_at(:decided)
   claim not @docket.has_lead_at(:decided)
 
@@ -28,6 +29,7 @@ fn Tribunal.reach_outcomes(edit self) {
 }
 
 fn Tribunal.settle(edit self, appeal: Size) {
+  proved require @docket.is_free_from(@today, 0)
   proved require appeal < @docket.cases.size and @docket.cases[appeal].stage.may_settle
   claim docket.only_settles(old @docket, @docket)
 
@@ -38,6 +40,7 @@ fn Tribunal.settle(edit self, appeal: Size) {
 }
 
 fn Tribunal.end_wait(edit self, appeal: Size) {
+  proved require @docket.is_free_from(@today, 0)
   proved require appeal < @progress.size and @progress[appeal].due <= @today
   proved require not @docket.has_lead_at(:decided)
   claim not @docket.has_lead_at(:decided)

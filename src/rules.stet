@@ -11,10 +11,12 @@ pub spec fn are_kept(outcome: Report, scenario: Scenario) -> Bool {
     and keeps_to_judges(outcome, scenario)
     and waits_for_final_decisions(outcome, scenario)
     and accounts_for_each_appeal(outcome, scenario)
+    and keeps_closed(outcome)
 }
 
 // Rule 1. A paused appeal neither resumes nor is heard until each of its holds has ended, and a
-// question is released on the day of its limit and no other.
+// question is released on the day of its limit and no other. Settling ends its holds too, so this
+// relies on `keeps_closed`.
 spec fn keeps_pauses(outcome: Report, scenario: Scenario) -> Bool {
   history.resumes_only_when_free(outcome.events)
     and history.hears_only_when_free(outcome.events, outcome.sittings)
@@ -46,4 +48,10 @@ spec fn accounts_for_each_appeal(outcome: Report, scenario: Scenario) -> Bool {
   report.loses_no_appeal(outcome, scenario)
     and history.shows_each_hold(outcome.events, outcome.waiting)
     and outcome.backlog_by_day.last() == outcome.waiting.size
+}
+
+// Rule 7.
+spec fn keeps_closed(outcome: Report) -> Bool {
+  history.leaves_closed_alone(outcome.events)
+    and history.hears_only_while_open(outcome.events, outcome.sittings)
 }

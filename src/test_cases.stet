@@ -125,6 +125,7 @@ fn Tribunal.resume(edit self, appeals: [Size]) {
 
 // Decides each question that this appeal leads, now that its decision is final.
 fn Tribunal.decide_questions(edit self, appeal: Size) {
+  proved require @docket.is_free_from(@today, 0)
   proved require appeal < @docket.cases.size and @docket.cases[appeal].stage == :decided
   proved require every question in 0..@docket.groups.size {
     if @docket.waits_at(question, :decided) { @docket.pending_lead(question) == appeal }
@@ -160,6 +161,7 @@ fn Tribunal.decide_question(edit self, question: Size, lead: Size) {
 }
 
 fn Tribunal.settle_on_ruling(edit self, question: Size) {
+  proved require @docket.is_free_from(@today, 0)
   claim docket.only_settles(old @docket, @docket)
 
   for member in copy @docket.groups[question].members { @settle_if_answered(member) }
@@ -167,6 +169,7 @@ fn Tribunal.settle_on_ruling(edit self, question: Size) {
 
 // The parties may settle once they know the answers to all of their questions.
 fn Tribunal.settle_if_answered(edit self, appeal: Size) {
+  proved require @docket.is_free_from(@today, 0)
   claim docket.only_settles(old @docket, @docket)
 
   case = @docket.cases[appeal]

@@ -51,6 +51,7 @@ type Tribunal {
   }
   claim report.keeps_to_calendars(@docket.sittings, @scenario.judges)
   claim history.hears_only_when_free(@history.events, @docket.sittings)
+  claim history.hears_only_while_open(@history.events, @docket.sittings)
   // The history closes each appeal that the docket has closed, once and in the same way.
   claim every appeal: Size {
     is_closed = appeal < @docket.cases.size and not @docket.cases[appeal].stage.is_open
@@ -181,6 +182,7 @@ spec fn Tribunal.has_filed_all(self) -> Bool {
 }
 
 fn Tribunal.file_appeals(edit self) {
+  proved require @docket.is_free_from(@today, 0)
   proved require not @docket.has_lead_at(:decided)
   claim not @docket.has_lead_at(:decided)
   claim @has_filed_all()
