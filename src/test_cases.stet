@@ -11,9 +11,10 @@ fn Tribunal.review_questions(edit self) {
 
   for question in 0..@docket.groups.size {
     invariant not @docket.has_lead_at(:decided)
-    invariant every earlier in 0..question { not @docket.waits_at(earlier, :settled) }
 
-    // Each question that has been reviewed is within its limit, or has been released.
+    // Each question that has been reviewed no longer waits for a test case that has settled, and
+    // is within its limit or has been released.
+    invariant every earlier in 0..question { not @docket.waits_at(earlier, :settled) }
     invariant every earlier in 0..question { not @is_overdue(earlier, @today) }
     invariant @reviewed == question
 
