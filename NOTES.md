@@ -8,6 +8,13 @@
   scenario may give for each question. The test case goes on after the release.
 - **When does an appeal leave the backlog?** Here it's when it settles or its decision is final, so
   the backlog includes appeals that are in their time to appeal or under further appeal.
+- **Should a test case be replaced when its judge's calendar ends partway through it?** Here it
+  isn't, since the spec only replaces those that settle. Its group stays paused, however many other
+  judges are free, and that counts against pausing. The alternative is to pick a new test case.
+- **Should `last_day` have an upper limit?** The spec gives none, so any is accepted. But a run
+  takes about 24 bytes for each day, so a caller who passes the largest number to mean "until every
+  appeal ends" needs some 50 GB, and may be killed with no error. The alternative is to refuse runs
+  longer than, say, a thousand years.
 
 ## Rules that must always hold
 1. A paused appeal resumes only when all the questions holding it are decided or released.
@@ -48,7 +55,8 @@
 - A further appeal delays a ruling. It never sends a case back, and can't be settled.
 
 **Chances**
-- An appeal may settle until its hearing ends, even while it's paused.
+- An appeal may settle until its hearing ends, even while it's paused. It's as likely to on each day
+  from its filing, or from day 0, so with a yearly chance of 1 it settles on the first of them.
 - It has one more chance to settle when the last of its questions is decided, or at its filing if
   they all are already. That applies whether or not it was paused.
 - An appeal has the same luck under every policy, given the seed and its number.

@@ -94,8 +94,8 @@ and pause goes through, is proved to have no circle after any change, and not on
   each chance comes up as often as it says, that an appeal's chances are independent, and that
   appeals and neighboring seeds don't share their luck.
 - **By examples and invented scenarios:** that an appeal has the same luck under every policy, that
-  every appeal ends if a judge keeps sitting, the backlog's median, mean and oldest age, and which
-  field a refusal names.
+  every appeal ends if the tribunal's only judge keeps sitting, the backlog's median, mean and
+  oldest age, and which field a refusal names.
 - **In Go:** that the scenario, with its seed and chances, reaches the library and the report comes
   back, and that each cell of `compare` is what twenty direct runs give. The table above is checked
   against the command.
