@@ -25,7 +25,8 @@ test case and pause  469              380            (319-430)    137         10
 ```
 The middle row has test cases but pauses nobody, so the last two rows show what the pause itself
 does. In this invented tribunal, it saves a quarter of the sittings and lowers the average backlog,
-but the oldest appeal is a year older. Edit the scenario's JSON to try other figures.
+but the final backlog is a little larger, and the oldest appeal is a year older. Edit the scenario's
+JSON to try other figures.
 
 ## Call it from Go
 The package is hosts/go/appeals, where scenario.go and report.go describe each field.
@@ -98,4 +99,5 @@ and pause goes through, is proved to have no circle after any change, and not on
   oldest age, and which field a refusal names.
 - **In Go:** that the scenario, with its seed and chances, reaches the library and the report comes
   back, and that each cell of `compare` is what twenty direct runs give. The table above is checked
-  against the command.
+  against the command. Also that a scenario's file is read in full or refused, and that a save which
+  fails, or would put a report over a scenario, leaves the old file as it was.
