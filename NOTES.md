@@ -1,13 +1,6 @@
 # Notes
 
 ## Open questions
-- **May a paused appeal replace a test case that settles?** Read strictly, it can't resume, since
-  its question is neither decided nor released, and then nobody could replace the test case. So
-  being chosen releases that one appeal from that one question. Any other question still holds it.
-- **What releases a question?** The spec doesn't say. Here it's a time limit on the pause, which the
-  scenario may give for each question. The test case goes on after the release.
-- **When does an appeal leave the backlog?** Here it's when it settles or its decision is final, so
-  the backlog includes appeals that are in their time to appeal or under further appeal.
 - **Should a test case be replaced when its judge's calendar ends partway through it?** Here it
   isn't, since the spec only replaces those that settle. Its group stays paused, however many other
   judges are free, and that counts against pausing. The alternative is to pick a new test case.
@@ -40,11 +33,15 @@
   their judge with no date. If one is a test case, only `longest_pause` frees its group. To retire a
   judge, set `last_start` well before the calendar's end.
 - A calendar day or an appeal's question that's listed twice counts once.
+- An appeal is in the backlog until it settles or its decision is final, so the backlog includes
+  those that are in their time to appeal or under further appeal.
 
 **Test cases**
 - Only unheard appeals count toward a group, are picked as test cases, or are paused.
 - The test case is the oldest that no other question holds. If they're all held, it's the oldest,
   which stays paused behind its other questions.
+- A paused appeal that's chosen as a test case is released from that one question, and no other.
+- A question is released when its pause reaches `longest_pause`. Its test case goes on.
 - An appeal that's already a test case is never paused behind a further question. It may lead
   several, and only decides those that it leads.
 - An appeal that's filed during a pause is paused at once. One that resumes gets fresh notice, and
