@@ -35,6 +35,15 @@ test "a number that's too small is named" {
   expect blamed((edit s) => s.appeals[1].writing_days = 0) == "appeals[1].writing_days"
 }
 
+test "a last day that's negative or after day 36500 is refused" {
+  expect run(small([], last_day: each(36_501, i32.max_value()))) fails Problem {
+    field: "last_day",
+    must_be: "at most 36500",
+  }
+
+  expect run(small([], last_day: -1)) fails Problem { field: "last_day", must_be: "at least 0" }
+}
+
 test "a chance that isn't from 0 to 1 is named" {
   bad = each(-0.01, 1.01, F64.nan())
   expect blamed((edit s) => s.appeals[0].settlement_chance = bad) == "appeals[0].settlement_chance"
