@@ -12,6 +12,11 @@ export fn run(scenario: Scenario) -> Report fails Problem {
   claim succeeds == scenario.is_valid()
   claim if succeeds { rules.are_kept(result, scenario) }
 
+  // Each day takes time and memory, so no run covers more than a century.
+  claim if succeeds {
+    result.backlog_by_day.size == scenario.last_day + 1 <= 36_501
+  }
+
   scenario.validate()
   tribunal.simulate_days(scenario, luck.draw(scenario))
 }

@@ -130,6 +130,7 @@ fn pop_due(edit reminders: Heap<Reminder>, today: Int) -> Size? {
 pub fn simulate_days(scenario: Scenario, take lucks: List<Luck>) -> Report {
   proved require scenario.is_valid()
   claim rules.are_kept(result, scenario)
+  claim result.backlog_by_day.size == scenario.last_day + 1
 
   var tribunal = Tribunal {
     scenario,
