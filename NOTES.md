@@ -4,10 +4,6 @@
 - **Should a test case be replaced when its judge's calendar ends partway through it?** Here it
   isn't, since the spec only replaces those that settle. Its group stays paused, however many other
   judges are free, and that counts against pausing. The alternative is to pick a new test case.
-- **Should `last_day` have an upper limit?** The spec gives none, so any is accepted. But a run
-  takes about 24 bytes for each day, so a caller who passes the largest number to mean "until every
-  appeal ends" needs some 50 GB, and may be killed with no error. The alternative is to refuse runs
-  longer than, say, a thousand years.
 
 ## Rules that must always hold
 1. A paused appeal resumes only when all the questions holding it are decided or released.

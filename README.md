@@ -51,8 +51,9 @@ for _, w := range report.Waiting {
 appeal 0, 130 days old: written decision []
 appeal 1, 130 days old: test cases [{Question:0 Lead:0}]
 ```
-The same scenario always gives the same report, so to see an earlier day, lower `LastDay`. A run of
-110,000 appeals and 250 judges over six years takes about 0.2 s.
+The same scenario always gives the same report, so to see an earlier day, lower `LastDay`. It can be
+from 0 to 36500, which is about a century, and any other is refused before anything is simulated. A
+run of 110,000 appeals and 250 judges over six years takes about 0.2 s.
 
 ## What's proved
 `run` refuses a scenario only if a figure is out of range, an appeal raises an unknown question, or
@@ -75,8 +76,9 @@ hold of the report that it returns. They're stated in src/rules.stet, and number
 7. Once an appeal has settled or its decision is final, it's never paused, resumed, picked as a test
    case or given a decision. It gets no sitting on that day or any later one.
 
-The events are also proved to be in order of day. The docket (src/docket.stet), which every sitting
-and pause goes through, is proved to have no circle after any change, and not only on the last day.
+The events are also proved to be in order of day, and the report to have one backlog for each day,
+so at most 36,501. The docket (src/docket.stet), which every sitting and pause goes through, is
+proved to have no circle after any change, and not only on the last day.
 
 ## Where the proofs stop
 - They rule out what mustn't happen, and say little about what must. A tribunal that never paused or

@@ -6,6 +6,9 @@
 pub type Day = i32
 pub type Days = i32
 
+// A run takes time and memory for each of its days, even if it has no appeals.
+const max_last_day = 36_500
+
 // How the registry handles the appeals that share a question: each by itself, or with one of them
 // heard early as a test case whose decision answers the question for the rest. The rest either keep
 // their places in the list meanwhile, or are paused.
@@ -62,7 +65,7 @@ pub data Procedure {
 pub data Scenario {
   // The same scenario with the same seed gives the same report.
   seed: u64,
-  // The simulation runs from day 0 to the end of this day.
+  // The simulation runs from day 0 to the end of this day, which is at most 36500.
   last_day: Days,
   procedure: Procedure,
   judges: List<Judge>,
@@ -80,7 +83,7 @@ Problem is Shown {
 
 // The scenarios that have to be run. All others are refused.
 pub spec fn Scenario.is_valid(self) -> Bool {
-  @last_day >= 0
+  0 <= @last_day <= max_last_day
     and @procedure.notice_days >= 0
     and @procedure.adjournment_days >= 1
     and @procedure.days_to_appeal >= 0
@@ -116,6 +119,7 @@ pub fn Scenario.validate(self) fails Problem {
   claim succeeds == @is_valid()
 
   check_at_least(0, @last_day, "last_day")
+  check_at_most(max_last_day, @last_day, "last_day")
   check_at_least(0, @procedure.notice_days, "procedure.notice_days")
   check_at_least(1, @procedure.adjournment_days, "procedure.adjournment_days")
   check_at_least(0, @procedure.days_to_appeal, "procedure.days_to_appeal")
@@ -156,6 +160,10 @@ fn Scenario.validate_appeal(self, number: Size) fails Problem {
 
 fn check_at_least(least: Int, value: Int, field: Str) fails Problem {
   if value < least { fail Problem { field, must_be: "at least {least}" } }
+}
+
+fn check_at_most(most: Int, value: Int, field: Str) fails Problem {
+  if value > most { fail Problem { field, must_be: "at most {most}" } }
 }
 
 fn check_chance(chance: F64, field: Str) fails Problem {

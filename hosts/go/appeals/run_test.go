@@ -136,6 +136,19 @@ func TestRefusals(t *testing.T) {
 	}
 }
 
+func TestLimitsOfLastDay(t *testing.T) {
+	expectEqual(t, len(mustRun(t, sample(36500)).BacklogByDay), 36501)
+	for day, want := range map[int32]string{
+		-1:            "last_day must be at least 0",
+		36501:         "last_day must be at most 36500",
+		math.MaxInt32: "last_day must be at most 36500",
+	} {
+		if _, err := Run(sample(day)); err == nil || err.Error() != want {
+			t.Errorf("day %d gave %v, want %q", day, err, want)
+		}
+	}
+}
+
 func TestRunsAtTheSameTime(t *testing.T) {
 	scenario := sample(60)
 	want := mustRun(t, scenario)

@@ -5,7 +5,7 @@ package appeals
 // A Scenario is everything that a run depends on. Days are calendar days, counted from day 0.
 type Scenario struct {
 	Seed      uint64
-	LastDay   int32 // The run covers day 0 to the end of this day.
+	LastDay   int32 // The run covers day 0 to the end of this day. From 0 to 36500.
 	Procedure Procedure
 	Judges    []Judge
 	Questions []Question
