@@ -48,3 +48,10 @@ pub fn days_of(report: Report, kind: EventKind) -> List<(Int, Int)> {
 pub fn diary(report: Report) -> List<(Int, Int, Int)> {
   report.sittings.map(sitting => (sitting.day, Int(sitting.judge), Int(sitting.appeal)))
 }
+
+// Returns each hold as (appeal, question, lead).
+pub fn holds(report: Report) -> List<(Int, Int, Int)> {
+  report.waiting.flat_map(entry => {
+    entry.holds.map(hold => (Int(entry.appeal), Int(hold.question), Int(hold.lead)))
+  })
+}

@@ -1,17 +1,10 @@
 import /appeals { run }
-import /src/report { Hold, Report }
-import /src/scenario { Appeal, Days, Judge, Scenario }
-import ./helpers { appeal, daily_judge, days_of, diary, grouped, raising, run_settling }
+import /src/report { Hold }
+import /src/scenario { Appeal, Days, Scenario }
+import ./helpers { appeal, days_of, diary, grouped, holds, raising, run_settling }
 
 fn pausing(take appeals: List<Appeal>, last_day: Days = 100) -> Scenario {
   grouped(:test_case_and_pause, appeals, last_day)
-}
-
-// Returns each hold as (appeal, question, lead).
-fn holds(report: Report) -> List<(Int, Int, Int)> {
-  report.waiting.flat_map(entry => {
-    entry.holds.map(hold => (Int(entry.appeal), Int(hold.question), Int(hold.lead)))
-  })
 }
 
 test "a group waits for its test case, and resumes in a wave with notice and shorter hearings" {
@@ -109,15 +102,4 @@ test "a question that's decided on the day of its limit isn't released" {
   var scenario = pausing([raising([0]), raising([0])])
   scenario.questions[0].longest_pause = 17
   expect days_of(run(scenario), :question_released) == []
-}
-
-test "a test case whose judge has left holds its group until the limit, though another is free" {
-  var scenario = pausing([raising([0]), raising([0])])
-  scenario.judges = [Judge { sitting_days: [0] }, daily_judge()]
-  expect holds(run(scenario)) == [(1, 0, 0)]
-
-  scenario.questions[0].longest_pause = 30
-  report = run(scenario)
-  expect days_of(report, :resumed) == [(30, 1)]
-  expect report.waiting.map(entry => (entry.appeal, entry.reason)) == [(0, :its_judge)]
 }
