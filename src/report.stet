@@ -87,6 +87,28 @@ pub spec fn sits_on(judges: [Judge], judge: Int, day: Int) -> Bool {
   0 <= judge < judges.size and any listed in judges[judge].sitting_days { listed == day }
 }
 
+// Whether a judge's calendar has no sitting day on or after this one.
+pub spec fn has_left(judges: [Judge], judge: Size, day: Int) -> Bool {
+  judge < judges.size and every listed in judges[judge].sitting_days { listed < day }
+}
+
+// Whether the waiting list shows that an appeal's hearing has begun, and hasn't ended.
+pub spec fn is_part_heard(waiting: [Waiting], appeal: Size) -> Bool {
+  any entry in waiting {
+    entry.appeal == appeal and entry.reason is :adjournment | :its_judge
+  }
+}
+
+// Who sat on what, and when each judge could have.
+pub spec data Diary { judges: List<Judge>, sittings: List<Sitting> }
+
+// Whether an appeal's hearing began before a judge who has left by this day.
+pub spec fn Diary.has_lost_judge(self, appeal: Size, day: Int) -> Bool {
+  any sitting in @sittings {
+    sitting.appeal == appeal and has_left(@judges, sitting.judge, day)
+  }
+}
+
 pub spec fn keeps_each_judge(sittings: [Sitting]) -> Bool {
   every a in sittings {
     every b in sittings {

@@ -1,7 +1,7 @@
 // The rules of NOTES.md, as they show in a report.
 
 import ./history
-import ./report { Report }
+import ./report { Diary, Report }
 import ./scenario { Scenario }
 
 pub spec fn are_kept(outcome: Report, scenario: Scenario) -> Bool {
@@ -12,6 +12,11 @@ pub spec fn are_kept(outcome: Report, scenario: Scenario) -> Bool {
     and waits_for_final_decisions(outcome, scenario)
     and accounts_for_each_appeal(outcome, scenario)
     and keeps_closed(outcome)
+    and waits_on_no_stranded_lead(outcome, scenario)
+}
+
+spec fn diary(outcome: Report, scenario: Scenario) -> Diary {
+  Diary { judges: scenario.judges, sittings: outcome.sittings }
 }
 
 // Rule 1. A paused appeal neither resumes nor is heard until each of its holds has ended, and a
@@ -54,4 +59,14 @@ spec fn accounts_for_each_appeal(outcome: Report, scenario: Scenario) -> Bool {
 spec fn keeps_closed(outcome: Report) -> Bool {
   history.leaves_closed_alone(outcome.events)
     and history.hears_only_while_open(outcome.events, outcome.sittings)
+}
+
+// Rule 8, on the last day. `review_questions` claims it of the docket on every day.
+spec fn waits_on_no_stranded_lead(outcome: Report, scenario: Scenario) -> Bool {
+  every entry in outcome.waiting {
+    every hold in entry.holds {
+      not (report.is_part_heard(outcome.waiting, hold.lead)
+        and diary(outcome, scenario).has_lost_judge(hold.lead, scenario.last_day))
+    }
+  }
 }

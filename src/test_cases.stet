@@ -7,6 +7,7 @@ fn Tribunal.review_questions(edit self) {
   proved require not @docket.has_lead_at(:decided)
   proved require @reviewed == 0
   claim not @docket.has_lead_at(:decided) and not @docket.has_lead_at(:settled)
+  claim every question in 0..@docket.groups.size { not @has_stranded_lead(question, @today) }
   claim every question in 0..@docket.groups.size { not @is_overdue(question, @today) }
 
   for question in 0..@docket.groups.size {

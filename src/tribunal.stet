@@ -116,6 +116,15 @@ spec fn Tribunal.is_overdue(self, question: Size, day: Int) -> Bool {
     and day >= @tested_since[question] + limit
 }
 
+// Whether a question is waiting for a test case that's part heard by a judge who has left by this
+// day.
+spec fn Tribunal.has_stranded_lead(self, question: Size, day: Int) -> Bool {
+  @docket.waits_at(question, :part_heard)
+    and @docket.pending_lead(question) is some(lead)
+    and @docket.cases[lead].judge is some(judge)
+    and report.has_left(@scenario.judges, judge, day)
+}
+
 type Reminder { day: Int, appeal: Size }
 
 fn is_sooner(a: Reminder, b: Reminder) -> Bool { (a.day, a.appeal) < (b.day, b.appeal) }

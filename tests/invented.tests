@@ -1,4 +1,5 @@
-// Invents small, crowded scenarios, in which questions overlap and test cases often settle.
+// Invents small, crowded scenarios, in which questions overlap and test cases often settle or
+// lose their judges.
 
 import random
 import /src/scenario { Appeal, Judge, Policy, Procedure, Question, Scenario }
@@ -31,8 +32,9 @@ fn invent_question(edit rng: random.Rng) -> Question {
 }
 
 fn invent_judge(edit rng: random.Rng) -> Judge {
+  end = if rng.chance(0.4) { rng.between(0, 50) } else { 125 }
   Judge {
-    sitting_days: List.filled_by(rng.between(0, 150), _ => days(edit rng, -2, 125)),
+    sitting_days: List.filled_by(rng.between(0, end + 25), _ => days(edit rng, -2, end)),
     last_start: if rng.chance(0.2) { days(edit rng, -1, 80) } else { none },
   }
 }

@@ -117,6 +117,12 @@ fn Model.make_final(edit self, n: Int) {
   }
 }
 
+fn Model.is_stranded(self, n: Int) -> Bool {
+  judge = @files[n].judge else return false
+  @files[n].written_on is none
+    and not @scenario.judges[judge].sitting_days.any(day => day >= @today)
+}
+
 fn Model.review(edit self, question: Size) {
   if @issues[question].is_decided { return }
   rules = @scenario.questions[question]
@@ -124,7 +130,9 @@ fn Model.review(edit self, question: Size) {
   is_new = @issues[question].lead is none
     and rules.policy != :no_test_case
     and unheard.size >= rules.group_size
-  if is_new or (@issues[question].lead is some(lead) and @files[lead].closed_on is not none) {
+  is_lost = @issues[question].lead is some(lead)
+    and (@files[lead].closed_on is not none or @is_stranded(lead))
+  if is_new or is_lost {
     free = unheard.filter(n => @files[n].holds.all(other => other == question))
     chosen = (free + unheard).get(0) else {
       @issues[question] = Issue {}

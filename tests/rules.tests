@@ -95,6 +95,53 @@ test "the rules hold" (seed: u64) {
   check_none_lost(scenario, report)
 }
 
+// The appeals that are stranded at the end of a run.
+fn stranded(scenario: Scenario, report: Report) -> List<Size> {
+  part_heard = report.waiting.filter(entry => entry.reason is :adjournment | :its_judge)
+  part_heard
+    .filter(entry => {
+      judge = entry.judge else panic("no judge")
+      scenario.judges[judge].sitting_days.all(day => day < scenario.last_day)
+    })
+    .map(entry => entry.appeal)
+}
+
+// The test cases that another took over from on a run's last day, and that hadn't settled.
+fn replaced_unsettled(scenario: Scenario, report: Report) -> List<Size> {
+  var latest = Map<Size?, Size>(), replaced = List<Size>()
+  for event in report.events {
+    if event.kind != :chosen_as_lead { continue }
+    if event.day == scenario.last_day and latest.get(event.question) is some(lead) {
+      if day_of(report, :settled, lead) is none { replaced.push(lead) }
+    }
+
+    latest[event.question] = event.appeal
+  }
+
+  replaced
+}
+
+test "on each day, nobody is held by a stranded test case, and no other open one is replaced" (
+  seed: u64,
+) {
+  whole = invent(seed)
+  for last_day in 0..=whole.last_day {
+    scenario = Scenario { ..whole, last_day }
+    report = run(scenario)
+    without_judge = stranded(scenario, report)
+    expect not report.waiting.any(entry => entry.holds.any(hold => without_judge.has(hold.lead)))
+    expect replaced_unsettled(scenario, report).all(lead => without_judge.has(lead))
+  }
+}
+
+test "while one judge keeps sitting, every appeal ends unless its own judge has left" (seed: u64) {
+  var scenario = invent(seed)
+  scenario.last_day = 3000
+  scenario.judges.push(Judge { sitting_days: List.filled_by(3001, day => i32(day)) })
+  report = run(scenario)
+  expect report.waiting.map(entry => entry.appeal) == stranded(scenario, report)
+}
+
 test "with a judge who keeps sitting, every appeal ends" (seed: u64) {
   var scenario = invent(seed)
   scenario.last_day = 3000
@@ -123,5 +170,14 @@ test "invented scenarios reach every event and reason, and test cases that are t
   expect reports.any(report => {
     leads = report.waiting.flat_map(entry => entry.holds.map(hold => hold.lead))
     report.waiting.any(entry => entry.reason == :test_cases and leads.has(entry.appeal))
+  })
+}
+
+test "invented scenarios often strand a test case" {
+  seeds = List.filled_by(200, seed => u64(seed))
+  expect 10 <= seeds.count(seed => {
+    scenario = invent(seed)
+    report = run(scenario)
+    stranded(scenario, report).any(appeal => day_of(report, :chosen_as_lead, appeal) is not none)
   })
 }
