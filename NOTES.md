@@ -1,18 +1,19 @@
 # Notes
 
-## Open questions
-- **Should a test case be replaced when its judge's calendar ends partway through it?** Here it
-  isn't, since the spec only replaces those that settle. Its group stays paused, however many other
-  judges are free, and that counts against pausing. The alternative is to pick a new test case.
-
 ## Rules that must always hold
 1. A paused appeal resumes only when all the questions holding it are decided or released.
 2. Cases never wait on one another in a circle.
 3. A partly heard case stays with its judge.
 4. No judge is booked twice on a day, or on a day that isn't in their calendar.
-5. A question isn't decided until its test case's decision is written and can't be appealed further.
+5. A test case is replaced only if it has settled or is stranded. A question isn't decided until its
+   test case's decision is written and can't be appealed further.
 6. No appeal is lost: each one that's filed is either closed or reported as waiting, with the reason.
 7. An appeal that has settled or been finally decided stays closed, and takes no more sitting days.
+8. On no day are appeals still paused behind a stranded test case once that day's test cases have
+   been picked.
+
+An appeal is *stranded* when it's part heard and its judge's calendar has no sitting day today or
+later. The whole calendar counts, including days after the run's last day.
 
 ## Other rules
 **Days and hearings**
@@ -25,9 +26,9 @@
 - A hearing takes the appeal's own days, plus the argument days of each of its questions that's
   undecided when it begins. Writing a decision takes no sitting days.
 - An adjournment uses up the sitting. It ties the appeal to that judge, even on its first day.
-- If a judge's calendar ends, their part-heard appeals stay open, and are reported as waiting for
-  their judge with no date. If one is a test case, only `longest_pause` frees its group. To retire a
-  judge, set `last_start` well before the calendar's end.
+- A stranded appeal stays open and with its judge, is never paused, and may still settle. It's
+  reported as waiting for its judge with no date, once any adjournment has run. To retire a judge
+  without stranding appeals, set `last_start` well before the calendar's end.
 - A calendar day or an appeal's question that's listed twice counts once.
 - An appeal is in the backlog until it settles or its decision is final, so the backlog includes
   those that are in their time to appeal or under further appeal.
@@ -42,8 +43,11 @@
   several, and only decides those that it leads.
 - An appeal that's filed during a pause is paused at once. One that resumes gets fresh notice, and
   keeps its age and its priority.
-- A test case that settles is replaced that day, however small the group. If nobody is left, the
-  question waits for a new group, which may be paused afresh.
+- A test case that settles or is stranded is replaced that day, for each question that it leads,
+  however small the group, and whether or not that's paused. It then leads nothing. If nobody is
+  left, the question waits for a new group, which may be paused afresh.
+- A test case is first stranded on the day after its judge's last sitting day, even if it's
+  adjourned. One whose hearing has ended isn't stranded, and its decision is written as usual.
 - Replacing a test case doesn't restart `longest_pause`, or pause a released group again.
 - A further appeal delays a ruling. It never sends a case back, and can't be settled.
 

@@ -2,9 +2,10 @@
 
 A library that simulates a tax tribunal, to show whether pausing similar appeals behind one test
 case shortens its backlog. A Go program gives it appeals, their legal questions, judges' calendars
-and chances. It fills hearing days, picks test cases, replaces those that settle, and allows time
-for written decisions and further appeals. It returns the backlog's age, what each open appeal is
-waiting for, and the history of the run. NOTES.md has the tribunal's detailed rules.
+and chances. It fills hearing days, picks test cases, replaces those that settle or are stranded by
+the end of their judge's calendar, and allows time for written decisions and further appeals. It
+returns the backlog's age, what each open appeal is waiting for, and the history of the run.
+NOTES.md has the tribunal's detailed rules.
 
 ## Try it
 You need Stet, Go 1.23 or later and a C compiler.

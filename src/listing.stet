@@ -20,6 +20,11 @@ fn Bench.next_sitting(self, day: Int) -> Int? {
   Int(try @sitting_days.get(@sitting_days.partition_point(each_day => each_day < day)))
 }
 
+fn Bench.has_left_by(self, day: Int) -> Bool {
+  last = @sitting_days.last() else return true
+  last < day
+}
+
 fn Bench.starts_appeals_on(self, day: Int) -> Bool {
   last = @last_start else return true
   day <= last

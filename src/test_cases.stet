@@ -1,5 +1,5 @@
-// Picks test cases, pauses appeals behind them, replaces those that settle, and applies their
-// rulings.
+// Picks test cases, pauses appeals behind them, replaces those that settle or are stranded, and
+// applies their rulings.
 
 part of tribunal
 
@@ -31,7 +31,14 @@ fn Tribunal.review_questions(edit self) {
 }
 
 fn Tribunal.has_lost_lead(self, question: Size) -> Bool {
-  @docket.pending_lead(question) is some(lead) and @docket.cases[lead].stage == :settled
+  @docket.pending_lead(question) is some(lead)
+    and (@docket.cases[lead].stage == :settled or @is_stranded(lead))
+}
+
+// Whether an appeal's hearing has begun, and can never end.
+fn Tribunal.is_stranded(self, appeal: Size) -> Bool {
+  case = @docket.cases[appeal]
+  case.stage == :part_heard and case.judge is some(judge) and @benches[judge].has_left_by(@today)
 }
 
 fn Tribunal.has_new_group(self, question: Size) -> Bool {
