@@ -68,22 +68,26 @@ hold of the report that it returns. They're stated in src/rules.stet, and number
    test case, which hasn't closed.
 3. All of an appeal's sittings are before one judge.
 4. No judge is booked twice on a day, or on a day that isn't in their calendar.
-5. A test case is only replaced if it has settled, and a question is only decided once its latest
-   test case's decision is final. No decision is final until it's written, and the time to appeal
-   and the time for any further appeal have run.
+5. A test case is only replaced if it has settled or is stranded: its hearing began before a judge
+   with no sitting day left, and it ends the run settled or still part heard. A question is only
+   decided once its latest test case's decision is final. No decision is final until it's written,
+   and the time to appeal and the time for any further appeal have run.
 6. Each appeal that's filed by the last day is either closed once in the history or listed once as
    waiting, and no other is. The list gives just the holds that haven't ended, and gives "test
    cases" as the reason for just those appeals. The last day's backlog is the length of that list.
 7. Once an appeal has settled or its decision is final, it's never paused, resumed, picked as a test
    case or given a decision. It gets no sitting on that day or any later one.
+8. No waiting appeal is held by a test case that's stranded on the last day.
 
 The events are also proved to be in order of day, and the report to have one backlog for each day,
 so at most 36,501. The docket (src/docket.stet), which every sitting and pause goes through, is
-proved to have no circle after any change, and not only on the last day.
+proved to have no circle after any change, and not only on the last day. It's also proved that on
+every day, once test cases have been picked, none of the docket's questions waits for a stranded
+one, under either policy.
 
 ## Where the proofs stop
 - They rule out what mustn't happen, and say little about what must. A tribunal that never paused or
-  heard anything would keep all seven rules.
+  heard anything would keep all eight rules.
 - They end at the report that `run` returns, and don't cover the Go code that copies it.
 - They cover the calls that return. Indexes and arithmetic are checked at run time, as are two
   lookups in src/waiting.stet, and `Run` returns an error if such a check fails.
@@ -98,8 +102,8 @@ proved to have no circle after any change, and not only on the last day.
   each chance comes up as often as it says, that an appeal's chances are independent, and that
   appeals and neighboring seeds don't share their luck.
 - **By examples and invented scenarios:** that an appeal has the same luck under every policy, that
-  every appeal ends if the tribunal's only judge keeps sitting, the backlog's median, mean and
-  oldest age, and which field a refusal names.
+  every appeal that isn't stranded ends if some judge keeps sitting, the backlog's median, mean and
+  oldest age, and what a refusal says.
 - **In Go:** that the scenario, with its seed and chances, reaches the library and the report comes
   back, and that each cell of `compare` is what twenty direct runs give. The table above is checked
   against the command. Also that a scenario's file is read in full or refused, and that a save which

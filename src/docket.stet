@@ -67,6 +67,11 @@ pub type Docket {
   claim every case in @cases {
     if case.stage == :unheard { case.judge is none }
   }
+  claim every appeal, case in @cases {
+    if case.stage == :part_heard {
+      any sitting in @sittings { sitting.appeal == appeal }
+    }
+  }
   // A question is only decided by a decision that's final.
   claim every group in @groups {
     if group.standing is :decided(lead) { lead < @cases.size and @cases[lead].stage == :decided }

@@ -1,26 +1,45 @@
 // The events of a run. Whoever records one has to prove that the rules allow it.
 
 import ./docket { Sitting }
-import ./report { Event, EventKind, Waiting }
-import ./scenario { Procedure, Question, Scenario }
+import ./report { Diary, Event, EventKind, Waiting }
+import ./scenario { Judge, Procedure, Question, Scenario }
 
-part history_rules, history_terms
+part history_rules, history_terms, lemmas/diaries
 
 pub type History {
   pub readonly events: List<Event> = [],
   // The scenario's time limits.
   pub readonly questions: ProofOnly<List<Question>>,
   pub readonly procedure: ProofOnly<Procedure>,
+  // The calendars and the sittings so far, which show when an appeal loses its judge.
+  pub readonly diary: ProofOnly<Diary>,
 }
   claim is_in_order(@events)
   claim resumes_only_when_free(@events)
   claim leaves_closed_alone(@events)
-  claim respects_leads(@events)
+  claim respects_leads(@events, @diary)
   claim allows_time_to_appeal(@events, @procedure)
-  claim releases_only_at_limit(@events, @questions)
+  claim releases_only_at_limit(@events, @diary, @questions)
 
-pub fn History.new(questions: [Question], procedure: Procedure) -> History {
-  History { questions: proof_only(questions), procedure: proof_only(procedure) }
+pub fn History.new(questions: [Question], procedure: Procedure, judges: [Judge]) -> History {
+  History {
+    questions: proof_only(questions),
+    procedure: proof_only(procedure),
+    diary: proof_only(Diary { judges, sittings: [] }),
+  }
+}
+
+// Only proofs read the diary, so this does nothing at run time.
+pub fn History.note_sitting(edit self, sitting: Sitting) {
+  proved require may_follow(@events, @diary, sitting)
+  claim @diary.judges == old @diary.judges and @diary.sittings == old @diary.sittings + [sitting]
+  claim every question: Size {
+    tested_since(@events, @diary, question) == tested_since(@events, old @diary, question)
+  }
+
+  proof groups_start_alike(@events, @diary, sitting)
+  proof releases_stay_on_time(@events, @diary, sitting, @questions)
+  @diary = proof_only(@diary.after(sitting))
 }
 
 pub fn History.record(edit self, day: Int, kind: EventKind, appeal: Size, question: Size? = none) {
@@ -29,8 +48,8 @@ pub fn History.record(edit self, day: Int, kind: EventKind, appeal: Size, questi
   proved require every earlier in @events { earlier.day <= day }
   proved require if kind == :resumed { is_free(@events, appeal) }
   proved require is_still_open(@events, event)
-  proved require respects_lead(@events, event)
-  proved require is_on_time(@events, event, @questions)
+  proved require respects_lead(@events, event, @diary)
+  proved require is_on_time(@events, event, @diary, @questions)
   proved require is_not_hasty(@events, event, @procedure)
   claim @events == old @events + [event]
 
@@ -65,11 +84,16 @@ pub fn History.record(edit self, day: Int, kind: EventKind, appeal: Size, questi
   }
 
   claim every other: Size {
-    tested_since(@events, other)
-      == if starts_group(old @events, event, other) {
+    was_replaced(@events, other)
+      == (was_replaced(old @events, other) or replaces(old @events, event, other))
+  }
+
+  claim every other: Size {
+    tested_since(@events, @diary, other)
+      == if starts_group(old @events, event, @diary, other) {
         day
       } else {
-        tested_since(old @events, other)
+        tested_since(old @events, @diary, other)
       }
   }
 
@@ -105,9 +129,12 @@ pub fn History.record_pauses(edit self, day: Int, appeals: [Size], questions: [S
 
   claim every appeal: Size { ending(@events, appeal) == ending(old @events, appeal) }
   claim every question: Size { lead_of(@events, question) == lead_of(old @events, question) }
+  claim every appeal: Size {
+    was_replaced(@events, appeal) == was_replaced(old @events, appeal)
+  }
 
   claim every question: Size {
-    tested_since(@events, question) == tested_since(old @events, question)
+    tested_since(@events, @diary, question) == tested_since(old @events, @diary, question)
   }
 
   claim every appeal: Size {

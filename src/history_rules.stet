@@ -45,20 +45,26 @@ pub spec fn shows_each_hold(events: [Event], waiting: [Waiting]) -> Bool {
   }
 }
 
-pub spec fn releases_only_at_limit(events: [Event], questions: [Question]) -> Bool {
-  every at, event in events { is_on_time(events[..at], event, questions) }
+pub spec fn releases_only_at_limit(events: [Event], diary: Diary, questions: [Question]) -> Bool {
+  every at, event in events { is_on_time(events[..at], event, diary, questions) }
 }
 
-spec fn is_on_time(before: [Event], event: Event, questions: [Question]) -> Bool {
+spec fn is_on_time(before: [Event], event: Event, diary: Diary, questions: [Question]) -> Bool {
   if event.kind == :question_released {
-    event.question is some(question) and release_day(before, questions, question) == event.day
+    event.question is some(question)
+      and release_day(before, diary, questions, question) == event.day
   }
 }
 
-pub spec fn has_no_overdue_hold(events: [Event], waiting: [Waiting], scenario: Scenario) -> Bool {
+pub spec fn has_no_overdue_hold(
+  events: [Event],
+  diary: Diary,
+  waiting: [Waiting],
+  scenario: Scenario,
+) -> Bool {
   every entry in waiting {
     every hold in entry.holds {
-      if release_day(events, scenario.questions, hold.question) is some(day) {
+      if release_day(events, diary, scenario.questions, hold.question) is some(day) {
         scenario.last_day < day
       }
     }
@@ -74,19 +80,33 @@ pub spec fn waits_on_open_leads(events: [Event], waiting: [Waiting]) -> Bool {
   }
 }
 
-pub spec fn respects_leads(events: [Event]) -> Bool {
-  every at, event in events { respects_lead(events[..at], event) }
+pub spec fn respects_leads(events: [Event], diary: Diary) -> Bool {
+  every at, event in events { respects_lead(events[..at], event, diary) }
 }
 
-// A test case is only replaced once it has settled, and only its final decision decides a question.
-spec fn respects_lead(before: [Event], event: Event) -> Bool {
+// A test case is only replaced once it has settled or lost its judge, and only its final decision
+// decides a question.
+spec fn respects_lead(before: [Event], event: Event, diary: Diary) -> Bool {
   match event.kind {
     :chosen_as_lead => event.question is some(question)
-      and if lead_of(before, question) is some(lead) { ending(before, lead)?.kind == :settled }
+      and if lead_of(before, question) is some(lead) {
+        ending(before, lead)?.kind == :settled or diary.has_lost_judge(lead, event.day)
+      }
     :question_decided => event.question is some(question)
       and lead_of(before, question) == event.appeal
       and ending(before, event.appeal)?.kind == :decision_final
     else => true
+  }
+}
+
+// A test case that was replaced never finished its hearing, so one that had lost its judge was
+// stranded. The history doesn't show when a hearing ends, so this goes by what became of the
+// appeal.
+pub spec fn replaces_no_heard_lead(events: [Event], waiting: [Waiting]) -> Bool {
+  every appeal: Size {
+    if was_replaced(events, appeal) {
+      ending(events, appeal)?.kind == :settled or report.is_part_heard(waiting, appeal)
+    }
   }
 }
 

@@ -1,4 +1,4 @@
-// What a caller can work out from the events alone.
+// What a caller can work out from the events, the sittings and the calendars alone.
 
 part of history
 
@@ -54,26 +54,51 @@ spec fn chooses(event: Event, question: Size) -> Bool {
   event.kind == :chosen_as_lead and event.question == question
 }
 
-pub spec fn lost_lead_on(events: [Event], question: Size, day: Int) -> Bool {
-  lead_of(events, question) is some(lead) and ending(events, lead)?.day == day
+// Whether another test case has been chosen for a question whose latest was this appeal.
+pub spec fn was_replaced(events: [Event], appeal: Size) -> Bool {
+  last = events.last() else return false
+  before = events[..events.size - 1]
+  replaces(before, last, appeal) or was_replaced(before, appeal)
+}
+
+spec fn replaces(before: [Event], event: Event, appeal: Size) -> Bool {
+  event.kind == :chosen_as_lead
+    and event.question is some(question)
+    and lead_of(before, question) == appeal
+}
+
+// Whether a question's latest test case had neither closed nor lost its judge by this day.
+pub spec fn had_lead_on(events: [Event], diary: Diary, question: Size, day: Int) -> Bool {
+  lead_of(events, question) is some(lead)
+    and not diary.has_lost_judge(lead, day)
+    and if ending(events, lead) is some(end) { day < end.day }
 }
 
 // The day on which a question's latest group got its first test case, and so any pause began. One
-// that's chosen on the day that the last one settled is a replacement, and doesn't count.
-pub spec fn tested_since(events: [Event], question: Size) -> Int? {
+// that's chosen on the day that the last one was lost is a replacement, and doesn't count.
+pub spec fn tested_since(events: [Event], diary: Diary, question: Size) -> Int? {
   last = events.last() else return none
   before = events[..events.size - 1]
-  if starts_group(before, last, question) { last.day } else { tested_since(before, question) }
+  if starts_group(before, last, diary, question) {
+    last.day
+  } else {
+    tested_since(before, diary, question)
+  }
 }
 
-spec fn starts_group(before: [Event], event: Event, question: Size) -> Bool {
-  chooses(event, question) and not lost_lead_on(before, question, event.day)
+spec fn starts_group(before: [Event], event: Event, diary: Diary, question: Size) -> Bool {
+  chooses(event, question) and not had_lead_on(before, diary, question, event.day - 1)
 }
 
 // The day on which a question's pause reaches its limit, if it has one.
-pub spec fn release_day(events: [Event], questions: [Question], question: Size) -> Int? {
+pub spec fn release_day(
+  events: [Event],
+  diary: Diary,
+  questions: [Question],
+  question: Size,
+) -> Int? {
   limit = try (try questions.get(question)).longest_pause
-  (try tested_since(events, question)) + limit
+  (try tested_since(events, diary, question)) + limit
 }
 
 // The event that began an appeal's time to appeal, or its further appeal if it has got that far.

@@ -57,6 +57,11 @@ fn Tribunal.fill_sittings(edit self) {
   proved require @docket.is_free_from(@today, 0)
   proved require not @docket.has_lead_at(:decided) and not @docket.has_lead_at(:settled)
   claim not @docket.has_lead_at(:decided) and not @docket.has_lead_at(:settled)
+  proved require every question in 0..@docket.groups.size {
+    not @has_stranded_lead(question, @today)
+  }
+
+  claim every question in 0..@docket.groups.size { not @has_stranded_lead(question, @today) }
   claim @docket.groups == old @docket.groups
   claim @docket.is_free_from(@today + 1, 0)
 
@@ -111,7 +116,9 @@ fn Tribunal.sit(edit self, judge: Size, appeal: Size) {
   }
 
   is_adjourned = @lucks[appeal].dice.float() < @scenario.appeals[appeal].adjournment_chance
-  @docket.book(Sitting { day: @today, judge, appeal, is_adjourned })
+  sitting = Sitting { day: @today, judge, appeal, is_adjourned }
+  @docket.book(sitting)
+  @history.note_sitting(sitting)
   if is_adjourned {
     @progress[appeal].due = @today + @scenario.procedure.adjournment_days
     return

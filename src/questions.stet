@@ -72,11 +72,13 @@ pub spec fn Docket.has_lead_at(self, stage: Stage) -> Bool {
   any question in 0..@groups.size { @waits_at(question, stage) }
 }
 
-// Whether no appeal has moved on a stage, and no question has moved on but this one.
+// Whether no appeal has changed its stage or its judge, and no question has moved on but this one.
 pub spec fn changes_one_question(before: Docket, after: Docket, question: Size) -> Bool {
   after.cases.size == before.cases.size
     and after.groups.size == before.groups.size
-    and (every appeal, case in after.cases { case.stage == before.cases[appeal].stage })
+    and (every appeal, case in after.cases {
+      case.stage == before.cases[appeal].stage and case.judge == before.cases[appeal].judge
+    })
     and every other, group in after.groups {
       if other != question { group.standing == before.groups[other].standing }
     }
@@ -157,6 +159,7 @@ pub fn Docket.appoint_lead(edit self, question: Size, pauses: Bool) -> Size? {
   claim if pauses { @holds_its_group(question) }
   claim @cases.size == old @cases.size and every appeal, case in @cases {
     case.stage == (old @cases)[appeal].stage
+      and case.judge == (old @cases)[appeal].judge
       and case.is_test_case == ((old @cases)[appeal].is_test_case or result == appeal)
   }
 

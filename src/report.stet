@@ -102,6 +102,10 @@ pub spec fn is_part_heard(waiting: [Waiting], appeal: Size) -> Bool {
 // Who sat on what, and when each judge could have.
 pub spec data Diary { judges: List<Judge>, sittings: List<Sitting> }
 
+pub spec fn Diary.after(self, sitting: Sitting) -> Diary {
+  Diary { ..self, sittings: @sittings + [sitting] }
+}
+
 // Whether an appeal's hearing began before a judge who has left by this day.
 pub spec fn Diary.has_lost_judge(self, appeal: Size, day: Int) -> Bool {
   any sitting in @sittings {

@@ -25,8 +25,13 @@ spec fn diary(outcome: Report, scenario: Scenario) -> Diary {
 spec fn keeps_pauses(outcome: Report, scenario: Scenario) -> Bool {
   history.resumes_only_when_free(outcome.events)
     and history.hears_only_when_free(outcome.events, outcome.sittings)
-    and history.releases_only_at_limit(outcome.events, scenario.questions)
-    and history.has_no_overdue_hold(outcome.events, outcome.waiting, scenario)
+    and history.releases_only_at_limit(outcome.events, diary(outcome, scenario), scenario.questions)
+    and history.has_no_overdue_hold(
+      outcome.events,
+      diary(outcome, scenario),
+      outcome.waiting,
+      scenario,
+    )
 }
 
 // Rule 2. No appeal waits in a circle, or for a test case that has closed.
@@ -44,7 +49,8 @@ spec fn keeps_to_judges(outcome: Report, scenario: Scenario) -> Bool {
 
 // Rule 5.
 spec fn waits_for_final_decisions(outcome: Report, scenario: Scenario) -> Bool {
-  history.respects_leads(outcome.events)
+  history.respects_leads(outcome.events, diary(outcome, scenario))
+    and history.replaces_no_heard_lead(outcome.events, outcome.waiting)
     and history.allows_time_to_appeal(outcome.events, scenario.procedure)
 }
 

@@ -13,9 +13,10 @@ fn Tribunal.review_questions(edit self) {
   for question in 0..@docket.groups.size {
     invariant not @docket.has_lead_at(:decided)
 
-    // Each question that has been reviewed no longer waits for a test case that has settled, and
-    // is within its limit or has been released.
+    // Each question that has been reviewed no longer waits for a test case that has settled or is
+    // stranded, and is within its limit or has been released.
     invariant every earlier in 0..question { not @docket.waits_at(earlier, :settled) }
+    invariant every earlier in 0..question { not @has_stranded_lead(earlier, @today) }
     invariant every earlier in 0..question { not @is_overdue(earlier, @today) }
     invariant @reviewed == question
 
@@ -37,6 +38,8 @@ fn Tribunal.has_lost_lead(self, question: Size) -> Bool {
 
 // Whether an appeal's hearing has begun, and can never end.
 fn Tribunal.is_stranded(self, appeal: Size) -> Bool {
+  claim result == @is_stranded_on(appeal, @today)
+
   case = @docket.cases[appeal]
   case.stage == :part_heard and case.judge is some(judge) and @benches[judge].has_left_by(@today)
 }
@@ -51,13 +54,14 @@ fn Tribunal.has_new_group(self, question: Size) -> Bool {
 fn Tribunal.start_test_case(edit self, question: Size) {
   proved require question < @docket.groups.size and @docket.groups[question].standing == :untested
   proved require question < @reviewed
-    and not history.lost_lead_on(@history.events, question, @today)
+    and not history.had_lead_on(@history.events, @history.diary, question, @today - 1)
   claim every other in 0..@tested_since.size {
     if other != question { @tested_since[other] == (old @tested_since)[other] }
   }
 
   claim docket.changes_one_question(old @docket, @docket, question)
   claim not @docket.waits_at(question, :settled) and not @docket.waits_at(question, :decided)
+  claim not @docket.waits_at(question, :part_heard)
 
   @tested_since[question] = @today
   @appoint_lead(question, pauses: @scenario.questions[question].policy == :test_case_and_pause)
@@ -68,6 +72,7 @@ fn Tribunal.replace_lead(edit self, question: Size) {
   proved require question < @reviewed
   claim docket.changes_one_question(old @docket, @docket, question)
   claim not @docket.waits_at(question, :settled) and not @docket.waits_at(question, :decided)
+  claim not @docket.waits_at(question, :part_heard)
 
   held = @docket.held_by(question)
   @appoint_lead(question, pauses: @docket.is_pausing(question))
@@ -79,7 +84,7 @@ fn Tribunal.appoint_lead(edit self, question: Size, pauses: Bool) {
   proved require @has_lost_lead(question)
     or (@docket.groups[question].standing == :untested
       and @tested_since[question] == @today
-      and not history.lost_lead_on(@history.events, question, @today))
+      and not history.had_lead_on(@history.events, @history.diary, question, @today - 1))
   proved require if pauses {
     @docket.is_pausing(question) or @tested_since[question] == @today
   }
@@ -87,6 +92,7 @@ fn Tribunal.appoint_lead(edit self, question: Size, pauses: Bool) {
   proved require pauses or not @docket.is_pausing(question)
   claim docket.changes_one_question(old @docket, @docket, question)
   claim not @docket.waits_at(question, :settled) and not @docket.waits_at(question, :decided)
+  claim not @docket.waits_at(question, :part_heard)
 
   was_pausing = @docket.is_pausing(question)
   lead = @docket.appoint_lead(question, pauses) else return
@@ -105,6 +111,7 @@ fn Tribunal.release_if_overdue(edit self, question: Size) {
     @docket.waits_at(question, stage) == (old @docket).waits_at(question, stage)
   }
 
+  claim @has_stranded_lead(question, @today) == (old self).has_stranded_lead(question, @today)
   claim not @is_overdue(question, @today)
 
   :pausing(lead) = @docket.groups[question].standing else return

@@ -39,6 +39,7 @@ type Tribunal {
 }
   claim @scenario.is_valid()
   claim @history.questions == @scenario.questions and @history.procedure == @scenario.procedure
+  claim @history.diary.judges == @scenario.judges and @history.diary.sittings == @docket.sittings
   claim @benches.size == @scenario.judges.size
   claim @progress.size == @docket.cases.size <= @scenario.appeals.size
   claim @tested_since.size == @docket.groups.size == @scenario.questions.size
@@ -84,28 +85,29 @@ type Tribunal {
   claim every question, group in @docket.groups {
     latest = history.lead_of(@history.events, question)
     match group.standing {
-      :untested => if latest is some(lead) {
-        lead < @docket.cases.size and @docket.cases[lead].stage == :settled
-      }
+      :untested => if latest is some(lead) { @is_lost(lead) }
       :testing(lead) | :pausing(lead) | :decided(lead) => latest == lead
     }
   }
   claim every question, group in @docket.groups {
     if group.standing is :testing(_) | :pausing(_) {
-      history.tested_since(@history.events, question) == @tested_since[question]
+      history.tested_since(@history.events, @history.diary, question) == @tested_since[question]
     }
   }
   claim every question in 0..@docket.groups.size { not @is_overdue(question, @today - 1) }
-  // A test case is replaced on the day that it settles, and a new group never starts on such a day.
-  // That's how the history tells the two apart.
+  claim every appeal: Size {
+    if history.was_replaced(@history.events, appeal) { @is_lost(appeal) }
+  }
+  // A test case is replaced on the day that it settles or is first stranded, and a new group never
+  // starts on such a day. That's how the history tells the two apart.
   claim every question in 0..@docket.groups.size {
-    if @docket.waits_at(question, :settled) {
-      history.lost_lead_on(@history.events, question, @today)
+    if @docket.waits_at(question, :settled) or @docket.waits_at(question, :part_heard) {
+      history.had_lead_on(@history.events, @history.diary, question, @today - 1)
     }
   }
   claim every question, group in @docket.groups {
     if question >= @reviewed and group.standing == :untested {
-      not history.lost_lead_on(@history.events, question, @today)
+      not history.had_lead_on(@history.events, @history.diary, question, @today - 1)
     }
   }
 
@@ -116,13 +118,32 @@ spec fn Tribunal.is_overdue(self, question: Size, day: Int) -> Bool {
     and day >= @tested_since[question] + limit
 }
 
-// Whether a question is waiting for a test case that's part heard by a judge who has left by this
-// day.
-spec fn Tribunal.has_stranded_lead(self, question: Size, day: Int) -> Bool {
-  @docket.waits_at(question, :part_heard)
-    and @docket.pending_lead(question) is some(lead)
-    and @docket.cases[lead].judge is some(judge)
+// Whether an appeal is part heard by a judge who has left by this day.
+spec fn Tribunal.is_stranded_on(self, appeal: Size, day: Int) -> Bool {
+  appeal < @docket.cases.size
+    and @docket.cases[appeal].stage == :part_heard
+    and @docket.cases[appeal].judge is some(judge)
     and report.has_left(@scenario.judges, judge, day)
+}
+
+spec fn Tribunal.has_stranded_lead(self, question: Size, day: Int) -> Bool {
+  question < @docket.groups.size
+    and @docket.groups[question].standing is :testing(lead) | :pausing(lead)
+    and @is_stranded_on(lead, day)
+}
+
+// Whether an appeal has settled or is stranded, and so can never decide a question.
+spec fn Tribunal.is_lost(self, appeal: Size) -> Bool {
+  appeal < @docket.cases.size
+    and (@docket.cases[appeal].stage == :settled or @is_stranded_on(appeal, @today))
+}
+
+proof fn Tribunal.untested_have_no_lead(self) {
+  claim every question, group in @docket.groups {
+    if group.standing == :untested {
+      not history.had_lead_on(@history.events, @history.diary, question, @today)
+    }
+  }
 }
 
 type Reminder { day: Int, appeal: Size }
@@ -145,7 +166,7 @@ pub fn simulate_days(scenario: Scenario, take lucks: List<Luck>) -> Report {
     scenario,
     lucks,
     docket: Docket.new(scenario.questions.size),
-    history: History(scenario.questions, scenario.procedure),
+    history: History(scenario.questions, scenario.procedure, scenario.judges),
     benches: scenario.judges.map(Bench.new),
     tested_since: List.filled(scenario.questions.size, 0),
   }
@@ -157,6 +178,7 @@ pub fn simulate_days(scenario: Scenario, take lucks: List<Luck>) -> Report {
       and not tribunal.docket.has_lead_at(:decided)
     invariant every question in 0..scenario.questions.size {
       not tribunal.is_overdue(question, day - 1)
+        and not tribunal.has_stranded_lead(question, day - 1)
     }
 
     invariant if day == 0 { tribunal.reviewed == 0 }
@@ -166,6 +188,7 @@ pub fn simulate_days(scenario: Scenario, take lucks: List<Luck>) -> Report {
       backlog_by_day.last() == tribunal.docket.cases.size - tribunal.closed_count
     }
 
+    proof tribunal.untested_have_no_lead()
     tribunal.today = day
     tribunal.reviewed = proof_only(0)
     tribunal.file_appeals()
