@@ -142,6 +142,7 @@ pub fn History.record_pauses(edit self, day: Int, appeals: [Size], questions: [S
   }
 
   for i, appeal in appeals {
+    // Each appeal so far is held by all of the questions, and no other hold has changed.
     invariant every other: Size {
       every held_by: Size {
         is_held(@events, other, held_by)

@@ -13,10 +13,13 @@ fn Tribunal.review_questions(edit self) {
   for question in 0..@docket.groups.size {
     invariant not @docket.has_lead_at(:decided)
 
-    // Each question that has been reviewed no longer waits for a test case that has settled or is
-    // stranded, and is within its limit or has been released.
+    // Each question that has been reviewed no longer waits for a test case that has settled.
     invariant every earlier in 0..question { not @docket.waits_at(earlier, :settled) }
+
+    // Nor does it wait for one that's stranded.
     invariant every earlier in 0..question { not @has_stranded_lead(earlier, @today) }
+
+    // It's within its limit, or has been released.
     invariant every earlier in 0..question { not @is_overdue(earlier, @today) }
     invariant @reviewed == question
 

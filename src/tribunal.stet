@@ -138,6 +138,7 @@ spec fn Tribunal.is_lost(self, appeal: Size) -> Bool {
     and (@docket.cases[appeal].stage == :settled or @is_stranded_on(appeal, @today))
 }
 
+// So a test case that's chosen for one of these questions tomorrow starts a new group.
 proof fn Tribunal.untested_have_no_lead(self) {
   claim every question, group in @docket.groups {
     if group.standing == :untested {

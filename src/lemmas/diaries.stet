@@ -15,13 +15,7 @@ proof fn groups_start_alike(events: [Event], diary: Diary, sitting: Sitting) {
   }
 
   if events.size > 0 {
-    before = events[..events.size - 1]
-    last = events[events.size - 1]
-    groups_start_alike(before, diary, sitting)
-    prove every question: Size {
-      starts_group(before, last, diary.after(sitting), question)
-        == starts_group(before, last, diary, question)
-    }
+    groups_start_alike(events[..events.size - 1], diary, sitting)
   }
 }
 
@@ -37,6 +31,7 @@ proof fn releases_stay_on_time(
   prove every at in 0..events.size {
     is_on_time(events[..at], events[at], diary.after(sitting), questions)
   } by {
+    // Each release is timed from its group's start, which hasn't moved.
     groups_start_alike(events[..at], diary, sitting)
   }
 }
