@@ -68,10 +68,10 @@ hold of the report that it returns. They're stated in src/rules.stet, and number
    test case, which hasn't closed.
 3. All of an appeal's sittings are before one judge.
 4. No judge is booked twice on a day, or on a day that isn't in their calendar.
-5. A test case is only replaced if it has settled or is stranded: its hearing began before a judge
-   with no sitting day left, and it ends the run settled or still part heard. A question is only
-   decided once its latest test case's decision is final. No decision is final until it's written,
-   and the time to appeal and the time for any further appeal have run.
+5. A test case is only replaced if it has settled or is stranded. That is, it has had a sitting,
+   its judge has no sitting day left by then, and it ends the run settled or still part heard. A
+   question is only decided once its latest test case's decision is final. No decision is final
+   until it's written, and the time to appeal and the time for any further appeal have run.
 6. Each appeal that's filed by the last day is either closed once in the history or listed once as
    waiting, and no other is. The list gives just the holds that haven't ended, and gives "test
    cases" as the reason for just those appeals. The last day's backlog is the length of that list.
@@ -102,8 +102,8 @@ one, under either policy.
   each chance comes up as often as it says, that an appeal's chances are independent, and that
   appeals and neighboring seeds don't share their luck.
 - **By examples and invented scenarios:** that an appeal has the same luck under every policy, that
-  every appeal that isn't stranded ends if some judge keeps sitting, the backlog's median, mean and
-  oldest age, and what a refusal says.
+  every appeal that isn't stranded ends if some judge keeps sitting and starting appeals, the
+  backlog's median, mean and oldest age, and what a refusal says.
 - **In Go:** that the scenario, with its seed and chances, reaches the library and the report comes
   back, and that each cell of `compare` is what twenty direct runs give. The table above is checked
   against the command. Also that a scenario's file is read in full or refused, and that a save which
