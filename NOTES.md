@@ -1,16 +1,25 @@
 # Notes
 
+## Open questions
+- An appeal's chance of settling after a ruling "comes only once in its life". If its last question
+  is decided after its first hearing has ended, when it can't settle, has that chance been spent?
+  For now it hasn't: the appeal gets it on the day that it's sent back, as if it were filed then.
+
 ## Rules that must always hold
 1. A paused appeal resumes only when all the questions holding it are decided or released.
 2. Cases never wait on one another in a circle.
-3. A partly heard case stays with its judge.
+3. Each hearing stays with the judge who began it. A case that's sent back is never reheard by the
+   judge who first heard it.
 4. No judge is booked twice on a day, or on a day that isn't in their calendar.
-5. A test case is replaced only if it has settled or is stranded. A question isn't decided until its
-   test case's decision is written and can't be appealed further.
+5. A test case is replaced only if it has settled or is stranded. A question is decided once at
+   most: by its test case's final decision or sending back, or, where further appeals bind, by the
+   end of one that raises it.
 6. No appeal is lost: each one that's filed is either closed or reported as waiting, with the reason.
 7. An appeal that has settled or been finally decided stays closed, and takes no more sitting days.
 8. On no day are appeals still paused behind a stranded test case once that day's test cases have
    been picked.
+9. A scenario in which further appeals don't bind and every send-back chance is 0 gives the same
+   report as it did before those two settings existed, and no more slowly.
 
 An appeal is *stranded* when it's part heard and its judge's calendar has no sitting day today or
 later. The whole calendar counts, including days after the run's last day.
@@ -31,7 +40,7 @@ later. The whole calendar counts, including days after the run's last day.
   without stranding appeals, set `last_start` well before the calendar's end.
 - A calendar day or an appeal's question that's listed twice counts once.
 - An appeal is in the backlog until it settles or its decision is final, so the backlog includes
-  those that are in their time to appeal or under further appeal.
+  those that are in their time to appeal, under further appeal or sent back.
 
 **Test cases**
 - Only unheard appeals count toward a group, are picked as test cases, or are paused.
@@ -40,7 +49,7 @@ later. The whole calendar counts, including days after the run's last day.
 - A paused appeal that's chosen as a test case is released from that one question, and no other.
 - A question is released when its pause reaches `longest_pause`. Its test case goes on.
 - An appeal that's already a test case is never paused behind a further question. It may lead
-  several, and only decides those that it leads.
+  several, and only decides those that it leads, unless its further appeal binds.
 - An appeal that's filed during a pause is paused at once. One that resumes gets fresh notice, and
   keeps its age and its priority.
 - A test case that settles or is stranded is replaced that day, for each question that it leads,
@@ -49,18 +58,45 @@ later. The whole calendar counts, including days after the run's last day.
 - A test case is first stranded on the day after its judge's last sitting day, even if it's
   adjourned. One whose hearing has ended isn't stranded, and its decision is written as usual.
 - Replacing a test case doesn't restart `longest_pause`, or pause a released group again.
-- A further appeal delays a ruling. It never sends a case back, and can't be settled.
+
+**Further appeals**
+- A further appeal delays a ruling, and can't be settled. An appeal has one at most.
+- Further appeals bind only if the procedure says so. Then the end of one decides each undecided
+  question that the appeal raises, that day, in order of question and under every policy. The event
+  names that appeal, and all that follows a test case's ruling follows this one.
+- A test case that's overtaken by such a ruling isn't replaced. It keeps its priority, its other
+  questions and any other holds, is never paused behind a further question, and may settle on the
+  ruling.
+
+**Sending back**
+- An appeal's send-back chance is that its further appeal, if it has one, ends in a rehearing. A
+  "sent back" event then takes the place of "decision final", and decides the same questions.
+- It keeps its age, gets fresh notice, and then takes its turn by age. Having been a test case gives
+  it no priority, even once it's part heard again.
+- Its first judge takes the next appeal instead, and it waits for as long as no other judge will
+  start it. A rehearing counts as a start for `last_start`.
+- A rehearing takes as long as a first hearing that began that day would, and may be adjourned or
+  stranded. Its decision is written as usual, and is final once the time to appeal has run.
+- It never counts toward a group, is never picked as a test case, and is never paused.
+- It's reported as waiting for "notice", and then for a "rehearing" with no date. It has no judge
+  until the rehearing begins.
 
 **Chances**
 - An appeal may settle until its hearing ends, even while it's paused. It's as likely to on each day
   from its filing, or from day 0, so with a yearly chance of 1 it settles on the first of them.
 - It has one more chance to settle when the last of its questions is decided, or at its filing if
   they all are already. That applies whether or not it was paused.
-- An appeal has the same luck under every policy, given the seed and its number.
+- One that's sent back may settle until its rehearing ends, as if filed on the day it was sent back,
+  but only after it has decided that day's questions. Its yearly chance starts afresh. Its chance
+  after a ruling comes only once in its life.
+- An appeal has the same luck under every policy, given the seed and its number. Whether it's sent
+  back, when it would then settle, and which sittings of its rehearing are adjourned don't depend on
+  its other luck, or on how long its first hearing took.
 
 **The registry's files**
 - A scenario is refused if it has an unknown or repeated field, a null in a list, or anything after
-  its closing brace. A field that's left out or null is 0, empty or unset.
+  its closing brace. A field that's left out or null is 0, off, empty or unset.
+- `invent` makes further appeals bind, and gives each appeal a send-back chance of 0.25.
 - `run` won't save a report over a file that reads as a scenario. `invent` replaces any file.
 - A save that fails leaves the earlier file as it was.
 
