@@ -36,7 +36,7 @@ pub fn Case.is_paused(self) -> Bool { not @holds.is_empty() }
 
 // How far a legal question has got. Its lead is the appeal that serves as its test case. Only a
 // question that's `pausing` holds other appeals.
-pub type Standing = untested | testing(lead: Size) | pausing(lead: Size) | decided(lead: Size)
+pub type Standing = untested | testing(lead: Size) | pausing(lead: Size) | decided(by: Size)
 
 pub data Group {
   standing: Standing = :untested,
@@ -74,7 +74,7 @@ pub type Docket {
   }
   // A question is only decided by a decision that's final.
   claim every group in @groups {
-    if group.standing is :decided(lead) { lead < @cases.size and @cases[lead].stage == :decided }
+    if group.standing is :decided(by) { by < @cases.size and @cases[by].stage == :decided }
   }
   claim every group in @groups {
     if group.standing is :pausing(lead) { lead < @cases.size and @cases[lead].is_test_case }

@@ -45,7 +45,8 @@ fn Tribunal.end_wait(edit self, appeal: Size) {
   proved require not @docket.has_lead_at(:decided)
   claim not @docket.has_lead_at(:decided)
 
-  match @docket.cases[appeal].stage {
+  stage = @docket.cases[appeal].stage
+  match stage {
     :awaiting_decision => {
       @wait(appeal, @scenario.procedure.days_to_appeal)
       @docket.advance(appeal, :open_to_appeal)
@@ -60,7 +61,7 @@ fn Tribunal.end_wait(edit self, appeal: Size) {
       @docket.advance(appeal, :decided)
       @closed_count += 1
       @history.record(@today, :decision_final, appeal)
-      @decide_questions(appeal)
+      @decide_questions(appeal, ends_further_appeal: stage == :under_appeal)
     }
     :unheard | :part_heard | :decided | :settled => {}
   }

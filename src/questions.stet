@@ -217,12 +217,12 @@ fn Docket.hold_members(edit self, question: Size, lead: Size) {
   }
 }
 
-pub fn Docket.decide(edit self, question: Size, lead: Size) {
-  proved require question < @groups.size and @pending_lead(question) == lead
-  proved require lead < @cases.size and @cases[lead].stage == :decided
+pub fn Docket.decide(edit self, question: Size, by: Size) {
+  proved require question < @groups.size and not @is_decided(question)
+  proved require by < @cases.size and @cases[by].stage == :decided
 
   lift_holds(edit @cases, question, @groups[question].members)
-  @groups[question].standing = :decided(lead)
+  @groups[question].standing = :decided(by)
 }
 
 // Lets a question's appeals go without an answer. Its test case goes on.

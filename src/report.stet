@@ -17,7 +17,8 @@ pub type EventKind =
   | question_decided
   | question_released
 
-// An event that's about a question as a whole names its test case as the appeal.
+// An event that's about a question as a whole names the appeal that decided it, or else its test
+// case.
 pub data Event { day: Int, kind: EventKind, appeal: Size, question: Size? }
 
 // What an open appeal is waiting for.

@@ -18,7 +18,7 @@ pub data Question {
   policy: Policy,
   // A test case is picked once this many unheard appeals raise the question.
   group_size: Int,
-  // The sitting days that it adds to each hearing, until a test case decides it.
+  // The sitting days that it adds to each hearing, until it's decided.
   argument_days: Days,
   // If the question is still undecided this many days after its pause began, it's released. Its
   // appeals resume, and its test case goes on.
@@ -35,7 +35,7 @@ pub data Appeal {
   writing_days: Days,
   // The chance that it settles within a year, if its hearing doesn't end first.
   settlement_chance: F64 = 0.0,
-  // The chance that it settles as soon as test cases have decided all of its questions.
+  // The chance that it settles as soon as all of its questions are decided.
   settlement_chance_after_ruling: F64 = 0.0,
   // The chance that each of its sittings is lost to an adjournment.
   adjournment_chance: F64 = 0.0,
@@ -50,7 +50,7 @@ pub data Judge {
   last_start: Day? = none,
 }
 
-// The tribunal's time limits, in calendar days.
+// The tribunal's time limits, in calendar days, and the weight of a further appeal.
 pub data Procedure {
   // From filing, or from the end of a pause, until an appeal can be heard.
   notice_days: Days,
@@ -60,6 +60,8 @@ pub data Procedure {
   days_to_appeal: Days,
   // From then until a further appeal is decided.
   further_appeal_days: Days,
+  // Whether the end of any further appeal decides all of the questions that the appeal raises.
+  further_appeals_bind: Bool = false,
 }
 
 pub data Scenario {

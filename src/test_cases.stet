@@ -142,8 +142,9 @@ fn Tribunal.resume(edit self, appeals: [Size]) {
   }
 }
 
-// Decides each question that this appeal leads, now that its decision is final.
-fn Tribunal.decide_questions(edit self, appeal: Size) {
+// Decides each question that this appeal leads, now that its decision is final. A further appeal
+// that binds decides its other undecided questions too.
+fn Tribunal.decide_questions(edit self, appeal: Size, ends_further_appeal: Bool) {
   proved require @docket.is_free_from(@today, 0)
   proved require appeal < @docket.cases.size and @docket.cases[appeal].stage == :decided
   proved require every question in 0..@docket.groups.size {
@@ -152,6 +153,7 @@ fn Tribunal.decide_questions(edit self, appeal: Size) {
 
   claim not @docket.has_lead_at(:decided)
 
+  binds = ends_further_appeal and @scenario.procedure.further_appeals_bind
   raised = copy @docket.cases[appeal].questions
   for at, question in raised {
     invariant every other in 0..@docket.groups.size {
@@ -162,20 +164,21 @@ fn Tribunal.decide_questions(edit self, appeal: Size) {
 
     invariant appeal < @docket.cases.size and @docket.cases[appeal].stage == :decided
 
-    if @docket.pending_lead(question) != appeal { continue }
+    if @docket.is_decided(question) { continue }
+    if not binds and @docket.pending_lead(question) != appeal { continue }
     @decide_question(question, appeal)
     @settle_on_ruling(question)
   }
 }
 
-fn Tribunal.decide_question(edit self, question: Size, lead: Size) {
-  proved require @docket.waits_at(question, :decided) and @docket.pending_lead(question) == lead
+fn Tribunal.decide_question(edit self, question: Size, by: Size) {
+  proved require question < @docket.groups.size and not @docket.is_decided(question)
   claim docket.changes_one_question(old @docket, @docket, question)
   claim @docket.is_decided(question)
 
   held = @docket.held_by(question)
-  @docket.decide(question, lead)
-  @history.record(@today, :question_decided, lead, question)
+  @docket.decide(question, by)
+  @history.record(@today, :question_decided, by, question)
   @resume(held)
 }
 

@@ -32,6 +32,22 @@ pub fn grouped(policy: Policy, take appeals: List<Appeal>, last_day: Days = 100)
   Scenario { ..small(appeals, last_day), questions: List.filled(3, question) }
 }
 
+// An appeal that's filed on day 0, and is sure to be appealed further.
+pub fn appealed(questions: [Int]) -> Appeal {
+  Appeal { ..raising(questions), further_appeal_chance: 1.0 }
+}
+
+// Two judges sit on days 0 to 100, and a further appeal takes 20 days and binds. Each of three
+// questions has a test case and a pause, and takes a day to argue.
+pub fn binding(take appeals: List<Appeal>, last_day: Days = 100) -> Scenario {
+  var scenario = grouped(:test_case_and_pause, appeals, last_day)
+  scenario.procedure.further_appeal_days = 20
+  scenario.procedure.further_appeals_bind = true
+  scenario.judges = List.filled(2, Judge { sitting_days: List.filled_by(101, day => i32(day)) })
+  for edit question in scenario.questions { question.argument_days = 1 }
+  scenario
+}
+
 // Runs the scenario with settlements on chosen days, each given as (appeal, day).
 pub fn run_settling(scenario: Scenario, settlements: [(Int, Int)]) -> Report {
   var lucks = luck.draw(scenario)
@@ -42,6 +58,13 @@ pub fn run_settling(scenario: Scenario, settlements: [(Int, Int)]) -> Report {
 // Returns the events of one kind, each as (day, appeal).
 pub fn days_of(report: Report, kind: EventKind) -> List<(Int, Int)> {
   report.events.filter(event => event.kind == kind).map(event => (event.day, Int(event.appeal)))
+}
+
+// Returns each decided question as (day, appeal, question).
+pub fn rulings(report: Report) -> List<(Int, Int, Int)> {
+  report.events.filter(event => event.kind == :question_decided).map(event => {
+    (event.day, Int(event.appeal), Int(event.question else panic("no question")))
+  })
 }
 
 // Returns each sitting as (day, judge, appeal).

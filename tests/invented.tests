@@ -4,6 +4,9 @@
 import random
 import /src/scenario { Appeal, Judge, Policy, Procedure, Question, Scenario }
 
+// The model is always tried on this many seeds from 0, which are known to reach the rare cases.
+pub const known_seeds = 2000
+
 pub fn invent(seed: u64) -> Scenario {
   var rng = random.new(seed)
   questions = List.filled_by(rng.between(1, 5), _ => invent_question(edit rng))
@@ -15,6 +18,7 @@ pub fn invent(seed: u64) -> Scenario {
     adjournment_days: days(edit rng, 1, 6),
     days_to_appeal: days(edit rng, 0, 3),
     further_appeal_days: days(edit rng, 0, 20),
+    further_appeals_bind: rng.chance(0.5),
   }
 
   Scenario { seed, last_day: days(edit rng, 0, 120), procedure, judges, questions, appeals }
@@ -48,6 +52,6 @@ fn invent_appeal(edit rng: random.Rng, question_count: Int) -> Appeal {
     settlement_chance: [0.0, 0.9, 0.999_999, 0.999_999_999_999, 1.0][rng.below(5)],
     settlement_chance_after_ruling: 0.4,
     adjournment_chance: [0.0, 0.3, 0.6][rng.below(3)],
-    further_appeal_chance: 0.3,
+    further_appeal_chance: [0.3, 1.0][rng.below(2)],
   }
 }

@@ -6,7 +6,7 @@ import /appeals { run }
 import /src/luck { Luck }
 import /src/report { Event, EventKind, Hold, Reason, Waiting }
 import /src/scenario { Scenario }
-import ./invented { invent }
+import ./invented { invent, known_seeds }
 
 type File {
   luck: Luck,
@@ -106,8 +106,10 @@ fn Model.close_appeals(edit self) {
 fn Model.make_final(edit self, n: Int) {
   @files[n].closed_on = @today
   @note(:decision_final, n)
+  binds = @scenario.procedure.further_appeals_bind and @files[n].luck.is_appealed_further
   for question in 0..@issues.size {
-    if @issues[question].lead != n { continue }
+    is_answered = @issues[question].lead == n or (binds and @raised(n).has(question))
+    if not is_answered or @issues[question].is_decided { continue }
     @issues[question].is_decided = true
     @note(:question_decided, n, question)
     @lift_all(question)
@@ -222,8 +224,7 @@ fn Model.waiting(self, n: Int) -> Waiting {
   Waiting { appeal: n, age, reason, until, judge: @files[n].judge.map(judge => Size(judge)), holds }
 }
 
-test "the tribunal agrees with a plain model" (seed: u64) {
-  scenario = invent(seed)
+fn expect_agreement(scenario: Scenario) {
   report = run(scenario)
   lucks = luck.draw(scenario)
   files = List.filled_by(lucks.size, n => {
@@ -244,4 +245,11 @@ test "the tribunal agrees with a plain model" (seed: u64) {
     == model.sittings
   expect report.events == model.events
   expect report.waiting == model.open().map(n => model.waiting(n))
+}
+
+test "the tribunal agrees with a plain model" (seed: u64) { expect_agreement(invent(seed)) }
+
+test "it agrees on each of the known seeds" {
+  set_time_limit(120s)
+  for seed in 0..known_seeds { expect_agreement(invent(u64(seed))) }
 }

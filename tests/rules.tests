@@ -3,7 +3,7 @@
 import /appeals { run }
 import /src/report { Event, EventKind, Reason, Report }
 import /src/scenario { Judge, Scenario }
-import ./invented { invent }
+import ./invented { invent, known_seeds }
 
 fn day_of(report: Report, kind: EventKind, appeal: Int) -> Int? {
   report.events.first_where(event => event.kind == kind and event.appeal == appeal)?.day
@@ -70,6 +70,13 @@ fn check_rulings(scenario: Scenario, report: Report) {
     further_days = if is_appealed { scenario.procedure.further_appeal_days } else { 0 }
     written = last.day + scenario.appeals[ruling.appeal].writing_days
     expect ruling.day == written + scenario.procedure.days_to_appeal + further_days
+
+    about = report.events.filter(event => event.question == ruling.question)
+    expect about.count(event => event.kind == :question_decided) == 1 and about.last() == ruling
+    lead = about.last_where(event => event.kind == :chosen_as_lead)?.appeal
+    raises = scenario.appeals[ruling.appeal].questions.any(question => ruling.question == question)
+    expect lead == ruling.appeal
+      or (scenario.procedure.further_appeals_bind and is_appealed and raises)
   }
 }
 
@@ -179,5 +186,18 @@ test "invented scenarios often strand a test case" {
     scenario = invent(seed)
     report = run(scenario)
     stranded(scenario, report).any(appeal => day_of(report, :chosen_as_lead, appeal) is not none)
+  })
+}
+
+test "the known seeds often overtake a test case" {
+  reports = List.filled_by(known_seeds, seed => run(invent(u64(seed))))
+  expect 10 <= reports.count(report => {
+    report.events.any(ruling => {
+      choice = report.events.last_where(event => {
+        event.kind == :chosen_as_lead and event.question == ruling.question
+      })
+
+      ruling.kind == :question_decided and choice is some(lead) and lead.appeal != ruling.appeal
+    })
   })
 }

@@ -64,7 +64,8 @@ const (
 	QuestionReleased EventKind = "question released"
 )
 
-// An Event that's about a question as a whole names its test case as the appeal.
+// An Event that's about a question as a whole names the appeal that decided it, or else its test
+// case.
 type Event struct {
 	Day      int64
 	Kind     EventKind

@@ -125,10 +125,11 @@ func lendScenario(pins *runtime.Pinner, s Scenario) (C.appeals_Scenario, error) 
 		seed:     C.uint64_t(s.Seed),
 		last_day: C.int32_t(s.LastDay),
 		procedure: C.appeals_Procedure{
-			notice_days:         C.int32_t(s.Procedure.NoticeDays),
-			adjournment_days:    C.int32_t(s.Procedure.AdjournmentDays),
-			days_to_appeal:      C.int32_t(s.Procedure.DaysToAppeal),
-			further_appeal_days: C.int32_t(s.Procedure.FurtherAppealDays),
+			notice_days:          C.int32_t(s.Procedure.NoticeDays),
+			adjournment_days:     C.int32_t(s.Procedure.AdjournmentDays),
+			days_to_appeal:       C.int32_t(s.Procedure.DaysToAppeal),
+			further_appeal_days:  C.int32_t(s.Procedure.FurtherAppealDays),
+			further_appeals_bind: C.bool(s.Procedure.FurtherAppealsBind),
 		},
 	}
 	lent.questions.data, lent.questions.size = lend(pins, questions)

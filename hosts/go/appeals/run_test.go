@@ -3,6 +3,7 @@ package appeals
 import (
 	"math"
 	"reflect"
+	"slices"
 	"strings"
 	"sync"
 	"testing"
@@ -91,6 +92,17 @@ func TestHistory(t *testing.T) {
 		{48, QuestionDecided, 0, question},
 		{48, Settled, 1, nil},
 	})
+}
+
+func TestFurtherAppealsBindOnlyIfSet(t *testing.T) {
+	scenario := sample(60)
+	scenario.Questions[1].Policy = NoTestCase
+	ruling := func() []Event {
+		return slices.DeleteFunc(mustRun(t, scenario).Events, func(e Event) bool { return e.Kind != QuestionDecided })
+	}
+	expectEqual(t, ruling(), []Event{})
+	scenario.Procedure.FurtherAppealsBind = true
+	expectEqual(t, ruling(), []Event{{48, QuestionDecided, 0, pointer[int64](1)}})
 }
 
 func TestLeavingJudgeStartsNothing(t *testing.T) {

@@ -12,12 +12,15 @@ type Scenario struct {
 	Appeals   []Appeal // In the order of filing.
 }
 
-// Procedure is the tribunal's time limits.
+// Procedure is the tribunal's time limits, and the weight of a further appeal.
 type Procedure struct {
 	NoticeDays        int32 // From filing, or the end of a pause, until a hearing can begin.
 	AdjournmentDays   int32 // From an adjournment until the hearing can go on. At least 1.
 	DaysToAppeal      int32 // From a written decision until it's final or under further appeal.
 	FurtherAppealDays int32 // From then until a further appeal is decided.
+
+	// If set, the end of any further appeal decides all of the questions that the appeal raises.
+	FurtherAppealsBind bool
 }
 
 // A Judge hears one appeal on each sitting day.
