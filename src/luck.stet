@@ -29,6 +29,17 @@ fn draw_one(appeal: Appeal, take dice: random.Rng) -> Luck {
   Luck { settles_on, settles_after_ruling, is_appealed_further, dice }
 }
 
+// For an appeal whose further appeal ends on this day, returns its luck from then on, or none if it
+// isn't sent back. That comes from a second stream, since how far the first has got depends on the
+// length of its hearing, and so on the policy. It gets no new chance of settling after a ruling.
+pub fn Luck.if_sent_back(self, scenario: Scenario, number: Size, day: Int) -> Luck? {
+  appeal = scenario.appeals[number]
+  var dice = random.stream(scenario.seed, -1 - number)
+  if dice.float() >= appeal.send_back_chance { return none }
+  settles_on = days_to_settle(appeal.settlement_chance, dice.float()).map(days => day + days)
+  Luck { ..self, settles_on, dice }
+}
+
 // Settlement is equally likely on each day, so the wait for it has an exponential distribution.
 // Returns none if it's longer than any scenario. `roll` is at least 0 and less than 1.
 fn days_to_settle(yearly_chance: F64, roll: F64) -> Int? {

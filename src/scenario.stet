@@ -41,6 +41,8 @@ pub data Appeal {
   adjournment_chance: F64 = 0.0,
   // The chance that the loser appeals against the written decision.
   further_appeal_chance: F64 = 0.0,
+  // The chance that its further appeal, if it has one, ends in a rehearing.
+  send_back_chance: F64 = 0.0,
 }
 
 pub data Judge {
@@ -107,6 +109,7 @@ spec fn Appeal.is_valid(self, question_count: Int) -> Bool {
     and 0.0 <= @settlement_chance_after_ruling <= 1.0
     and 0.0 <= @adjournment_chance <= 1.0
     and 0.0 <= @further_appeal_chance <= 1.0
+    and 0.0 <= @send_back_chance <= 1.0
 }
 
 pub spec fn is_in_filing_order(appeals: [Appeal]) -> Bool {
@@ -158,6 +161,7 @@ fn Scenario.validate_appeal(self, number: Size) fails Problem {
   check_chance(appeal.settlement_chance_after_ruling, "settlement_chance_after_ruling")
   check_chance(appeal.adjournment_chance, "adjournment_chance")
   check_chance(appeal.further_appeal_chance, "further_appeal_chance")
+  check_chance(appeal.send_back_chance, "send_back_chance")
 }
 
 fn check_at_least(least: Int, value: Int, field: Str) fails Problem {

@@ -18,6 +18,12 @@ fn draw_crowd(each_appeal: Appeal, seed: u64 = 1) -> List<Luck> {
   luck.draw(Scenario { ..small(List.filled(crowd, each_appeal)), seed })
 }
 
+// Returns each appeal's luck after a further appeal that ends on this day, if it's sent back.
+fn draw_again(scenario: Scenario, day: Int = 0) -> List<Luck?> {
+  lucks = luck.draw(scenario)
+  List.filled_by(lucks.size, number => lucks[number].if_sent_back(scenario, number, day))
+}
+
 fn with_chances(chance: F64) -> Appeal {
   Appeal {
     ..raising([0]),
@@ -25,6 +31,7 @@ fn with_chances(chance: F64) -> Appeal {
     settlement_chance_after_ruling: chance,
     adjournment_chance: chance,
     further_appeal_chance: chance,
+    send_back_chance: chance,
   }
 }
 
@@ -83,6 +90,32 @@ test "an appeal's chances don't depend on one another" {
   for _, count in counts { expect is_about(count, 1.0 / 32.0) }
 }
 
+test "whether an appeal is sent back, and its luck after that, don't depend on its other luck" {
+  scenario = small(List.filled(4 * crowd, with_chances(0.5)))
+  again = draw_again(scenario)
+  var counts = Map<([Bool; 5], [Bool; 3]), Int>()
+  for number, drawn in luck.draw(scenario) {
+    before = tosses(drawn)
+    after = tosses(again[number] else continue)
+    expect after[1] == before[1]  // Its chance after a ruling isn't drawn twice.
+    counts.increment((before, [after[0], after[3], after[4]]))
+  }
+
+  expect counts.size == 256
+  for _, count in counts { expect is_about(count, 1.0 / 512.0, 4 * crowd) }
+}
+
+test "an appeal's yearly chance starts afresh on the day that it's sent back" {
+  chance = each(0.05, 0.3, 0.9)
+  each_appeal = Appeal { ..appeal(), settlement_chance: chance, send_back_chance: 1.0 }
+  days = draw_again(small(List.filled(crowd, each_appeal)), day: 1000)
+    .filter_map(drawn => { (try drawn).settles_on.map(day => day - 1000) })
+
+  for span in [0, 30, 365, 730, 3650, 36_500] {
+    expect is_about(days.count(day => day < span), 1.0 - (1.0 - chance).pow(F64(span) / 365.0))
+  }
+}
+
 // `compare` averages over neighboring seeds, which tells it nothing if they share their luck.
 test "no two appeals share their luck, under one seed or under neighboring ones" {
   first: u64 = each(0, 1 << 32, u64.max_value() - 3)
@@ -93,6 +126,23 @@ test "no two appeals share their luck, under one seed or under neighboring ones"
   }
 
   expect rolls.size == 4 * crowd
+}
+
+test "no appeal that's sent back shares that luck, with itself or with any other" {
+  first: u64 = each(0, 1 << 32, u64.max_value() - 3)
+  each_appeal = Appeal { ..appeal(), send_back_chance: 1.0 }
+  var rolls = Set<u64>()
+  for step in 0..4 {
+    scenario = Scenario { ..small(List.filled(crowd, each_appeal)), seed: first + u64(step) }
+    var lucks = luck.draw(scenario) + draw_again(scenario).filter_map(drawn => drawn)
+
+    // The two streams have had different numbers of rolls, so one roll of each wouldn't show it.
+    for edit drawn in lucks {
+      for _ in 0..3 { rolls.add(drawn.dice.next()) }
+    }
+  }
+
+  expect rolls.size == 4 * 2 * 3 * crowd
 }
 
 test "each bit of the seed changes the luck" {

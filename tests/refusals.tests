@@ -55,6 +55,14 @@ test "a chance that isn't from 0 to 1 is named" {
     == "appeals[0].further_appeal_chance"
 }
 
+test "a send-back chance that isn't from 0 to 1 is refused" {
+  spoiled = Appeal { ..appeal(), send_back_chance: each(1.5, -0.1, F64.nan()) }
+  expect run(small([appeal(), spoiled])) fails Problem {
+    field: "appeals[1].send_back_chance",
+    must_be: "from 0 to 1",
+  }
+}
+
 expect describe(Problem { field: "last_day", must_be: "at least 0" })
   == "last_day must be at least 0"
 

@@ -118,6 +118,7 @@ func lendScenario(pins *runtime.Pinner, s Scenario) (C.appeals_Scenario, error) 
 			settlement_chance_after_ruling: C.double(a.SettlementChanceAfterRuling),
 			adjournment_chance:             C.double(a.AdjournmentChance),
 			further_appeal_chance:          C.double(a.FurtherAppealChance),
+			send_back_chance:               C.double(a.SendBackChance),
 		}
 	}
 

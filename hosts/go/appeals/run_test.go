@@ -148,6 +148,16 @@ func TestRefusals(t *testing.T) {
 	}
 }
 
+func TestLimitsOfSendBackChance(t *testing.T) {
+	for _, chance := range []float64{1.5, -0.1, math.NaN()} {
+		scenario := sample(5)
+		scenario.Appeals[2].SendBackChance = chance
+		if _, err := Run(scenario); err == nil || err.Error() != "appeals[2].send_back_chance must be from 0 to 1" {
+			t.Errorf("%v gave %v", chance, err)
+		}
+	}
+}
+
 func TestLimitsOfLastDay(t *testing.T) {
 	expectEqual(t, len(mustRun(t, sample(36500)).BacklogByDay), 36501)
 	for day, want := range map[int32]string{

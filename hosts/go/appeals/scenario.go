@@ -57,4 +57,5 @@ type Appeal struct {
 	SettlementChanceAfterRuling float64 // As soon as all of its questions are decided.
 	AdjournmentChance           float64 // At each sitting.
 	FurtherAppealChance         float64
+	SendBackChance              float64 // That its further appeal, if it has one, ends in a rehearing.
 }
