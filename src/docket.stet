@@ -9,11 +9,13 @@ pub table Stage     | may_settle: Bool | is_open: Bool {
   awaiting_decision | false            | true
   open_to_appeal    | false            | true
   under_appeal      | false            | true
+  sent_back         | true             | true
   decided           | false            | false
   settled           | false            | false
 }
 
-// The stages that an appeal goes through once its hearing has begun, unless it settles.
+// The stages that an appeal goes through once a hearing has begun, unless it settles or is sent
+// back.
 table follows(from: Stage, to: Stage) -> Bool {
   :part_heard        | :awaiting_decision        => true
   :awaiting_decision | :open_to_appeal           => true
@@ -25,14 +27,18 @@ table follows(from: Stage, to: Stage) -> Bool {
 pub data Case {
   questions: List<Size>,
   stage: Stage = :unheard,
-  // The judge before whom its hearing began.
+  // The judge before whom its hearing began, or its rehearing if it has been sent back.
   judge: Size? = none,
+  // If it has been sent back, the judge who first heard it.
+  first_judge: Size? = none,
   is_test_case: Bool = false,
   // The questions that it's paused behind.
   holds: List<Size> = [],
 }
 
 pub fn Case.is_paused(self) -> Bool { not @holds.is_empty() }
+
+pub fn Case.was_sent_back(self) -> Bool { @first_judge is not none }
 
 // How far a legal question has got. Its lead is the appeal that serves as its test case. Only a
 // question that's `pausing` holds other appeals.
@@ -130,6 +136,7 @@ pub fn Docket.file(edit self, raised: [Size]) {
 pub fn Docket.may_hear(self, judge: Size, appeal: Size) -> Bool {
   case = @cases[appeal]
   if case.stage == :unheard { return not case.is_paused() }
+  if case.stage == :sent_back { return case.first_judge != judge }
   case.stage == :part_heard and case.judge == judge
 }
 
@@ -147,6 +154,14 @@ pub fn Docket.advance(edit self, appeal: Size, stage: Stage) {
   proved require appeal < @cases.size and follows(@cases[appeal].stage, stage)
 
   @cases[appeal].stage = stage
+}
+
+pub fn Docket.send_back(edit self, appeal: Size) {
+  proved require appeal < @cases.size and @cases[appeal].stage == :under_appeal
+
+  @cases[appeal].stage = :sent_back
+  @cases[appeal].first_judge = @cases[appeal].judge
+  @cases[appeal].judge = none
 }
 
 pub fn Docket.settle(edit self, appeal: Size) {

@@ -31,7 +31,7 @@ spec fn is_held_after(event: Event, appeal: Size, question: Size, was_held: Bool
     :question_decided | :question_released => was_held and event.question != question
     :chosen_as_lead => was_held and not (event.appeal == appeal and event.question == question)
     :settled => was_held and event.appeal != appeal
-    :resumed | :decision_written | :appealed_further | :decision_final => was_held
+    :resumed | :decision_written | :appealed_further | :decision_final | :sent_back => was_held
   }
 }
 

@@ -9,6 +9,9 @@ type Bench {
   sitting_days: List<Day>,
   last_start: Day?,
   part_heard: List<Size> = [],
+  // Rehearings that this judge had to pass over. They wait here, behind an older one of the same
+  // judge's that's in the queue, so that the judge needn't pass over them all on each sitting day.
+  passed_over: Heap<Place> = Heap(),
 }
 
 fn Bench.new(judge: Judge) -> Bench {
@@ -38,15 +41,17 @@ Place is Ordered
 fn goes_first(a: Place, b: Place) -> Bool { a < b }
 
 fn Tribunal.place(self, appeal: Size) -> Place {
-  Place { is_ordinary: not @docket.cases[appeal].is_test_case, appeal }
+  case = @docket.cases[appeal]
+  Place { is_ordinary: not case.is_test_case or case.was_sent_back(), appeal }
 }
 
-// An appeal may be in the queue twice, or stop being ready while it's there. Such an entry is
-// dropped when it reaches the front.
+// An appeal may be in the queue twice, or stop being ready or lose its priority while it's there.
+// Such an entry is dropped when it reaches the front.
 fn Tribunal.enqueue(edit self, appeal: Size) { @queue.push(@place(appeal), goes_first) }
 
 fn Tribunal.give_notice(edit self, appeal: Size, from: Int) {
-  proved require appeal < @docket.cases.size and @docket.cases[appeal].stage == :unheard
+  proved require appeal < @docket.cases.size
+    and @docket.cases[appeal].stage is :unheard | :sent_back
 
   due = from + @scenario.procedure.notice_days
   @progress[appeal].due = due
@@ -91,11 +96,32 @@ fn Tribunal.next_appeal(edit self, judge: Size) -> Size? {
   if ready.min_by(appeal => @place(appeal)) is some(own) { return own }
   if not bench.starts_appeals_on(@today) { return none }
 
-  while @queue.pop(goes_first)?.appeal is some(appeal) {
-    if @is_ready(judge, appeal) { return appeal }
+  next = @take_from_queue(judge)
+  @requeue_oldest(judge)
+  next
+}
+
+fn Tribunal.take_from_queue(edit self, judge: Size) -> Size? {
+  while @queue.pop(goes_first) is some(place) {
+    if @docket.cases[place.appeal].first_judge is some(first_judge) {
+      if first_judge == judge {
+        @benches[judge].passed_over.push(place, goes_first)
+        continue
+      }
+
+      @requeue_oldest(first_judge)
+    }
+
+    if @is_ready(judge, place.appeal) and place == @place(place.appeal) { return place.appeal }
   }
 
   none
+}
+
+// Puts the oldest rehearing that this judge has passed over back in the queue, for the others.
+fn Tribunal.requeue_oldest(edit self, judge: Size) {
+  oldest = @benches[judge].passed_over.pop(goes_first) else return
+  @queue.push(oldest, goes_first)
 }
 
 fn Tribunal.hearing_length(self, appeal: Size) -> Int {
@@ -110,7 +136,7 @@ fn Tribunal.sit(edit self, judge: Size, appeal: Size) {
   proved require report.sits_on(@scenario.judges, judge, @today)
   claim @docket.is_free_from(@today, judge + 1)
 
-  if @docket.cases[appeal].stage == :unheard {
+  if @docket.cases[appeal].stage != :part_heard {
     @progress[appeal].days_left = @hearing_length(appeal)
     @benches[judge].part_heard.push(appeal)
   }

@@ -16,6 +16,7 @@ pub type EventKind =
   | decision_final
   | question_decided
   | question_released
+  | sent_back
 
 // An event that's about a question as a whole names the appeal that decided it, or else its test
 // case.
@@ -31,6 +32,7 @@ pub type Reason =
   | written_decision
   | time_to_appeal
   | further_appeal
+  | rehearing
 
 // A question that holds an appeal, and the test case that will decide it.
 pub data Hold { question: Size, lead: Size }
@@ -43,7 +45,7 @@ pub data Waiting {
   // The day on which this wait ends, where that's known. For `its_judge`, it's the judge's next
   // sitting day, or none if the calendar has no more.
   until: Int?,
-  // The judge before whom its hearing began.
+  // The judge before whom its hearing began. One that's sent back has none until it's reheard.
   judge: Size?,
   // What it's paused behind. This is empty unless the reason is `test_cases`.
   holds: List<Hold>,

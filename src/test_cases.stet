@@ -142,8 +142,8 @@ fn Tribunal.resume(edit self, appeals: [Size]) {
   }
 }
 
-// Decides each question that this appeal leads, now that its decision is final. A further appeal
-// that binds decides its other undecided questions too.
+// Decides each question that this appeal leads, now that its decision is final or it's sent back. A
+// further appeal that binds decides its other undecided questions too.
 fn Tribunal.decide_questions(edit self, appeal: Size, ends_further_appeal: Bool) {
   proved require @docket.is_free_from(@today, 0)
   proved require appeal < @docket.cases.size and @docket.cases[appeal].stage == :decided

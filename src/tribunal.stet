@@ -28,7 +28,7 @@ type Tribunal {
   tested_since: List<Int>,
   // The appeals whose notice is running, by the day on which it ends.
   notices: Heap<Reminder> = Heap(),
-  // The appeals that are ready for a first hearing day.
+  // The appeals that are ready to start a hearing or a rehearing.
   queue: Heap<Place> = Heap(),
   // The days on which an appeal may settle, or its decision may move on a stage.
   outcomes: Heap<Reminder> = Heap(),
@@ -68,7 +68,7 @@ type Tribunal {
         @progress[appeal].due,
         @scenario.procedure,
       )
-      :unheard | :part_heard | :awaiting_decision => true
+      :unheard | :part_heard | :awaiting_decision | :sent_back => true
     }
   }
   claim @closed_count == @docket.cases.count(case => not case.stage.is_open)
@@ -229,10 +229,7 @@ fn Tribunal.file_appeals(edit self) {
     @progress.push(Progress { due: appeal.filed })
     @history.record_pauses(@today, [number], @docket.cases[number].holds)
     @give_notice(number, appeal.filed)
-    if @lucks[number].settles_on is some(day) {
-      @outcomes.push(Reminder { day, appeal: number }, is_sooner)
-    }
-
+    @expect_settlement(number)
     @settle_if_answered(number)
   }
 }

@@ -62,8 +62,9 @@ fn Tribunal.reason_for(self, appeal: Size) -> (Reason, Int?)? {
   due = @progress[appeal].due
   match case.stage {
     :unheard if case.is_paused() => (:test_cases, none)
-    :unheard if due > @today => (:notice, due)
+    :unheard | :sent_back if due > @today => (:notice, due)
     :unheard => (:first_hearing_day, none)
+    :sent_back => (:rehearing, none)
     :part_heard if due > @today => (:adjournment, due)
     :part_heard => {
       judge = case.judge else panic("a part-heard appeal has a judge")

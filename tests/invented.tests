@@ -53,5 +53,6 @@ fn invent_appeal(edit rng: random.Rng, question_count: Int) -> Appeal {
     settlement_chance_after_ruling: 0.4,
     adjournment_chance: [0.0, 0.3, 0.6][rng.below(3)],
     further_appeal_chance: [0.3, 1.0][rng.below(2)],
+    send_back_chance: [0.0, 0.5, 1.0][rng.below(3)],
   }
 }

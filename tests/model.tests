@@ -14,6 +14,8 @@ type File {
   ready_on: Int,
   holds: Set<Int> = Set(),
   judge: Int? = none,
+  // This is known once it has been sent back.
+  first_judge: Int? = none,
   days_left: Int = 0,
   // These two are known once its hearing has ended.
   written_on: Int? = none,
@@ -46,7 +48,9 @@ fn Model.raised(self, n: Int) -> List<Int> {
   Set.of(@scenario.appeals[n].questions).keys().sorted()
 }
 
-fn Model.leads(self, n: Int) -> Bool { @issues.any(issue => issue.lead == n) }
+fn Model.leads(self, n: Int) -> Bool {
+  @files[n].first_judge is none and @issues.any(issue => issue.lead == n)
+}
 
 fn Model.lift(edit self, n: Int, question: Int) {
   if not @files[n].holds.has(question) { return }
@@ -99,14 +103,31 @@ fn Model.close_appeals(edit self) {
       @note(:appealed_further, n)
     }
 
-    if @files[n].final_on == @today { @make_final(n) }
+    if @files[n].final_on == @today { @conclude(n) }
   }
 }
 
-fn Model.make_final(edit self, n: Int) {
-  @files[n].closed_on = @today
-  @note(:decision_final, n)
-  binds = @scenario.procedure.further_appeals_bind and @files[n].luck.is_appealed_further
+fn Model.conclude(edit self, n: Int) {
+  was_appealed = @files[n].luck.is_appealed_further
+  if was_appealed and @files[n].luck.if_sent_back(@scenario, n, @today) is some(fresh) {
+    @files[n] = File {
+      luck: Luck { ..fresh, is_appealed_further: false },
+      is_filed: true,
+      ready_on: @today + @scenario.procedure.notice_days,
+      first_judge: @files[n].judge,
+    }
+
+    @note(:sent_back, n)
+  } else {
+    @files[n].closed_on = @today
+    @note(:decision_final, n)
+  }
+
+  @rule(n, binds: was_appealed and @scenario.procedure.further_appeals_bind)
+  if @settles_on_rulings(n) or @files[n].luck.settles_on == @today { @settle(n) }
+}
+
+fn Model.rule(edit self, n: Int, binds: Bool) {
   for question in 0..@issues.size {
     is_answered = @issues[question].lead == n or (binds and @raised(n).has(question))
     if not is_answered or @issues[question].is_decided { continue }
@@ -128,7 +149,10 @@ fn Model.is_stranded(self, n: Int) -> Bool {
 fn Model.review(edit self, question: Size) {
   if @issues[question].is_decided { return }
   rules = @scenario.questions[question]
-  unheard = @open().filter(n => @files[n].judge is none and @raised(n).has(question))
+  unheard = @open().filter(n => {
+    @files[n].judge is none and @files[n].first_judge is none and @raised(n).has(question)
+  })
+
   is_new = @issues[question].lead is none
     and rules.policy != :no_test_case
     and unheard.size >= rules.group_size
@@ -166,7 +190,8 @@ fn Model.sit(edit self, judge: Int) {
   may_start = @today <= (calendar.last_start else i32.max_value())
   ready = @open().filter(n => {
     file = @files[n]
-    is_available = file.judge == judge or (file.judge is none and may_start)
+    is_available =
+      file.judge == judge or (file.judge is none and may_start and file.first_judge != judge)
     is_available and file.holds.is_empty() and file.final_on is none and file.ready_on <= @today
   })
 
@@ -211,7 +236,8 @@ fn Model.reason(self, n: Int) -> (Reason, Int?) {
   }
 
   if not file.holds.is_empty() { return (:test_cases, none) }
-  if @today < file.ready_on { (:notice, file.ready_on) } else { (:first_hearing_day, none) }
+  if @today < file.ready_on { return (:notice, file.ready_on) }
+  (if file.first_judge is none { :first_hearing_day } else { :rehearing }, none)
 }
 
 fn Model.waiting(self, n: Int) -> Waiting {

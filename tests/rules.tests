@@ -56,7 +56,11 @@ fn check_sittings(scenario: Scenario, report: Report) {
     expect scenario.judges[sitting.judge].sitting_days.has(i32(sitting.day))
     for earlier in report.sittings[..at] {
       if earlier.day == sitting.day { expect earlier.judge != sitting.judge }
-      if earlier.appeal == sitting.appeal { expect earlier.judge == sitting.judge }
+      if earlier.appeal == sitting.appeal {
+        is_new_hearing = day_of(report, :sent_back, sitting.appeal) is some(day)
+          and earlier.day < day <= sitting.day
+        expect (earlier.judge != sitting.judge) == is_new_hearing
+      }
     }
   }
 }
@@ -64,8 +68,9 @@ fn check_sittings(scenario: Scenario, report: Report) {
 fn check_rulings(scenario: Scenario, report: Report) {
   for ruling in report.events {
     if ruling.kind != :question_decided { continue }
-    last =
-      report.sittings.last_where(sitting => sitting.appeal == ruling.appeal) else panic("unheard")
+    last = report.sittings.last_where(
+      sitting => sitting.appeal == ruling.appeal and sitting.day < ruling.day
+    ) else panic("unheard")
     is_appealed = day_of(report, :appealed_further, ruling.appeal) is not none
     further_days = if is_appealed { scenario.procedure.further_appeal_days } else { 0 }
     written = last.day + scenario.appeals[ruling.appeal].writing_days
@@ -141,19 +146,41 @@ test "on each day, nobody is held by a stranded test case, and no other open one
   }
 }
 
-test "while one judge keeps sitting, every appeal ends unless its own judge has left" (seed: u64) {
+// The appeals that were sent back from this judge, and have neither settled nor been before
+// another.
+fn never_reheard(report: Report, judge: Int) -> List<Size> {
+  sent_back = report.events.filter(event => event.kind == :sent_back).map(event => event.appeal)
+  sent_back.filter(appeal => {
+    day_of(report, :settled, appeal) is none
+      and report.sittings.all(sitting => sitting.appeal != appeal or sitting.judge == judge)
+  })
+}
+
+test "while one judge keeps sitting, every appeal ends unless it has no judge to hear it" (
+  seed: u64,
+) {
   var scenario = invent(seed)
   scenario.last_day = 3000
   scenario.judges.push(Judge { sitting_days: List.filled_by(3001, day => i32(day)) })
   report = run(scenario)
+  without_judge = stranded(scenario, report) + never_reheard(report, scenario.judges.size - 1)
+  expect report.waiting.map(entry => entry.appeal) == without_judge.sorted()
+}
+
+test "while two judges keep sitting, every appeal ends unless its own judge has left" (seed: u64) {
+  var scenario = invent(seed)
+  scenario.last_day = 3000
+  scenario.judges.grow_by(2, Judge { sitting_days: List.filled_by(3001, day => i32(day)) })
+  report = run(scenario)
   expect report.waiting.map(entry => entry.appeal) == stranded(scenario, report)
 }
 
-test "with a judge who keeps sitting, every appeal ends" (seed: u64) {
+test "with a judge who keeps sitting, every appeal ends unless it's sent back" (seed: u64) {
   var scenario = invent(seed)
   scenario.last_day = 3000
   scenario.judges = [Judge { sitting_days: List.filled_by(3000, day => i32(day)) }]
-  expect run(scenario).waiting == []
+  report = run(scenario)
+  expect report.waiting.map(entry => entry.appeal) == never_reheard(report, 0).sorted()
 }
 
 test "a longer run begins as a shorter one does" (seed: u64) {

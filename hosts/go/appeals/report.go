@@ -27,6 +27,7 @@ const (
 	WrittenDecision Reason = "written decision"
 	TimeToAppeal    Reason = "time to appeal"
 	FurtherAppeal   Reason = "further appeal"
+	Rehearing       Reason = "rehearing"
 )
 
 // Waiting describes one open appeal.
@@ -36,7 +37,7 @@ type Waiting struct {
 	// The day on which this wait ends, where that's known. For ItsJudge, it's the judge's next
 	// sitting day, or nil if the calendar has no more.
 	Until *int64
-	Judge *int64 // Set once its hearing has begun.
+	Judge *int64 // Set once its hearing has begun, or if it's sent back, its rehearing.
 	Holds []Hold // Empty unless the reason is TestCases.
 }
 
@@ -62,6 +63,7 @@ const (
 	DecisionFinal    EventKind = "decision final"
 	QuestionDecided  EventKind = "question decided"
 	QuestionReleased EventKind = "question released"
+	SentBack         EventKind = "sent back"
 )
 
 // An Event that's about a question as a whole names the appeal that decided it, or else its test

@@ -148,6 +148,7 @@ var reasons = [...]Reason{
 	C.appeals_Reason_written_decision:  WrittenDecision,
 	C.appeals_Reason_time_to_appeal:    TimeToAppeal,
 	C.appeals_Reason_further_appeal:    FurtherAppeal,
+	C.appeals_Reason_rehearing:         Rehearing,
 }
 
 var eventKinds = [...]EventKind{
@@ -160,6 +161,7 @@ var eventKinds = [...]EventKind{
 	C.appeals_EventKind_decision_final:    DecisionFinal,
 	C.appeals_EventKind_question_decided:  QuestionDecided,
 	C.appeals_EventKind_question_released: QuestionReleased,
+	C.appeals_EventKind_sent_back:         SentBack,
 }
 
 // copyList copies one of the library's lists into Go's memory.

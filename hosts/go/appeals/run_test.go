@@ -105,6 +105,14 @@ func TestFurtherAppealsBindOnlyIfSet(t *testing.T) {
 	expectEqual(t, ruling(), []Event{{48, QuestionDecided, 0, pointer[int64](1)}})
 }
 
+func TestSentBack(t *testing.T) {
+	scenario := sample(60)
+	scenario.Appeals[0].SendBackChance = 1
+	report := mustRun(t, scenario)
+	expectEqual(t, report.Events[7:9], []Event{{48, SentBack, 0, nil}, {48, QuestionDecided, 0, pointer[int64](1)}})
+	expectEqual(t, report.Waiting[0], Waiting{Appeal: 0, Age: 100, Reason: Rehearing, Holds: []Hold{}})
+}
+
 func TestLeavingJudgeStartsNothing(t *testing.T) {
 	scenario := sample(5)
 	scenario.Judges[1].LastStart = pointer[int32](4)
