@@ -4,7 +4,7 @@
 import /appeals { run }
 import /src/luck { Luck }
 import /src/scenario { Appeal, Judge, Policy, Scenario }
-import ./helpers { appeal, days_of, grouped, raising, small }
+import ./helpers { appeal, appealed, binding, days_of, grouped, raising, small }
 
 const crowd = 8000
 
@@ -55,6 +55,12 @@ test "decisions are appealed further as often as their chance says" {
   chance = each(0.05, 0.3, 0.9)
   report = run(heard_at_once(Appeal { ..appeal(), further_appeal_chance: chance }))
   expect is_about(days_of(report, :appealed_further).size, chance)
+}
+
+test "further appeals end in a rehearing as often as their chance says" {
+  chance = each(0.05, 0.3, 0.9)
+  scenario = heard_at_once(Appeal { ..appealed([]), send_back_chance: chance })
+  expect is_about(days_of(run(Scenario { ..scenario, last_day: 55 }), :sent_back).size, chance)
 }
 
 test "sittings are adjourned as often as their chance says" {
@@ -158,6 +164,25 @@ test "an appeal's luck doesn't depend on the policy, the judges or the other app
   other.judges = []
   other.appeals[0] = appeal(-9)
   expect luck.draw(other)[1..20].map(tosses) == luck.draw(scenario)[1..].map(tosses)
+}
+
+// Returns whether each sitting of an appeal's rehearing was adjourned.
+fn rehearing_adjournments(scenario: Scenario, number: Int) -> List<Bool> {
+  report = run(scenario)
+  (day, _) = days_of(report, :sent_back).first_where(each => each.1 == number) else return []
+  report.sittings
+    .filter(sitting => sitting.appeal == number and sitting.day >= day)
+    .map(sitting => sitting.is_adjourned)
+}
+
+// With a pause, the last appeal's first hearing is a day shorter.
+test "a rehearing has the same luck under every policy" (seed: u64) {
+  last = Appeal { ..appealed([0]), hearing_days: 3, adjournment_chance: 0.3, send_back_chance: 0.5 }
+  var scenario = Scenario { ..binding([raising([0]), last], last_day: 999), seed }
+  for edit judge in scenario.judges { judge.sitting_days = List.filled_by(1000, day => i32(day)) }
+  paused = rehearing_adjournments(scenario, 1)
+  scenario.questions[0].policy = each(:no_test_case, :test_case)
+  expect rehearing_adjournments(scenario, 1) == paused
 }
 
 // A saved scenario has to keep giving its saved report. The Go package's TestLuckIsTheLibrarys
