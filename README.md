@@ -3,8 +3,9 @@
 A library that simulates a tax tribunal, to show whether pausing similar appeals behind one test
 case shortens its backlog. A Go program gives it appeals, their legal questions, judges' calendars
 and chances. It fills hearing days, picks test cases, replaces those that settle or are stranded by
-the end of their judge's calendar, and allows time for written decisions and further appeals. It
-returns the backlog's age, what each open appeal is waiting for, and the history of the run.
+the end of their judge's calendar, and allows time for written decisions and further appeals. A
+further appeal can settle the law for every case, and can send its own back to another judge. The
+library returns the backlog's age, what each open appeal is waiting for, and the history of the run.
 NOTES.md has the tribunal's detailed rules.
 
 ## Try it
@@ -20,14 +21,15 @@ tmp/registry compare tmp/scenario.json
 ```
 Means of 20 runs to day 2189, with ages in days:
 policy               average backlog  final backlog  (range)      median age  oldest  sittings
-no test case         1023             1162           (1136-1198)  387         1175    7074
-test case            516              353            (328-379)    128         673     6691
-test case and pause  469              380            (319-430)    137         1038    5101
+no test case         966              1045           (1014-1076)  347         1249    7074
+test case            525              359            (321-383)    131         850     6756
+test case and pause  474              375            (327-416)    136         1121    5246
 ```
 The middle row has test cases but pauses nobody, so the last two rows show what the pause itself
-does. In this invented tribunal, it saves a quarter of the sittings and lowers the average backlog,
-but the final backlog is a little larger, and the oldest appeal is a year older. Edit the scenario's
-JSON to try other figures.
+does. In this invented tribunal, it saves over a fifth of the sittings and lowers the average
+backlog, but the final backlog is a little larger, and the oldest appeal is nine months older.
+Further appeals bind there, and a quarter of them send the case back. Edit the scenario's JSON to
+try other figures, such as `FurtherAppealsBind` and each appeal's `SendBackChance`.
 
 ## Call it from Go
 The package is hosts/go/appeals, where scenario.go and report.go describe each field.

@@ -21,6 +21,7 @@ func invent(seed uint64, judgeCount int) appeals.Scenario {
 		LastDay: years*365 - 1,
 		Procedure: appeals.Procedure{
 			NoticeDays: 42, AdjournmentDays: 28, DaysToAppeal: 56, FurtherAppealDays: 450,
+			FurtherAppealsBind: true,
 		},
 	}
 	for range judgeCount {
@@ -68,6 +69,7 @@ func inventAppeal(rng *rand.Rand, arisesOn []int32) appeals.Appeal {
 		SettlementChanceAfterRuling: 0.6,
 		AdjournmentChance:           0.1,
 		FurtherAppealChance:         0.1,
+		SendBackChance:              0.25,
 	}
 	for range 2 {
 		question := rng.IntN(len(arisesOn))

@@ -90,17 +90,38 @@ func TestRulesHoldInALargeTribunal(t *testing.T) {
 	report, err := appeals.Run(scenario)
 	must(t, err)
 
+	sentBackOn := map[int64]int64{}
+	isDecided := map[int64]bool{}
+	for _, event := range report.Events {
+		switch event.Kind {
+		case appeals.SentBack:
+			sentBackOn[event.Appeal] = event.Day
+		case appeals.QuestionDecided:
+			if isDecided[*event.Question] {
+				t.Fatalf("question %d was decided twice", *event.Question)
+			}
+			isDecided[*event.Question] = true
+		}
+	}
+	if len(sentBackOn) < 1000 {
+		t.Errorf("only %d appeals were sent back", len(sentBackOn))
+	}
+
 	isBooked := map[[2]int64]bool{}
-	judgeOf := map[int64]int64{}
+	latest := map[int64]appeals.Sitting{}
 	for _, sitting := range report.Sittings {
 		slot := [2]int64{sitting.Day, sitting.Judge}
 		if isBooked[slot] || !slices.Contains(scenario.Judges[sitting.Judge].SittingDays, int32(sitting.Day)) {
 			t.Fatalf("the judge wasn't free for %+v", sitting)
 		}
-		if judge, hasBegun := judgeOf[sitting.Appeal]; hasBegun && judge != sitting.Judge {
-			t.Fatalf("the judge changed at %+v", sitting)
+		if before, hasBegun := latest[sitting.Appeal]; hasBegun {
+			day, isSentBack := sentBackOn[sitting.Appeal]
+			beginsRehearing := isSentBack && before.Day < day && day <= sitting.Day
+			if (before.Judge != sitting.Judge) != beginsRehearing {
+				t.Fatalf("%+v has the wrong judge, after %+v", sitting, before)
+			}
 		}
-		isBooked[slot], judgeOf[sitting.Appeal] = true, sitting.Judge
+		isBooked[slot], latest[sitting.Appeal] = true, sitting
 	}
 
 	closed := 0

@@ -88,7 +88,7 @@ func expectRow(t *testing.T, got, want map[string]string) {
 }
 
 func TestCompareAveragesTwentySeeds(t *testing.T) {
-	scenario := invent(7, 2)
+	scenario := invent(8, 2)
 	rows := compared(t, scenario)
 	isSeen := map[string]bool{}
 	for _, policy := range []appeals.Policy{appeals.NoTestCase, appeals.TestCase, appeals.TestCaseAndPause} {
@@ -162,6 +162,38 @@ func TestReadmeShowsWhatCompareSays(t *testing.T) {
 	must(t, err)
 	if !strings.Contains(string(readme), "```\n"+out.String()+"```\n") {
 		t.Errorf("README.md doesn't show\n%s", out.String())
+	}
+}
+
+func TestCompareWithNothingSentBack(t *testing.T) {
+	scenario := invent(1, 10)
+	for i := range scenario.Appeals {
+		scenario.Appeals[i].SendBackChance = 0
+	}
+	rows := compared(t, scenario)
+	for policy, want := range map[appeals.Policy]string{
+		appeals.NoTestCase:       "956 1020 7074",
+		appeals.TestCase:         "516 351 6686",
+		appeals.TestCaseAndPause: "468 368 5112",
+	} {
+		row := rows[string(policy)]
+		if got := row["average backlog"] + " " + row["final backlog"] + " " + row["sittings"]; got != want {
+			t.Errorf("%s gave %s, want %s", policy, got, want)
+		}
+	}
+
+	// This was README's table before further appeals could bind or send a case back.
+	scenario.Procedure.FurtherAppealsBind = false
+	var out strings.Builder
+	must(t, compare(&out, scenario))
+	want := `Means of 20 runs to day 2189, with ages in days:
+policy               average backlog  final backlog  (range)      median age  oldest  sittings
+no test case         1023             1162           (1136-1198)  387         1175    7074
+test case            516              353            (328-379)    128         673     6691
+test case and pause  469              380            (319-430)    137         1038    5101
+`
+	if out.String() != want {
+		t.Errorf("got\n%s", out.String())
 	}
 }
 
