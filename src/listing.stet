@@ -7,6 +7,8 @@ import ./scenario { Day, Judge }
 type Bench {
   // The judge's calendar, in order.
   sitting_days: List<Day>,
+  // How many of those days have gone by.
+  days_gone: Size = 0,
   last_start: Day?,
   part_heard: List<Size> = [],
   // Rehearings that this judge had to pass over. They wait here, behind an older one of the same
@@ -21,6 +23,16 @@ fn Bench.new(judge: Judge) -> Bench {
 // Returns the judge's first sitting day on or after this one.
 fn Bench.next_sitting(self, day: Int) -> Int? {
   Int(try @sitting_days.get(@sitting_days.partition_point(each_day => each_day < day)))
+}
+
+// Moves the calendar on to this day, and returns whether the judge sits then.
+fn Bench.turn_to(edit self, today: Int) -> Bool {
+  while @sitting_days.get(@days_gone) is some(day) {
+    if day >= today { return day == today }
+    @days_gone += 1
+  }
+
+  false
 }
 
 fn Bench.has_left_by(self, day: Int) -> Bool {
@@ -76,7 +88,7 @@ fn Tribunal.fill_sittings(edit self) {
     // Judges are taken in order, each once, so this one has no sitting yet today.
     invariant @docket.is_free_from(@today, judge)
 
-    if @benches[judge].next_sitting(@today) != @today { continue }
+    if not @benches[judge].turn_to(@today) { continue }
     if @next_appeal(judge) is some(appeal) { @sit(judge, appeal) }
   }
 }
