@@ -40,6 +40,9 @@ pub fn Case.is_paused(self) -> Bool { not @holds.is_empty() }
 
 pub fn Case.was_sent_back(self) -> Bool { @first_judge is not none }
 
+// Whether it has answered the questions that it leads.
+pub spec fn Case.has_ruled(self) -> Bool { @stage == :decided or @was_sent_back() }
+
 // How far a legal question has got. Its lead is the appeal that serves as its test case. Only a
 // question that's `pausing` holds other appeals.
 pub type Standing = untested | testing(lead: Size) | pausing(lead: Size) | decided(by: Size)
@@ -66,21 +69,21 @@ pub type Docket {
       comes_before(@sittings[earlier], @sittings[later].day, @sittings[later].judge)
     }
   }
-  // Every sitting of an appeal is before the one judge that it has.
+  // Every sitting of an appeal is before the judge that it has, or had until it was sent back.
   claim every sitting in @sittings {
-    sitting.appeal < @cases.size and @cases[sitting.appeal].judge == sitting.judge
+    sitting.appeal < @cases.size
+      and (@cases[sitting.appeal].judge == sitting.judge
+        or @cases[sitting.appeal].first_judge == sitting.judge)
   }
-  claim every case in @cases {
-    if case.stage == :unheard { case.judge is none }
-  }
+  claim every case in @cases { has_sound_judges(case) }
   claim every appeal, case in @cases {
     if case.stage == :part_heard {
-      any sitting in @sittings { sitting.appeal == appeal }
+      any sitting in @sittings { sitting.appeal == appeal and case.judge == sitting.judge }
     }
   }
-  // A question is only decided by a decision that's final.
+  // A question is only decided by a decision that's final, or by a case being sent back.
   claim every group in @groups {
-    if group.standing is :decided(by) { by < @cases.size and @cases[by].stage == :decided }
+    if group.standing is :decided(by) { by < @cases.size and @cases[by].has_ruled() }
   }
   claim every group in @groups {
     if group.standing is :pausing(lead) { lead < @cases.size and @cases[lead].is_test_case }
@@ -100,6 +103,17 @@ pub type Docket {
   }
   claim every method { keeps_holds(old self, self) }
 
+// A rehearing is before another judge, and has no further appeal.
+spec fn has_sound_judges(case: Case) -> Bool {
+  (if case.was_sent_back() { case.judge != case.first_judge }) and match case.stage {
+    :unheard => case.judge is none and not case.was_sent_back()
+    :sent_back => case.judge is none and case.was_sent_back()
+    :under_appeal => case.judge is not none and not case.was_sent_back()
+    :part_heard | :awaiting_decision | :open_to_appeal | :decided => case.judge is not none
+    :settled => true
+  }
+}
+
 spec fn comes_before(sitting: Sitting, day: Int, judge: Int) -> Bool {
   sitting.day < day or (sitting.day == day and sitting.judge < judge)
 }
@@ -116,6 +130,7 @@ pub fn Docket.new(question_count: Size) -> Docket {
 // Enters the next appeal in the register.
 pub fn Docket.file(edit self, raised: [Size]) {
   claim @cases.size == old @cases.size + 1
+  claim every question in @cases[@cases.size - 1].questions { raised.has(question) }
 
   // It's paused behind each of its questions that holds others.
   claim every question in raised {
@@ -152,6 +167,7 @@ pub fn Docket.book(edit self, sitting: Sitting) {
 
 pub fn Docket.advance(edit self, appeal: Size, stage: Stage) {
   proved require appeal < @cases.size and follows(@cases[appeal].stage, stage)
+  proved require if stage == :under_appeal { not @cases[appeal].was_sent_back() }
 
   @cases[appeal].stage = stage
 }

@@ -2,15 +2,16 @@
 
 import ./docket { Sitting }
 import ./report { Diary, Event, EventKind, Waiting }
-import ./scenario { Judge, Procedure, Question, Scenario }
+import ./scenario { Appeal, Judge, Procedure, Question, Scenario }
 
 part history_rules, history_terms, lemmas/diaries
 
 pub type History {
   pub readonly events: List<Event> = [],
-  // The scenario's time limits.
+  // The scenario's time limits, and the questions that each appeal raises.
   pub readonly questions: ProofOnly<List<Question>>,
   pub readonly procedure: ProofOnly<Procedure>,
+  pub readonly appeals: ProofOnly<List<Appeal>>,
   // The calendars and the sittings so far, which show when an appeal loses its judge.
   pub readonly diary: ProofOnly<Diary>,
 }
@@ -18,13 +19,21 @@ pub type History {
   claim resumes_only_when_free(@events)
   claim leaves_closed_alone(@events)
   claim respects_leads(@events, @diary)
+  claim decides_rightly(@events, @procedure, @appeals)
+  claim sends_back_once(@events)
   claim allows_time_to_appeal(@events, @procedure)
   claim releases_only_at_limit(@events, @diary, @questions)
 
-pub fn History.new(questions: [Question], procedure: Procedure, judges: [Judge]) -> History {
+pub fn History.new(
+  questions: [Question],
+  procedure: Procedure,
+  appeals: [Appeal],
+  judges: [Judge],
+) -> History {
   History {
     questions: proof_only(questions),
     procedure: proof_only(procedure),
+    appeals: proof_only(appeals),
     diary: proof_only(Diary { judges, sittings: [] }),
   }
 }
@@ -49,6 +58,8 @@ pub fn History.record(edit self, day: Int, kind: EventKind, appeal: Size, questi
   proved require if kind == :resumed { is_free(@events, appeal) }
   proved require is_still_open(@events, event)
   proved require respects_lead(@events, event, @diary)
+  proved require may_decide(@events, event, @procedure, @appeals)
+  proved require respects_rehearing(@events, event)
   proved require is_on_time(@events, event, @diary, @questions)
   proved require is_not_hasty(@events, event, @procedure)
   claim @events == old @events + [event]
@@ -102,6 +113,15 @@ pub fn History.record(edit self, day: Int, kind: EventKind, appeal: Size, questi
       == if is_decision(event, other) { event } else { last_decision(old @events, other) }
   }
 
+  claim every other: Size {
+    sent_back_on(@events, other)
+      == if sends_back(event, other) { day } else { sent_back_on(old @events, other) }
+  }
+
+  claim every other: Size {
+    was_decided(@events, other) == (was_decided(old @events, other) or decides(event, other))
+  }
+
   @events.push(Event { day, kind, appeal, question })
 }
 
@@ -109,6 +129,7 @@ pub fn History.record(edit self, day: Int, kind: EventKind, appeal: Size, questi
 pub fn History.record_pauses(edit self, day: Int, appeals: [Size], questions: [Size]) {
   proved require every earlier in @events { earlier.day <= day }
   proved require every appeal in appeals { endings(@events, appeal) == 0 }
+  proved require every appeal in appeals { sent_back_on(@events, appeal) is none }
   claim every event in @events { event.day <= day }
   claim every appeal: Size { endings(@events, appeal) == endings(old @events, appeal) }
   claim every appeal: Size {
@@ -139,6 +160,14 @@ pub fn History.record_pauses(edit self, day: Int, appeals: [Size], questions: [S
 
   claim every appeal: Size {
     last_decision(@events, appeal) == last_decision(old @events, appeal)
+  }
+
+  claim every appeal: Size {
+    sent_back_on(@events, appeal) == sent_back_on(old @events, appeal)
+  }
+
+  claim every question: Size {
+    was_decided(@events, question) == was_decided(old @events, question)
   }
 
   for i, appeal in appeals {

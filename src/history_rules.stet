@@ -23,7 +23,7 @@ pub spec fn leaves_closed_alone(events: [Event]) -> Bool {
   every at, event in events { is_still_open(events[..at], event) }
 }
 
-// An event that's about a question as a whole only names an appeal as its test case.
+// An event that's about a question as a whole only names an appeal for its part in that.
 spec fn is_still_open(before: [Event], event: Event) -> Bool {
   event.kind is :question_decided | :question_released or endings(before, event.appeal) == 0
 }
@@ -71,11 +71,15 @@ pub spec fn has_no_overdue_hold(
   }
 }
 
-// Each hold names its question's latest test case, which is still open.
+// Each hold is by an undecided question, and names its latest test case, which is still open and
+// hasn't been sent back.
 pub spec fn waits_on_open_leads(events: [Event], waiting: [Waiting]) -> Bool {
   every entry in waiting {
     every hold in entry.holds {
-      lead_of(events, hold.question) == hold.lead and endings(events, hold.lead) == 0
+      not was_decided(events, hold.question)
+        and lead_of(events, hold.question) == hold.lead
+        and endings(events, hold.lead) == 0
+        and sent_back_on(events, hold.lead) is none
     }
   }
 }
@@ -84,19 +88,49 @@ pub spec fn respects_leads(events: [Event], diary: Diary) -> Bool {
   every at, event in events { respects_lead(events[..at], event, diary) }
 }
 
-// A test case is only replaced once it has settled or lost its judge, and only its final decision
-// decides a question.
+// A test case is only replaced once it has settled or lost its judge, and a question that has been
+// decided gets no other.
 spec fn respects_lead(before: [Event], event: Event, diary: Diary) -> Bool {
-  match event.kind {
-    :chosen_as_lead => event.question is some(question)
+  if event.kind == :chosen_as_lead {
+    event.question is some(question)
+      and not was_decided(before, question)
       and if lead_of(before, question) is some(lead) {
         ending(before, lead)?.kind == :settled or diary.has_lost_judge(lead, event.day)
       }
-    :question_decided => event.question is some(question)
-      and lead_of(before, question) == event.appeal
-      and ending(before, event.appeal)?.kind == :decision_final
-    else => true
   }
+}
+
+pub spec fn decides_rightly(events: [Event], procedure: Procedure, appeals: [Appeal]) -> Bool {
+  every at, event in events { may_decide(events[..at], event, procedure, appeals) }
+}
+
+// A question is decided once at most, on the day of a final decision or a sending back. That's its
+// test case's, or where further appeals bind, the end of one that raises it.
+spec fn may_decide(before: [Event], event: Event, procedure: Procedure, appeals: [Appeal]) -> Bool {
+  if event.kind == :question_decided {
+    event.question is some(question)
+      and not was_decided(before, question)
+      and rules_on(before, event.appeal, event.day)
+      and (lead_of(before, question) == event.appeal
+        or (procedure.further_appeals_bind
+          and went_above(before, event.appeal)
+          and scenario.raises(appeals, event.appeal, question)))
+  }
+}
+
+pub spec fn sends_back_once(events: [Event]) -> Bool {
+  every at, event in events { respects_rehearing(events[..at], event) }
+}
+
+// Only a further appeal sends a case back. From then on it isn't paused or picked as a test case,
+// and has no second further appeal.
+spec fn respects_rehearing(before: [Event], event: Event) -> Bool {
+  (if event.kind == :sent_back {
+    last_decision(before, event.appeal)?.kind == :appealed_further
+  })
+    and if event.kind is :paused | :chosen_as_lead | :appealed_further | :sent_back {
+      sent_back_on(before, event.appeal) is none
+    }
 }
 
 // A test case that was replaced never finished its hearing, so one that had lost its judge was
@@ -105,7 +139,8 @@ spec fn respects_lead(before: [Event], event: Event, diary: Diary) -> Bool {
 pub spec fn replaces_no_heard_lead(events: [Event], waiting: [Waiting]) -> Bool {
   every appeal: Size {
     if was_replaced(events, appeal) {
-      ending(events, appeal)?.kind == :settled or report.is_part_heard(waiting, appeal)
+      sent_back_on(events, appeal) is none
+        and (ending(events, appeal)?.kind == :settled or report.is_part_heard(waiting, appeal))
     }
   }
 }
@@ -115,7 +150,7 @@ pub spec fn allows_time_to_appeal(events: [Event], procedure: Procedure) -> Bool
 }
 
 spec fn is_not_hasty(before: [Event], event: Event, procedure: Procedure) -> Bool {
-  if event.kind is :appealed_further | :decision_final {
+  if event.kind is :appealed_further | :decision_final | :sent_back {
     has_run_its_time(before, event.appeal, event.day, procedure)
   }
 }

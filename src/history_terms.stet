@@ -101,14 +101,14 @@ pub spec fn release_day(
   (try tested_since(events, diary, question)) + limit
 }
 
-// The event that began an appeal's time to appeal, or its further appeal if it has got that far.
+// The latest event that began an appeal's time to appeal or its further appeal, or sent it back.
 pub spec fn last_decision(events: [Event], appeal: Size) -> Event? {
   last = events.last() else return none
   if is_decision(last, appeal) { last } else { last_decision(events[..events.size - 1], appeal) }
 }
 
 spec fn is_decision(event: Event, appeal: Size) -> Bool {
-  event.appeal == appeal and event.kind is :decision_written | :appealed_further
+  event.appeal == appeal and event.kind is :decision_written | :appealed_further | :sent_back
 }
 
 // Whether an appeal's decision is written, and its time to appeal or its further appeal is over by
@@ -120,11 +120,50 @@ pub spec fn has_run_its_time(
   procedure: Procedure,
 ) -> Bool {
   began = last_decision(events, appeal) else return false
-  days = if began.kind == :decision_written {
-    procedure.days_to_appeal
-  } else {
-    procedure.further_appeal_days
+  match began.kind {
+    :decision_written => day >= began.day + procedure.days_to_appeal
+    :appealed_further => day >= began.day + procedure.further_appeal_days
+    else => false
   }
+}
 
-  day >= began.day + days
+pub spec fn sent_back_on(events: [Event], appeal: Size) -> Int? {
+  last = events.last() else return none
+  if sends_back(last, appeal) { last.day } else { sent_back_on(events[..events.size - 1], appeal) }
+}
+
+spec fn sends_back(event: Event, appeal: Size) -> Bool {
+  event.appeal == appeal and event.kind == :sent_back
+}
+
+pub spec fn is_rehearing(events: [Event], sitting: Sitting) -> Bool {
+  sent_back_on(events, sitting.appeal) is some(day) and day <= sitting.day
+}
+
+pub spec fn was_decided(events: [Event], question: Size) -> Bool {
+  last = events.last() else return false
+  decides(last, question) or was_decided(events[..events.size - 1], question)
+}
+
+spec fn decides(event: Event, question: Size) -> Bool {
+  event.kind == :question_decided and event.question == question
+}
+
+// Whether an appeal's decision became final on this day, or it was sent back.
+pub spec fn rules_on(events: [Event], appeal: Size, day: Int) -> Bool {
+  sent_back_on(events, appeal) == day
+    or (ending(events, appeal) is some(end) and end.kind == :decision_final and end.day == day)
+}
+
+// Whether the latest court to take up an appeal was the one above, and not a judge who reheard it.
+pub spec fn went_above(events: [Event], appeal: Size) -> Bool {
+  last_decision(events, appeal) is some(latest) and latest.kind is :appealed_further | :sent_back
+}
+
+// Whether these later events leave each ruling, and the court that gave it, as they were.
+pub spec fn keeps_rulings(before: [Event], after: [Event], day: Int) -> Bool {
+  every appeal: Size {
+    rules_on(after, appeal, day) == rules_on(before, appeal, day)
+      and went_above(after, appeal) == went_above(before, appeal)
+  }
 }

@@ -27,6 +27,10 @@ fn Bench.next_sitting(self, day: Int) -> Int? {
 
 // Moves the calendar on to this day, and returns whether the judge sits then.
 fn Bench.turn_to(edit self, today: Int) -> Bool {
+  claim if result {
+    any day in @sitting_days { day == today }
+  }
+
   while @sitting_days.get(@days_gone) is some(day) {
     if day >= today { return day == today }
     @days_gone += 1
@@ -72,8 +76,8 @@ fn Tribunal.give_notice(edit self, appeal: Size, from: Int) {
 
 fn Tribunal.fill_sittings(edit self) {
   proved require @docket.is_free_from(@today, 0)
-  proved require not @docket.has_lead_at(:decided) and not @docket.has_lead_at(:settled)
-  claim not @docket.has_lead_at(:decided) and not @docket.has_lead_at(:settled)
+  proved require not @docket.owes_ruling() and not @docket.has_lead_at(:settled)
+  claim not @docket.owes_ruling() and not @docket.has_lead_at(:settled)
   proved require every question in 0..@docket.groups.size {
     not @has_stranded_lead(question, @today)
   }
@@ -87,6 +91,9 @@ fn Tribunal.fill_sittings(edit self) {
   for judge in 0..@benches.size {
     // Judges are taken in order, each once, so this one has no sitting yet today.
     invariant @docket.is_free_from(@today, judge)
+
+    // A judge who sits today hasn't left, so no sitting strands a test case.
+    invariant every question in 0..@docket.groups.size { not @has_stranded_lead(question, @today) }
 
     if not @benches[judge].turn_to(@today) { continue }
     if @next_appeal(judge) is some(appeal) { @sit(judge, appeal) }
@@ -114,6 +121,10 @@ fn Tribunal.next_appeal(edit self, judge: Size) -> Size? {
 }
 
 fn Tribunal.take_from_queue(edit self, judge: Size) -> Size? {
+  claim if result is some(appeal) {
+    appeal < @docket.cases.size and @docket.may_hear(judge, appeal)
+  }
+
   while @queue.pop(goes_first) is some(place) {
     if @docket.cases[place.appeal].first_judge is some(first_judge) {
       if first_judge == judge {
@@ -147,6 +158,9 @@ fn Tribunal.sit(edit self, judge: Size, appeal: Size) {
   proved require @docket.is_free_from(@today, judge)
   proved require report.sits_on(@scenario.judges, judge, @today)
   claim @docket.is_free_from(@today, judge + 1)
+  claim every other: Size {
+    if @is_stranded_on(other, @today) { (old self).is_stranded_on(other, @today) }
+  }
 
   if @docket.cases[appeal].stage != :part_heard {
     @progress[appeal].days_left = @hearing_length(appeal)

@@ -21,8 +21,8 @@ fn Tribunal.expect_settlement(edit self, appeal: Size) {
 // would have settled, even if it's then sent back. So this goes by the appeal's own record.
 fn Tribunal.reach_outcomes(edit self) {
   proved require @docket.is_free_from(@today, 0)
-  proved require not @docket.has_lead_at(:decided)
-  claim not @docket.has_lead_at(:decided)
+  proved require not @docket.owes_ruling()
+  claim not @docket.owes_ruling()
 
   while pop_due(edit @outcomes, @today) is some(appeal) {
     if @docket.cases[appeal].stage.may_settle {
@@ -37,6 +37,7 @@ fn Tribunal.settle(edit self, appeal: Size) {
   proved require @docket.is_free_from(@today, 0)
   proved require appeal < @docket.cases.size and @docket.cases[appeal].stage.may_settle
   claim docket.only_settles(old @docket, @docket)
+  claim history.keeps_rulings(old @history.events, @history.events, @today)
 
   @docket.settle(appeal)
   @closed_count += 1
@@ -47,8 +48,8 @@ fn Tribunal.settle(edit self, appeal: Size) {
 fn Tribunal.end_wait(edit self, appeal: Size) {
   proved require @docket.is_free_from(@today, 0)
   proved require appeal < @progress.size and @progress[appeal].due <= @today
-  proved require not @docket.has_lead_at(:decided)
-  claim not @docket.has_lead_at(:decided)
+  proved require not @docket.owes_ruling()
+  claim not @docket.owes_ruling()
 
   stage = @docket.cases[appeal].stage
   is_reheard = @docket.cases[appeal].was_sent_back()
@@ -79,6 +80,12 @@ fn Tribunal.end_wait(edit self, appeal: Size) {
 
 // The law is settled even so, and then the appeal waits as if it had been filed today.
 fn Tribunal.send_back(edit self, appeal: Size) {
+  proved require @docket.is_free_from(@today, 0)
+  proved require appeal < @docket.cases.size and @docket.cases[appeal].stage == :under_appeal
+  proved require @progress[appeal].due <= @today
+  proved require not @docket.owes_ruling()
+  claim not @docket.owes_ruling()
+
   @docket.send_back(appeal)
   @history.record(@today, :sent_back, appeal)
   @give_notice(appeal, @today)

@@ -72,12 +72,25 @@ pub spec fn Docket.has_lead_at(self, stage: Stage) -> Bool {
   any question in 0..@groups.size { @waits_at(question, stage) }
 }
 
-// Whether no appeal has changed its stage or its judge, and no question has moved on but this one.
+// Whether a question still waits for a test case that has answered it. That's only so for a moment.
+pub spec fn Docket.is_owed_ruling(self, question: Size) -> Bool {
+  question < @groups.size
+    and @groups[question].standing is :testing(lead) | :pausing(lead)
+    and lead < @cases.size
+    and @cases[lead].has_ruled()
+}
+
+pub spec fn Docket.owes_ruling(self) -> Bool {
+  any question in 0..@groups.size { @is_owed_ruling(question) }
+}
+
+// Whether no appeal has changed its stage or its judges, and no question has moved on but this one.
 pub spec fn changes_one_question(before: Docket, after: Docket, question: Size) -> Bool {
   after.cases.size == before.cases.size
     and after.groups.size == before.groups.size
     and (every appeal, case in after.cases {
-      case.stage == before.cases[appeal].stage and case.judge == before.cases[appeal].judge
+      was = before.cases[appeal]
+      case.stage == was.stage and case.judge == was.judge and case.first_judge == was.first_judge
     })
     and every other, group in after.groups {
       if other != question { group.standing == before.groups[other].standing }
@@ -89,8 +102,9 @@ pub spec fn only_settles(before: Docket, after: Docket) -> Bool {
   after.cases.size == before.cases.size
     and after.groups == before.groups
     and every appeal, case in after.cases {
-      was = before.cases[appeal].stage
-      case.stage == was or (was.may_settle and case.stage == :settled)
+      was = before.cases[appeal]
+      case.first_judge == was.first_judge
+        and (case.stage == was.stage or (was.stage.may_settle and case.stage == :settled))
     }
 }
 
@@ -160,6 +174,8 @@ pub fn Docket.appoint_lead(edit self, question: Size, pauses: Bool) -> Size? {
   claim @cases.size == old @cases.size and every appeal, case in @cases {
     case.stage == (old @cases)[appeal].stage
       and case.judge == (old @cases)[appeal].judge
+      and case.first_judge == (old @cases)[appeal].first_judge
+      and case.questions == (old @cases)[appeal].questions
       and case.is_test_case == ((old @cases)[appeal].is_test_case or result == appeal)
   }
 
@@ -219,7 +235,7 @@ fn Docket.hold_members(edit self, question: Size, lead: Size) {
 
 pub fn Docket.decide(edit self, question: Size, by: Size) {
   proved require question < @groups.size and not @is_decided(question)
-  proved require by < @cases.size and @cases[by].stage == :decided
+  proved require by < @cases.size and @cases[by].has_ruled()
 
   lift_holds(edit @cases, question, @groups[question].members)
   @groups[question].standing = :decided(by)

@@ -116,10 +116,13 @@ pub spec fn Diary.has_lost_judge(self, appeal: Size, day: Int) -> Bool {
   }
 }
 
-pub spec fn keeps_each_judge(sittings: [Sitting]) -> Bool {
+// Two sittings of an appeal have the same judge if they're in the same hearing, and only then.
+pub spec fn keeps_each_judge(sittings: [Sitting], events: [Event]) -> Bool {
   every a in sittings {
     every b in sittings {
-      if a.appeal == b.appeal { a.judge == b.judge }
+      if a.appeal == b.appeal {
+        (a.judge == b.judge) == (history.is_rehearing(events, a) == history.is_rehearing(events, b))
+      }
     }
   }
 }

@@ -34,7 +34,8 @@ spec fn keeps_pauses(outcome: Report, scenario: Scenario) -> Bool {
     )
 }
 
-// Rule 2. No appeal waits in a circle, or for a test case that has closed.
+// Rule 2. No appeal waits in a circle, or for a test case that has closed or been sent back, or for
+// a question that has been decided.
 spec fn waits_can_end(outcome: Report) -> Bool {
   report.has_no_circle(outcome.waiting)
     and history.waits_on_open_leads(outcome.events, outcome.waiting)
@@ -42,7 +43,7 @@ spec fn waits_can_end(outcome: Report) -> Bool {
 
 // Rules 3 and 4.
 spec fn keeps_to_judges(outcome: Report, scenario: Scenario) -> Bool {
-  report.keeps_each_judge(outcome.sittings)
+  report.keeps_each_judge(outcome.sittings, outcome.events)
     and report.books_no_judge_twice(outcome.sittings)
     and report.keeps_to_calendars(outcome.sittings, scenario.judges)
 }
@@ -51,6 +52,8 @@ spec fn keeps_to_judges(outcome: Report, scenario: Scenario) -> Bool {
 spec fn waits_for_final_decisions(outcome: Report, scenario: Scenario) -> Bool {
   history.respects_leads(outcome.events, diary(outcome, scenario))
     and history.replaces_no_heard_lead(outcome.events, outcome.waiting)
+    and history.decides_rightly(outcome.events, scenario.procedure, scenario.appeals)
+    and history.sends_back_once(outcome.events)
     and history.allows_time_to_appeal(outcome.events, scenario.procedure)
 }
 

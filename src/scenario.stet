@@ -118,6 +118,10 @@ pub spec fn is_in_filing_order(appeals: [Appeal]) -> Bool {
   }
 }
 
+pub spec fn raises(appeals: [Appeal], appeal: Size, question: Size) -> Bool {
+  appeal < appeals.size and any raised in appeals[appeal].questions { raised == question }
+}
+
 // The ranges are checked here, and not by the fields' types, so that a refusal can say which of
 // many thousand appeals is at fault.
 pub fn Scenario.validate(self) fails Problem {

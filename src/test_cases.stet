@@ -4,14 +4,14 @@
 part of tribunal
 
 fn Tribunal.review_questions(edit self) {
-  proved require not @docket.has_lead_at(:decided)
+  proved require not @docket.owes_ruling()
   proved require @reviewed == 0
-  claim not @docket.has_lead_at(:decided) and not @docket.has_lead_at(:settled)
+  claim not @docket.owes_ruling() and not @docket.has_lead_at(:settled)
   claim every question in 0..@docket.groups.size { not @has_stranded_lead(question, @today) }
   claim every question in 0..@docket.groups.size { not @is_overdue(question, @today) }
 
   for question in 0..@docket.groups.size {
-    invariant not @docket.has_lead_at(:decided)
+    invariant not @docket.owes_ruling()
 
     // Each question that has been reviewed no longer waits for a test case that has settled.
     invariant every earlier in 0..question { not @docket.waits_at(earlier, :settled) }
@@ -63,7 +63,7 @@ fn Tribunal.start_test_case(edit self, question: Size) {
   }
 
   claim docket.changes_one_question(old @docket, @docket, question)
-  claim not @docket.waits_at(question, :settled) and not @docket.waits_at(question, :decided)
+  claim not @docket.waits_at(question, :settled) and not @docket.is_owed_ruling(question)
   claim not @docket.waits_at(question, :part_heard)
 
   @tested_since[question] = @today
@@ -72,9 +72,9 @@ fn Tribunal.start_test_case(edit self, question: Size) {
 
 fn Tribunal.replace_lead(edit self, question: Size) {
   proved require question < @docket.groups.size and @has_lost_lead(question)
-  proved require question < @reviewed
+  proved require question < @reviewed and not @docket.is_owed_ruling(question)
   claim docket.changes_one_question(old @docket, @docket, question)
-  claim not @docket.waits_at(question, :settled) and not @docket.waits_at(question, :decided)
+  claim not @docket.waits_at(question, :settled) and not @docket.is_owed_ruling(question)
   claim not @docket.waits_at(question, :part_heard)
 
   held = @docket.held_by(question)
@@ -84,6 +84,7 @@ fn Tribunal.replace_lead(edit self, question: Size) {
 
 fn Tribunal.appoint_lead(edit self, question: Size, pauses: Bool) {
   proved require question < @docket.groups.size and question < @reviewed
+  proved require not @docket.is_owed_ruling(question)
   proved require @has_lost_lead(question)
     or (@docket.groups[question].standing == :untested
       and @tested_since[question] == @today
@@ -94,7 +95,7 @@ fn Tribunal.appoint_lead(edit self, question: Size, pauses: Bool) {
 
   proved require pauses or not @docket.is_pausing(question)
   claim docket.changes_one_question(old @docket, @docket, question)
-  claim not @docket.waits_at(question, :settled) and not @docket.waits_at(question, :decided)
+  claim not @docket.waits_at(question, :settled) and not @docket.is_owed_ruling(question)
   claim not @docket.waits_at(question, :part_heard)
 
   was_pausing = @docket.is_pausing(question)
@@ -114,6 +115,7 @@ fn Tribunal.release_if_overdue(edit self, question: Size) {
     @docket.waits_at(question, stage) == (old @docket).waits_at(question, stage)
   }
 
+  claim @docket.is_owed_ruling(question) == (old @docket).is_owed_ruling(question)
   claim @has_stranded_lead(question, @today) == (old self).has_stranded_lead(question, @today)
   claim not @is_overdue(question, @today)
 
@@ -134,6 +136,7 @@ fn Tribunal.resume(edit self, appeals: [Size]) {
   }
 
   claim @docket == old @docket
+  claim history.keeps_rulings(old @history.events, @history.events, @today)
 
   for appeal in appeals {
     if @docket.cases[appeal].is_paused() { continue }
@@ -146,23 +149,24 @@ fn Tribunal.resume(edit self, appeals: [Size]) {
 // further appeal that binds decides its other undecided questions too.
 fn Tribunal.decide_questions(edit self, appeal: Size, ends_further_appeal: Bool) {
   proved require @docket.is_free_from(@today, 0)
-  proved require appeal < @docket.cases.size and @docket.cases[appeal].stage == :decided
+  proved require appeal < @docket.cases.size and history.rules_on(@history.events, appeal, @today)
+  proved require if ends_further_appeal { history.went_above(@history.events, appeal) }
   proved require every question in 0..@docket.groups.size {
-    if @docket.waits_at(question, :decided) { @docket.pending_lead(question) == appeal }
+    if @docket.is_owed_ruling(question) { @docket.pending_lead(question) == appeal }
   }
 
-  claim not @docket.has_lead_at(:decided)
+  claim not @docket.owes_ruling()
 
   binds = ends_further_appeal and @scenario.procedure.further_appeals_bind
   raised = copy @docket.cases[appeal].questions
   for at, question in raised {
     invariant every other in 0..@docket.groups.size {
-      if @docket.waits_at(other, :decided) {
+      if @docket.is_owed_ruling(other) {
         @docket.pending_lead(other) == appeal and raised[at..].has(other)
       }
     }
 
-    invariant appeal < @docket.cases.size and @docket.cases[appeal].stage == :decided
+    invariant history.keeps_rulings(old @history.events, @history.events, @today)
 
     if @docket.is_decided(question) { continue }
     if not binds and @docket.pending_lead(question) != appeal { continue }
@@ -173,7 +177,13 @@ fn Tribunal.decide_questions(edit self, appeal: Size, ends_further_appeal: Bool)
 
 fn Tribunal.decide_question(edit self, question: Size, by: Size) {
   proved require question < @docket.groups.size and not @docket.is_decided(question)
+  proved require by < @docket.cases.size and history.rules_on(@history.events, by, @today)
+  proved require @docket.pending_lead(question) == by
+    or (@scenario.procedure.further_appeals_bind
+      and history.went_above(@history.events, by)
+      and scenario.raises(@scenario.appeals, by, question))
   claim docket.changes_one_question(old @docket, @docket, question)
+  claim history.keeps_rulings(old @history.events, @history.events, @today)
   claim @docket.is_decided(question)
 
   held = @docket.held_by(question)
@@ -185,6 +195,7 @@ fn Tribunal.decide_question(edit self, question: Size, by: Size) {
 fn Tribunal.settle_on_ruling(edit self, question: Size) {
   proved require @docket.is_free_from(@today, 0)
   claim docket.only_settles(old @docket, @docket)
+  claim history.keeps_rulings(old @history.events, @history.events, @today)
 
   for member in copy @docket.groups[question].members { @settle_if_answered(member) }
 }
@@ -193,6 +204,7 @@ fn Tribunal.settle_on_ruling(edit self, question: Size) {
 fn Tribunal.settle_if_answered(edit self, appeal: Size) {
   proved require @docket.is_free_from(@today, 0)
   claim docket.only_settles(old @docket, @docket)
+  claim history.keeps_rulings(old @history.events, @history.events, @today)
 
   case = @docket.cases[appeal]
   is_answered =

@@ -39,6 +39,7 @@ type Tribunal {
 }
   claim @scenario.is_valid()
   claim @history.questions == @scenario.questions and @history.procedure == @scenario.procedure
+  claim identical(@history.appeals, @scenario.appeals)
   claim @history.diary.judges == @scenario.judges and @history.diary.sittings == @docket.sittings
   claim @benches.size == @scenario.judges.size
   claim @progress.size == @docket.cases.size <= @scenario.appeals.size
@@ -46,6 +47,9 @@ type Tribunal {
   // Nothing is filed or recorded ahead of its day.
   claim every appeal in 0..@docket.cases.size { @scenario.appeals[appeal].filed <= @today }
   claim every event in @history.events { event.day <= @today }
+  claim every appeal, case in @docket.cases {
+    every question in case.questions { scenario.raises(@scenario.appeals, appeal, question) }
+  }
   // Sittings keep to the judges' calendars, and to the pauses.
   claim every judge in 0..@benches.size {
     @benches[judge].sitting_days == @scenario.judges[judge].sitting_days.sorted()
@@ -53,6 +57,19 @@ type Tribunal {
   claim report.keeps_to_calendars(@docket.sittings, @scenario.judges)
   claim history.hears_only_when_free(@history.events, @docket.sittings)
   claim history.hears_only_while_open(@history.events, @docket.sittings)
+  // The history sends back the same appeals as the docket, and their judges change on that day.
+  claim every appeal: Size {
+    was_sent_back = appeal < @docket.cases.size and @docket.cases[appeal].was_sent_back()
+    match history.sent_back_on(@history.events, appeal) {
+      some(day) => was_sent_back and day <= @today
+      none => not was_sent_back
+    }
+  }
+  claim every sitting in @docket.sittings {
+    case = @docket.cases[sitting.appeal]
+    is_over = case.was_sent_back() and not history.is_rehearing(@history.events, sitting)
+    (if is_over { case.first_judge } else { case.judge }) == sitting.judge
+  }
   // The history closes each appeal that the docket has closed, once and in the same way.
   claim every appeal: Size {
     is_closed = appeal < @docket.cases.size and not @docket.cases[appeal].stage.is_open
@@ -71,6 +88,11 @@ type Tribunal {
       :unheard | :part_heard | :awaiting_decision | :sent_back => true
     }
   }
+  claim every appeal, case in @docket.cases {
+    if case.stage == :under_appeal {
+      history.last_decision(@history.events, appeal)?.kind == :appealed_further
+    }
+  }
   claim @closed_count == @docket.cases.count(case => not case.stage.is_open)
   // The history shows the same holds as the docket, and a pause holds the whole of its group.
   claim every appeal: Size {
@@ -86,8 +108,12 @@ type Tribunal {
     latest = history.lead_of(@history.events, question)
     match group.standing {
       :untested => if latest is some(lead) { @is_lost(lead) }
-      :testing(lead) | :pausing(lead) | :decided(lead) => latest == lead
+      :testing(lead) | :pausing(lead) => latest == lead
+      :decided(_) => true
     }
+  }
+  claim every question, group in @docket.groups {
+    history.was_decided(@history.events, question) == (group.standing is :decided(_))
   }
   claim every question, group in @docket.groups {
     if group.standing is :testing(_) | :pausing(_) {
@@ -102,7 +128,8 @@ type Tribunal {
   // starts on such a day. That's how the history tells the two apart.
   claim every question in 0..@docket.groups.size {
     if @docket.waits_at(question, :settled) or @docket.waits_at(question, :part_heard) {
-      history.had_lead_on(@history.events, @history.diary, question, @today - 1)
+      @docket.is_owed_ruling(question)
+        or history.had_lead_on(@history.events, @history.diary, question, @today - 1)
     }
   }
   claim every question, group in @docket.groups {
@@ -132,9 +159,11 @@ spec fn Tribunal.has_stranded_lead(self, question: Size, day: Int) -> Bool {
     and @is_stranded_on(lead, day)
 }
 
-// Whether an appeal has settled or is stranded, and so can never decide a question.
+// Whether an appeal has settled or is stranded before its first hearing has ended, and so can never
+// decide a question.
 spec fn Tribunal.is_lost(self, appeal: Size) -> Bool {
   appeal < @docket.cases.size
+    and not @docket.cases[appeal].was_sent_back()
     and (@docket.cases[appeal].stage == :settled or @is_stranded_on(appeal, @today))
 }
 
@@ -167,7 +196,7 @@ pub fn simulate_days(scenario: Scenario, take lucks: List<Luck>) -> Report {
     scenario,
     lucks,
     docket: Docket.new(scenario.questions.size),
-    history: History(scenario.questions, scenario.procedure, scenario.judges),
+    history: History(scenario.questions, scenario.procedure, scenario.appeals, scenario.judges),
     benches: scenario.judges.map(Bench.new),
     tested_since: List.filled(scenario.questions.size, 0),
   }
@@ -175,8 +204,7 @@ pub fn simulate_days(scenario: Scenario, take lucks: List<Luck>) -> Report {
   var backlog_by_day = List<Int>()
   for day in 0..Int(scenario.last_day) + 1 {
     invariant identical(tribunal.scenario, scenario)
-    invariant not tribunal.docket.has_lead_at(:settled)
-      and not tribunal.docket.has_lead_at(:decided)
+    invariant not tribunal.docket.has_lead_at(:settled) and not tribunal.docket.owes_ruling()
     invariant every question in 0..scenario.questions.size {
       not tribunal.is_overdue(question, day - 1)
         and not tribunal.has_stranded_lead(question, day - 1)
@@ -217,12 +245,12 @@ spec fn Tribunal.has_filed_all(self) -> Bool {
 
 fn Tribunal.file_appeals(edit self) {
   proved require @docket.is_free_from(@today, 0)
-  proved require not @docket.has_lead_at(:decided)
-  claim not @docket.has_lead_at(:decided)
+  proved require not @docket.owes_ruling()
+  claim not @docket.owes_ruling()
   claim @has_filed_all()
 
   while @scenario.appeals.get(@docket.cases.size) is some(appeal) and appeal.filed <= @today {
-    invariant not @docket.has_lead_at(:decided)
+    invariant not @docket.owes_ruling()
 
     number = @docket.cases.size
     @docket.file(appeal.questions.map(question => Size(question)))
