@@ -66,20 +66,28 @@ hold of the report that it returns. They're stated in src/rules.stet, and number
    question that holds it is decided or released, or has it as its test case. A question is only
    released on the day that its pause reaches `longest_pause`, and no waiting appeal is still held
    by one that has reached it.
-2. The waiting appeals never wait on one another in a circle. Each hold names its question's latest
-   test case, which hasn't closed.
-3. All of an appeal's sittings are before one judge.
+2. The waiting appeals never wait on one another in a circle. Each hold is by an undecided question,
+   and names its latest test case, which hasn't closed or been sent back.
+3. All of an appeal's sittings are before one judge until it's sent back. From that day on, they're
+   all before one other judge.
 4. No judge is booked twice on a day, or on a day that isn't in their calendar.
 5. A test case is only replaced if it has settled or is stranded. That is, it has had a sitting,
-   its judge has no sitting day left by then, and it ends the run settled or still part heard. A
-   question is only decided once its latest test case's decision is final. No decision is final
-   until it's written, and the time to appeal and the time for any further appeal have run.
+   its judge has no sitting day left by then, and it ends the run settled or still part heard,
+   without having been sent back. A question is decided once at most, and then gets no other test
+   case. It's only decided on the day that an appeal's decision becomes final or it's sent back.
+   That appeal is its latest test case or, where further appeals bind, one that raises it and whose
+   further appeal ends that day. No decision is final until it's written, and the time to appeal
+   and the time for any further appeal have run.
 6. Each appeal that's filed by the last day is either closed once in the history or listed once as
    waiting, and no other is. The list gives just the holds that haven't ended, and gives "test
    cases" as the reason for just those appeals. The last day's backlog is the length of that list.
 7. Once an appeal has settled or its decision is final, it's never paused, resumed, picked as a test
    case or given a decision. It gets no sitting on that day or any later one.
 8. No waiting appeal is held by a test case that's stranded on the last day.
+
+An appeal is only sent back once its further appeal has run its time. After that it's never paused,
+picked as a test case, appealed further or sent back again, and it isn't final until a new decision
+has been written and the time to appeal has run.
 
 The events are also proved to be in order of day, and the report to have one backlog for each day,
 so at most 36,501. The docket (src/docket.stet), which every sitting and pause goes through, is
@@ -89,7 +97,8 @@ one, under either policy.
 
 ## Where the proofs stop
 - They rule out what mustn't happen, and say little about what must. A tribunal that never paused or
-  heard anything would keep all eight rules.
+  heard anything would keep all eight rules, and so would one that never sent a case back or let a
+  further appeal bind.
 - They end at the report that `run` returns, and don't cover the Go code that copies it.
 - They cover the calls that return. Indexes and arithmetic are checked at run time, as are two
   lookups in src/waiting.stet, and `Run` returns an error if such a check fails.
@@ -98,14 +107,18 @@ one, under either policy.
 - **By worked examples, and a slow, plain model** that has to give the same sittings, events,
   waiting list and daily backlog on invented scenarios: when a test case is picked and which, who is
   paused, that an appeal resumes once it's free, the order and length of hearings, notice,
-  adjournments, `last_start`, writing time, settlements, that a decision isn't late, and the other
-  reasons, dates and ages in the waiting list.
+  adjournments, `last_start`, writing time, settlements, that a decision isn't late, that a binding
+  further appeal decides all of its undecided questions, that an appeal is sent back when its luck
+  says so, a rehearing's turn and length, and the other reasons, dates and ages in the waiting list.
 - **By counting over thousands of appeals,** since the model takes its luck from the library: that
   each chance comes up as often as it says, that an appeal's chances are independent, and that
-  appeals and neighboring seeds don't share their luck.
+  appeals and neighboring seeds don't share their luck. That includes the luck of being sent back.
 - **By examples and invented scenarios:** that an appeal has the same luck under every policy, that
-  every appeal that isn't stranded ends if some judge keeps sitting and starting appeals, the
-  backlog's median, mean and oldest age, and what a refusal says.
+  every appeal that isn't stranded ends if two judges keep sitting and starting appeals (one will
+  do, except for the rehearings of that judge's own cases), the backlog's median, mean and oldest
+  age, and what a refusal says.
+- **By figures kept from before** further appeals could bind or send a case back: that a scenario
+  which uses neither still gives them (rule 9). Its speed was only measured by hand.
 - **In Go:** that the scenario, with its seed and chances, reaches the library and the report comes
   back, and that each cell of `compare` is what twenty direct runs give. The table above is checked
   against the command. Also that a scenario's file is read in full or refused, and that a save which
