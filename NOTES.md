@@ -1,9 +1,11 @@
 # Notes
 
 ## Open questions
-- An appeal's chance of settling after a ruling "comes only once in its life". If its last question
-  is decided after its first hearing has ended, when it can't settle, has that chance been spent?
-  For now it hasn't: the appeal gets it on the day that it's sent back, as if it were filed then.
+- Shortlists can clash with rule 2. Say that questions 0 and 1 both hold appeals 2 and 3, and both
+  lose their test cases. If question 0 picks appeal 2 and question 1 picks appeal 3, each keeps its
+  other hold, and they wait on one another. For now rule 2 wins: an appeal that would close a circle
+  is passed over for that pick, whether it's shortlisted or the oldest. Is that what the registry
+  wants? The other way out is to lift a hold early, which rule 1 forbids.
 
 ## Rules that must always hold
 1. A paused appeal resumes only when all the questions holding it are decided or released.
@@ -20,6 +22,10 @@
    been picked.
 9. A scenario in which further appeals don't bind and every send-back chance is 0 gives the same
    report as it did before those two settings existed, and no more slowly.
+10. A shortlist never unseats a test case, and never makes one of an appeal that has had a sitting
+    or has closed.
+11. A scenario with no shortlists gives the same report as it did before they existed, and no more
+    slowly.
 
 An appeal is *stranded* when it's part heard and its judge's calendar has no sitting day today or
 later. The whole calendar counts, including days after the run's last day.
@@ -44,8 +50,12 @@ later. The whole calendar counts, including days after the run's last day.
 
 **Test cases**
 - Only unheard appeals count toward a group, are picked as test cases, or are paused.
-- The test case is the oldest that no other question holds. If they're all held, it's the oldest,
-  which stays paused behind its other questions.
+- The test case, at first or as a replacement, is the first appeal on the question's shortlist that
+  has been filed and is unheard. With no such appeal, it's the oldest that no other question holds,
+  or if they're all held, the oldest. Either way, it stays paused behind its other questions.
+- An appeal is passed over if it waits, directly or through other test cases, on one that the
+  question holds, since picking it would close a circle. The next in that order is picked, and there
+  always is one. That goes by the holds at that moment, even one that's released later that day.
 - A paused appeal that's chosen as a test case is released from that one question, and no other.
 - A question is released when its pause reaches `longest_pause`. Its test case goes on.
 - An appeal that's already a test case is never paused behind a further question. It may lead
@@ -58,6 +68,13 @@ later. The whole calendar counts, including days after the run's last day.
 - A test case is first stranded on the day after its judge's last sitting day, even if it's
   adjourned. One whose hearing has ended isn't stranded, and its decision is written as usual.
 - Replacing a test case doesn't restart `longest_pause`, or pause a released group again.
+
+**Shortlists**
+- A shortlist is empty unless set. It doesn't change when a test case is picked, and nobody waits
+  for a shortlisted appeal to be filed. Until it's picked, such an appeal is like any other.
+- An appeal may be on several shortlists. One that's on a shortlist twice counts at its first place.
+- A scenario is refused if a shortlist has a number that isn't that of an appeal which raises the
+  question, whatever the policy. The appeal may be one that's filed after the last day.
 
 **Further appeals**
 - A further appeal delays a ruling, and can't be settled. An appeal has one at most.
@@ -88,7 +105,8 @@ later. The whole calendar counts, including days after the run's last day.
   they all are already. That applies whether or not it was paused.
 - One that's sent back may settle until its rehearing ends, as if filed on the day it was sent back,
   but only after it has decided that day's questions. Its yearly chance starts afresh. Its chance
-  after a ruling comes only once in its life.
+  after a ruling comes only once in its life. If it couldn't settle when its last question was
+  decided, it hasn't spent that chance, and gets it on the day that it's sent back.
 - An appeal has the same luck under every policy, given the seed and its number. Whether it's sent
   back, when it would then settle, and which sittings of its rehearing are adjourned don't depend on
   its other luck, or on how long its first hearing took.
@@ -96,11 +114,12 @@ later. The whole calendar counts, including days after the run's last day.
 **The registry's files**
 - A scenario is refused if it has an unknown or repeated field, a null in a list, or anything after
   its closing brace. A field that's left out or null is 0, off, empty or unset.
-- `invent` makes further appeals bind, and gives each appeal a send-back chance of 0.25.
+- `invent` makes further appeals bind, and gives each appeal a send-back chance of 0.25. It gives
+  no question a shortlist.
 - `run` won't save a report over a file that reads as a scenario. `invent` replaces any file.
 - A save that fails leaves the earlier file as it was.
 
 **The registry's `compare`**
-- Each policy is run with the scenario's seed and the 19 after it.
+- Each policy is run with the scenario's shortlists, and with its seed and the 19 after it.
 - Its two ages are means over the runs that end with a backlog. They say how many runs that is if
   it's fewer than 20, and are a dash if it's none.
