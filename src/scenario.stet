@@ -23,6 +23,8 @@ pub data Question {
   // If the question is still undecided this many days after its pause began, it's released. Its
   // appeals resume, and its test case goes on.
   longest_pause: Days? = none,
+  // The appeals that the registry would like as its test case, in order of preference.
+  shortlist: List<Int> = [],
 }
 
 pub data Appeal {
@@ -92,13 +94,16 @@ pub spec fn Scenario.is_valid(self) -> Bool {
     and @procedure.adjournment_days >= 1
     and @procedure.days_to_appeal >= 0
     and @procedure.further_appeal_days >= 0
-    and (every question in @questions { question.is_valid() })
+    and (every number, question in @questions { question.is_valid(number, @appeals) })
     and (every appeal in @appeals { appeal.is_valid(@questions.size) })
     and is_in_filing_order(@appeals)
 }
 
-spec fn Question.is_valid(self) -> Bool {
-  @group_size >= 0 and @argument_days >= 0 and if @longest_pause is some(days) { days >= 1 }
+spec fn Question.is_valid(self, number: Size, appeals: [Appeal]) -> Bool {
+  @group_size >= 0
+    and @argument_days >= 0
+    and (if @longest_pause is some(days) { days >= 1 })
+    and every listed in @shortlist { raises(appeals, listed, number) }
 }
 
 spec fn Appeal.is_valid(self, question_count: Int) -> Bool {
@@ -118,8 +123,8 @@ pub spec fn is_in_filing_order(appeals: [Appeal]) -> Bool {
   }
 }
 
-pub spec fn raises(appeals: [Appeal], appeal: Size, question: Size) -> Bool {
-  appeal < appeals.size and any raised in appeals[appeal].questions { raised == question }
+pub spec fn raises(appeals: [Appeal], appeal: Int, question: Size) -> Bool {
+  0 <= appeal < appeals.size and any raised in appeals[appeal].questions { raised == question }
 }
 
 // The ranges are checked here, and not by the fields' types, so that a refusal can say which of
@@ -135,7 +140,9 @@ pub fn Scenario.validate(self) fails Problem {
   check_at_least(0, @procedure.further_appeal_days, "procedure.further_appeal_days")
 
   for number, question in @questions {
-    question.validate() catch e { fail Problem { ..e, field: "questions[{number}].{e.field}" } }
+    question.validate(number, @appeals) catch e {
+      fail Problem { ..e, field: "questions[{number}].{e.field}" }
+    }
   }
 
   for number in 0..@appeals.size {
@@ -143,10 +150,15 @@ pub fn Scenario.validate(self) fails Problem {
   }
 }
 
-fn Question.validate(self) fails Problem {
+fn Question.validate(self, number: Size, appeals: [Appeal]) fails Problem {
   check_at_least(0, @group_size, "group_size")
   check_at_least(0, @argument_days, "argument_days")
   if @longest_pause is some(days) { check_at_least(1, days, "longest_pause") }
+  for listed in @shortlist {
+    if not (appeals.get(listed) is some(appeal) and appeal.questions.has(number)) {
+      fail Problem { field: "shortlist", must_be: "among the appeals that raise the question" }
+    }
+  }
 }
 
 fn Scenario.validate_appeal(self, number: Size) fails Problem {

@@ -1,5 +1,5 @@
 import /appeals { describe, run }
-import /src/scenario { Appeal, Problem, Scenario }
+import /src/scenario { Appeal, Policy, Problem, Scenario }
 import ./helpers { appeal, grouped, raising, small }
 
 // Spoils a valid scenario, and returns the field that's blamed.
@@ -20,6 +20,21 @@ test "appeals have to be in the order of filing" {
 test "an appeal can't raise a question that isn't in the scenario" {
   scenario = grouped(:test_case, [raising([2]), raising([0, each(-1, 3)])])
   expect run(scenario) fails Problem { field: "appeals[1].questions", .. }
+}
+
+test "a shortlist can only have appeals that raise its question, whatever the policy" {
+  var scenario = grouped(each(Policy.all), [raising([0]), raising([1]), raising([0, 1])])
+  scenario.questions[1].shortlist = [2, each(0, 3, -1, Int.min_value(), Int.max_value())]
+  expect run(scenario) fails Problem {
+    field: "questions[1].shortlist",
+    must_be: "among the appeals that raise the question",
+  }
+}
+
+test "a shortlist may repeat an appeal, or have one that's filed after the last day" {
+  var scenario = grouped(:test_case, [raising([1]), raising([1], 500)])
+  scenario.questions[1].shortlist = [1, 0, 1]
+  expect run(scenario).sittings.size == 3
 }
 
 test "a number that's too small is named" {

@@ -89,11 +89,13 @@ func lendScenario(pins *runtime.Pinner, s Scenario) (C.appeals_Scenario, error) 
 		if !isKnown {
 			return C.appeals_Scenario{}, fmt.Errorf("questions[%d].policy must be a known policy, not %q", i, q.Policy)
 		}
+		shortlist, count := lend(pins, q.Shortlist)
 		questions[i] = C.appeals_Question{
 			policy:        policy,
 			group_size:    C.int64_t(q.GroupSize),
 			argument_days: C.int32_t(q.ArgumentDays),
 			longest_pause: optionalDays(q.LongestPause),
+			shortlist:     C.appeals_IntList{data: (*C.int64_t)(shortlist), size: count},
 		}
 	}
 

@@ -166,6 +166,17 @@ func TestLimitsOfSendBackChance(t *testing.T) {
 	}
 }
 
+func TestShortlistIsOfAppealsThatRaiseTheQuestion(t *testing.T) {
+	want := "questions[1].shortlist must be among the appeals that raise the question"
+	for _, appeal := range []int64{2, 4, -1, 1 << 32} {
+		scenario := sample(5)
+		scenario.Questions[1].Shortlist = []int64{1, appeal}
+		if _, err := Run(scenario); err == nil || err.Error() != want {
+			t.Errorf("appeal %d gave %v", appeal, err)
+		}
+	}
+}
+
 func TestLimitsOfLastDay(t *testing.T) {
 	expectEqual(t, len(mustRun(t, sample(36500)).BacklogByDay), 36501)
 	for day, want := range map[int32]string{

@@ -44,6 +44,10 @@ type Question struct {
 	GroupSize    int64  // A test case is picked once this many unheard appeals raise it.
 	ArgumentDays int32  // The sitting days that it adds to each hearing, until it's decided.
 	LongestPause *int32 // If set, its appeals are released after this many days. At least 1.
+
+	// The appeals to pick as its test case, in order of preference. Each has to raise the question.
+	// If none is filed and unheard, or each would make cases wait in a circle, the pick is by age.
+	Shortlist []int64
 }
 
 // An Appeal is one invented case. Each chance is from 0 to 1.

@@ -35,6 +35,7 @@ func TestLoadedScenarioHasJustTheFiguresInItsFile(t *testing.T) {
 	scenario, days := threeAppeals(), int32(9)
 	scenario.Appeals = scenario.Appeals[:1]
 	scenario.Judges[0].LastStart, scenario.Questions[0].LongestPause = &days, &days
+	scenario.Questions[0].Shortlist = []int64{0}
 	saved, err := json.Marshal(scenario)
 	must(t, err)
 	text := string(saved)
