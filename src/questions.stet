@@ -150,14 +150,20 @@ spec fn Docket.is_safe_lead(self, question: Size, lead: Size) -> Bool {
   @groups[question].members.has(lead) and @cases[lead].stage == :unheard and (is_free or is_oldest)
 }
 
-// Returns the oldest unheard member that no other question holds, or failing that the oldest one.
-fn Docket.choose_lead(self, question: Size) -> Size? {
+fn Docket.is_unheard(self, appeal: Int) -> Bool { @cases.get(appeal)?.stage == :unheard }
+
+// Returns the first unheard appeal on the shortlist. Failing that, it's the oldest unheard member
+// that no other question holds, or else the oldest one.
+fn Docket.choose_lead(self, question: Size, shortlist: [Int]) -> Size? {
   claim match result {
     some(lead) => @is_safe_lead(question, lead)
     none => every appeal in @groups[question].members { @cases[appeal].stage != :unheard }
   }
 
   unheard = @unheard_members(question)
+  if unheard.is_empty() { return none }
+  if shortlist.first_where(appeal => @is_unheard(appeal)) is some(listed) { return listed }
+
   free = unheard.filter(appeal => @cases[appeal].holds.all(held_by => held_by == question))
   free.min() else unheard.min()
 }
@@ -165,7 +171,7 @@ fn Docket.choose_lead(self, question: Size) -> Size? {
 // Gives a question a test case, and if it `pauses`, holds the rest of its unheard members. One that
 // already leads another question isn't held. With nobody to lead it, the question is untested
 // again.
-pub fn Docket.appoint_lead(edit self, question: Size, pauses: Bool) -> Size? {
+pub fn Docket.appoint_lead(edit self, question: Size, shortlist: [Int], pauses: Bool) -> Size? {
   proved require question < @groups.size and not @is_decided(question)
   proved require pauses or not @is_pausing(question)
   claim (result is none)
@@ -202,7 +208,7 @@ pub fn Docket.appoint_lead(edit self, question: Size, pauses: Bool) -> Size? {
     }
   }
 
-  lead = @choose_lead(question) else {
+  lead = @choose_lead(question, shortlist) else {
     @groups[question].standing = :untested
     return none
   }

@@ -99,7 +99,8 @@ fn Tribunal.appoint_lead(edit self, question: Size, pauses: Bool) {
   claim not @docket.waits_at(question, :part_heard)
 
   was_pausing = @docket.is_pausing(question)
-  lead = @docket.appoint_lead(question, pauses) else return
+  shortlist = @scenario.questions[question].shortlist
+  lead = @docket.appoint_lead(question, shortlist, pauses) else return
   @history.record(@today, :chosen_as_lead, lead, question)
   if not was_pausing {
     @history.record_pauses(@today, @docket.held_by(question), [question])

@@ -113,6 +113,14 @@ func TestSentBack(t *testing.T) {
 	expectEqual(t, report.Waiting[0], Waiting{Appeal: 0, Age: 100, Reason: Rehearing, Holds: []Hold{}})
 }
 
+func TestShortlist(t *testing.T) {
+	scenario := sample(5)
+	scenario.Questions[0].Shortlist = []int64{2}
+	scenario.Questions[1].Shortlist = []int64{1, 0}
+	question := pointer[int64](1)
+	expectEqual(t, mustRun(t, scenario).Events[:2], []Event{{0, ChosenAsLead, 1, question}, {0, Paused, 0, question}})
+}
+
 func TestLeavingJudgeStartsNothing(t *testing.T) {
 	scenario := sample(5)
 	scenario.Judges[1].LastStart = pointer[int32](4)

@@ -36,6 +36,14 @@ func TestSavedScenarioGivesTheSameReport(t *testing.T) {
 	}
 }
 
+func TestInventedTribunalsHaveNoShortlists(t *testing.T) {
+	for number, question := range invent(7, 2).Questions {
+		if len(question.Shortlist) > 0 {
+			t.Errorf("question %d has %v", number, question.Shortlist)
+		}
+	}
+}
+
 // Three appeals share a question that takes two days to argue. A decision is final the day after
 // its hearing, and the one judge sits every day.
 func threeAppeals() appeals.Scenario {

@@ -103,6 +103,25 @@ func TestCompareAveragesTwentySeeds(t *testing.T) {
 	}
 }
 
+// The shortlisted appeal is too long to end, so it takes every sitting wherever it's the test case.
+func TestCompareKeepsShortlists(t *testing.T) {
+	scenario := threeAppeals()
+	scenario.Appeals[2].HearingDays = 9
+	scenario.Questions[0].Shortlist = []int64{2}
+	path := filepath.Join(t.TempDir(), "s.json")
+	must(t, save(path, scenario))
+	loaded, err := load(path)
+	must(t, err)
+	rows := compared(t, loaded)
+	for policy, want := range map[appeals.Policy]string{
+		appeals.NoTestCase: "2", appeals.TestCase: "3", appeals.TestCaseAndPause: "3",
+	} {
+		if got := rows[string(policy)]["final backlog"]; got != want {
+			t.Errorf("%s left %s appeals, want %s", policy, got, want)
+		}
+	}
+}
+
 func TestCompareTakesAgesFromRunsWithABacklog(t *testing.T) {
 	scenario := threeAppeals()
 	scenario.LastDay = 400
