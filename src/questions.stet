@@ -152,8 +152,25 @@ spec fn Docket.is_safe_lead(self, question: Size, lead: Size) -> Bool {
 
 fn Docket.is_unheard(self, appeal: Int) -> Bool { @cases.get(appeal)?.stage == :unheard }
 
+// Returns the test cases that an appeal waits on, directly or through others.
+fn Docket.leads_ahead_of(self, appeal: Size) -> Set<Size> {
+  var ahead = Set<Size>(), to_visit: List<Size> = [appeal]
+  while to_visit.pop() is some(next) {
+    for question in @cases[next].holds {
+      if @pending_lead(question) is some(lead) and ahead.add(lead) { to_visit.push(lead) }
+    }
+  }
+
+  ahead
+}
+
+// Whether an appeal waits on one that would wait on it, if it led this question.
+fn Docket.would_close_circle(self, question: Size, appeal: Size) -> Bool {
+  @leads_ahead_of(appeal).any(lead => @cases[lead].holds.has(question))
+}
+
 // Returns the first unheard appeal on the shortlist. Failing that, it's the oldest unheard member
-// that no other question holds, or else the oldest one.
+// that no other question holds, or else the oldest one. Any that would close a circle is left out.
 fn Docket.choose_lead(self, question: Size, shortlist: [Int]) -> Size? {
   claim match result {
     some(lead) => @is_safe_lead(question, lead)
@@ -162,10 +179,12 @@ fn Docket.choose_lead(self, question: Size, shortlist: [Int]) -> Size? {
 
   unheard = @unheard_members(question)
   if unheard.is_empty() { return none }
-  if shortlist.first_where(appeal => @is_unheard(appeal)) is some(listed) { return listed }
+  for listed in shortlist {
+    if @is_unheard(listed) and not @would_close_circle(question, listed) { return listed }
+  }
 
   free = unheard.filter(appeal => @cases[appeal].holds.all(held_by => held_by == question))
-  free.min() else unheard.min()
+  free.min() else unheard.first_where(appeal => not @would_close_circle(question, appeal))
 }
 
 // Gives a question a test case, and if it `pauses`, holds the rest of its unheard members. One that

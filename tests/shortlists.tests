@@ -112,3 +112,56 @@ test "a shortlisted appeal isn't picked once it has been adjourned or sent back"
   expect report.waiting[0].reason is :rehearing | :adjournment
   expect picks(report) == [(60, 1, 0)]
 }
+
+// Appeals 0 and 1 lead questions 0 and 1 until they settle. The rest raise both, and are filed on
+// day 1, too late to be picked first.
+fn crossed(shortlists: [List<Int>], count: Size, last_day: Days = 100) -> Scenario {
+  appeals = [raising([0]), raising([1])] + List.filled(count, raising([0, 1], 1))
+  var scenario = listing(shortlists, appeals, last_day)
+  for edit question in scenario.questions { question.group_size = 1 }
+  scenario.judges[0].sitting_days.retain(day => day >= 10)
+  scenario
+}
+
+test "a shortlisted appeal that would close a circle is passed over, and all are decided" {
+  settlements = [(0, 2), (1, each(2, 3))]
+  expect holds(run_settling(crossed([[2], [3]], 2, last_day: 3), settlements))
+    == [(3, 0, 2), (3, 1, 2)]
+
+  report = run_settling(crossed([[2], [3]], 2), settlements)
+  expect rulings(report) == [(27, 2, 0), (27, 2, 1)] and report.waiting == []
+}
+
+test "the next on the shortlist then comes before an older appeal" {
+  var scenario = crossed([[2], [3, 5, 4]], 2)
+  scenario.appeals.grow_by(2, raising([1], 1))
+  expect picks(run_settling(scenario, [(0, 2), (1, 3)]))[2..] == [(2, 2, 0), (3, 5, 1)]
+}
+
+test "the oldest is passed over too, if another question's shortlist has put it behind another" {
+  leads = [raising([0]), raising([1]), raising([2])]
+  scenario = listing([[0, 4], [], []], leads[..] + [raising([0, 1]), raising([0, 1, 2])])
+  report = run_settling(scenario, [(0, 1), (1, 1)])
+  expect picks(report)[3..] == [(1, 4, 0), (1, 4, 1)] and report.waiting == []
+}
+
+test "a held appeal isn't passed over for being younger than those that will wait on it" {
+  leads = [raising([0]), raising([1]), raising([2])]
+  others = [raising([0]), raising([0, 1]), raising([1, 2])]
+  scenario = listing([[0, 4], [1, 5], []], leads[..] + others, last_day: 1)
+  expect holds(run_settling(scenario, [(0, 1), (1, 1)])) == [(3, 0, 4), (4, 1, 5), (5, 2, 2)]
+}
+
+test "no circle is closed through three questions" {
+  leads = [raising([0]), raising([1]), raising([2])]
+  links = [raising([0, 1]), raising([1, 2]), raising([2, 0])]
+  scenario = listing([[0, 3], [1, 4], [2, 5]], leads[..] + links)
+  report = run_settling(scenario, [(0, 1), (1, 1), (2, 1)])
+  expect picks(report)[3..] == [(1, 3, 0), (1, 4, 1), (1, 4, 2)] and report.waiting == []
+}
+
+test "no circle is closed even for a moment, on a day when a pause is released" {
+  var scenario = crossed([[2], [3]], 2)
+  scenario.questions[1].longest_pause = 3
+  expect picks(run_settling(scenario, [(0, 2), (1, 3)]))[2..] == [(2, 2, 0), (3, 2, 1)]
+}
