@@ -7,8 +7,53 @@ import /src/scenario { Appeal, Judge, Policy, Procedure, Question, Scenario }
 // The model is always tried on this many seeds from 0, which are known to reach the rare cases.
 pub const known_seeds = 2000
 
+// Half of these have shortlists.
 pub fn invent(seed: u64) -> Scenario {
   var rng = random.new(seed)
+  var scenario = invent_unlisted(edit rng, seed)
+  if rng.chance(0.5) { add_shortlists(edit rng, edit scenario) }
+  scenario
+}
+
+pub fn without_shortlists(take scenario: Scenario) -> Scenario {
+  for edit question in scenario.questions { question.shortlist = [] }
+  scenario
+}
+
+// Every question pauses a backlog that's quick to settle and slow to be heard, so test cases are
+// often replaced by appeals that other questions hold.
+pub fn invent_tangle(seed: u64) -> Scenario {
+  var rng = random.new(seed)
+  var scenario = invent_unlisted(edit rng, seed)
+  count = scenario.questions.size
+  scenario.procedure.notice_days = 40
+  for edit question in scenario.questions {
+    question.policy = :test_case_and_pause
+    question.group_size = 1
+  }
+
+  for number, edit appeal in scenario.appeals {
+    appeal.filed = if number < count { 0 } else { 1 }
+    appeal.questions = if number < count { [number] } else { appeal.questions + [rng.below(count)] }
+    appeal.settlement_chance = if number < count { 0.999_999_999_999 } else { 0.999_999 }
+  }
+
+  add_shortlists(edit rng, edit scenario)
+  scenario
+}
+
+// A shortlist may be empty, and may repeat an appeal.
+fn add_shortlists(edit rng: random.Rng, edit scenario: Scenario) {
+  numbers = List.filled_by(scenario.appeals.size, n => n)
+  for question in 0..scenario.questions.size {
+    raising = numbers.filter(n => scenario.appeals[n].questions.has(question))
+    if raising.is_empty() or rng.chance(0.25) { continue }
+    scenario.questions[question].shortlist =
+      List.filled_by(rng.between(1, 8), _ => raising[rng.below(raising.size)])
+  }
+}
+
+fn invent_unlisted(edit rng: random.Rng, seed: u64) -> Scenario {
   questions = List.filled_by(rng.between(1, 5), _ => invent_question(edit rng))
   judges = List.filled_by(rng.between(0, 3), _ => invent_judge(edit rng))
   var appeals = List.filled_by(rng.between(0, 40), _ => invent_appeal(edit rng, questions.size))

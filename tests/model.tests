@@ -6,7 +6,7 @@ import /appeals { run }
 import /src/luck { Luck }
 import /src/report { Event, EventKind, Hold, Reason, Waiting }
 import /src/scenario { Scenario }
-import ./invented { invent, known_seeds }
+import ./invented { invent, invent_tangle, known_seeds, without_shortlists }
 
 type File {
   luck: Luck,
@@ -32,6 +32,8 @@ type Model {
   today: Int = 0,
   sittings: List<(Int, Int, Int, Bool)> = [],
   events: List<Event> = [],
+  // Each pick at which the first choice would have closed a circle, and whether it was shortlisted.
+  passed_over: List<Bool> = [],
 }
 
 fn Model.note(edit self, kind: EventKind, n: Int, question: Int? = none) {
@@ -146,6 +148,23 @@ fn Model.is_stranded(self, n: Int) -> Bool {
     and not @scenario.judges[judge].sitting_days.any(day => day >= @today)
 }
 
+// Tries an appeal as a question's test case, and peels off those whose test cases are already
+// peeled off. A circle would be left over.
+fn Model.makes_circle(self, question: Int, lead: Int) -> Bool {
+  var left = @open().filter(n => not @files[n].holds.is_empty())
+  loop {
+    stuck = left.filter(n => {
+      @files[n].holds.any(held_by => {
+        if held_by == question { return n != lead and left.has(lead) }
+        left.any(other => @issues[held_by].lead == other)
+      })
+    })
+
+    if stuck == left { return not stuck.is_empty() }
+    left = stuck
+  }
+}
+
 fn Model.review(edit self, question: Size) {
   if @issues[question].is_decided { return }
   rules = @scenario.questions[question]
@@ -160,11 +179,15 @@ fn Model.review(edit self, question: Size) {
     and (@files[lead].closed_on is not none or @is_stranded(lead))
   if is_new or is_lost {
     free = unheard.filter(n => @files[n].holds.all(other => other == question))
-    chosen = (free + unheard).get(0) else {
+    listed = rules.shortlist.filter(n => unheard.has(n))
+    choices = listed + free + unheard
+    if choices.is_empty() {
       @issues[question] = Issue {}
       return
     }
 
+    chosen = choices.first_where(n => not @makes_circle(question, n)) else panic("no way out")
+    if chosen != choices[0] { @passed_over.push(not listed.is_empty()) }
     @issues[question].lead = chosen
     @note(:chosen_as_lead, chosen, question)
     @lift(chosen, question)
@@ -250,7 +273,7 @@ fn Model.waiting(self, n: Int) -> Waiting {
   Waiting { appeal: n, age, reason, until, judge: @files[n].judge.map(judge => Size(judge)), holds }
 }
 
-fn expect_agreement(scenario: Scenario) {
+fn expect_agreement(scenario: Scenario) -> ignorable Model {
   report = run(scenario)
   lucks = luck.draw(scenario)
   files = List.filled_by(lucks.size, n => {
@@ -271,6 +294,7 @@ fn expect_agreement(scenario: Scenario) {
     == model.sittings
   expect report.events == model.events
   expect report.waiting == model.open().map(n => model.waiting(n))
+  model
 }
 
 test "the tribunal agrees with a plain model" (seed: u64) { expect_agreement(invent(seed)) }
@@ -278,4 +302,22 @@ test "the tribunal agrees with a plain model" (seed: u64) { expect_agreement(inv
 test "it agrees on each of the known seeds" {
   set_time_limit(120s)
   for seed in 0..known_seeds { expect_agreement(invent(u64(seed))) }
+}
+
+test "it agrees where test cases are tangled" (seed: u64) { expect_agreement(invent_tangle(seed)) }
+
+test "it agrees on known tangles, which often pass over a shortlisted appeal or the oldest" {
+  set_time_limit(120s)
+  models = List.filled_by(known_seeds, seed => expect_agreement(invent_tangle(u64(seed))))
+  expect 100 <= models.count(model => model.passed_over.has(true))
+  expect 10 <= models.count(model => model.passed_over.has(false))
+}
+
+test "it agrees with no shortlists, and then passes nobody over" {
+  set_time_limit(120s)
+  for seed in 0..known_seeds {
+    for scenario in [invent(u64(seed)), invent_tangle(u64(seed))] {
+      expect expect_agreement(without_shortlists(scenario)).passed_over == []
+    }
+  }
 }

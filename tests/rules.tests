@@ -3,7 +3,7 @@
 import /appeals { run }
 import /src/report { Event, EventKind, Reason, Report }
 import /src/scenario { Judge, Scenario }
-import ./invented { invent, known_seeds }
+import ./invented { invent, invent_tangle, known_seeds }
 
 fn day_of(report: Report, kind: EventKind, appeal: Int) -> Int? {
   report.events.first_where(event => event.kind == kind and event.appeal == appeal)?.day
@@ -97,14 +97,32 @@ fn check_none_lost(scenario: Scenario, report: Report) {
   expect report.backlog_by_day.last() == report.waiting.size
 }
 
+fn check_picks(report: Report) {
+  for at, pick in report.events {
+    if pick.kind != :chosen_as_lead { continue }
+    expect not report.sittings.any(
+      sitting => sitting.appeal == pick.appeal and sitting.day < pick.day
+    )
+    expect not report.events[..at].any(
+      event => event.appeal == pick.appeal and event.kind == :settled
+    )
+  }
+}
+
 test "the rules hold" (seed: u64) {
-  scenario = invent(seed)
+  scenario = each(invent(seed), invent_tangle(seed))
   report = run(scenario)
+  check_picks(report)
   check_pauses(report)
   check_no_circle(report)
   check_sittings(scenario, report)
   check_rulings(scenario, report)
   check_none_lost(scenario, report)
+}
+
+test "on no day do tangled test cases wait in a circle" (seed: u64) {
+  whole = invent_tangle(seed)
+  for last_day in 0..=whole.last_day { check_no_circle(run(Scenario { ..whole, last_day })) }
 }
 
 // The appeals that are stranded at the end of a run.
@@ -168,7 +186,7 @@ test "while one judge keeps sitting, every appeal ends unless it has no judge to
 }
 
 test "while two judges keep sitting, every appeal ends unless its own judge has left" (seed: u64) {
-  var scenario = invent(seed)
+  var scenario = each(invent(seed), invent_tangle(seed))
   scenario.last_day = 3000
   scenario.judges.grow_by(2, Judge { sitting_days: List.filled_by(3001, day => i32(day)) })
   report = run(scenario)
