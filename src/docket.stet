@@ -62,6 +62,9 @@ pub type Docket {
   // The group for each question.
   pub readonly groups: List<Group>,
   pub readonly sittings: List<Sitting> = [],
+  // Whether every pick so far was made without a shortlist. If so, the oldest can't close a circle,
+  // which saves searching a long chain of test cases at each pick.
+  is_by_age: Bool = true,
 }
   // Sittings are in strict order of day and judge, so no judge is booked twice.
   claim every later in 0..@sittings.size {

@@ -184,7 +184,9 @@ fn Docket.choose_lead(self, question: Size, shortlist: [Int]) -> Size? {
   }
 
   free = unheard.filter(appeal => @cases[appeal].holds.all(held_by => held_by == question))
-  free.min() else unheard.first_where(appeal => not @would_close_circle(question, appeal))
+  if free.min() is some(oldest) { return oldest }
+  if @is_by_age { return unheard.min() }
+  unheard.first_where(appeal => not @would_close_circle(question, appeal))
 }
 
 // Gives a question a test case, and if it `pauses`, holds the rest of its unheard members. One that
@@ -232,6 +234,7 @@ pub fn Docket.appoint_lead(edit self, question: Size, shortlist: [Int], pauses: 
     return none
   }
 
+  if not shortlist.is_empty() { @is_by_age = false }
   @cases[lead].is_test_case = true
   @cases[lead].holds.retain(held_by => held_by != question)
   @groups[question].standing = if pauses { :pausing(lead) } else { :testing(lead) }
