@@ -13,15 +13,16 @@ pub proof fn no_circle(docket: Docket, chain: [Size]) {
   require every i in 1..chain.size { waits_on(docket, chain[i - 1], chain[i]) }
   claim chain[chain.size - 1] != chain[0]
 
-  chain_leads_to_older(docket, chain, chain.size - 1)
+  chain_moves_ahead(docket, chain, chain.size - 1)
 }
 
-proof fn chain_leads_to_older(docket: Docket, chain: [Size], end: Int) {
+proof fn chain_moves_ahead(docket: Docket, chain: [Size], end: Int) {
   require 1 <= end < chain.size
   require every i in 1..chain.size { waits_on(docket, chain[i - 1], chain[i]) }
-  claim not docket.cases[chain[end]].is_paused() or chain[end] < chain[0]
+  claim not docket.cases[chain[end]].is_paused()
+    or docket.ranks.of(chain[end]) < docket.ranks.of(chain[0])
 
-  if end > 1 { chain_leads_to_older(docket, chain, end - 1) }
+  if end > 1 { chain_moves_ahead(docket, chain, end - 1) }
 }
 
 // An appeal that's paused has had no sitting, and no judge may give it one.

@@ -1,7 +1,9 @@
 // The tribunal's record of its cases. Every change goes through this module, whose claims are the
 // rules that no listing policy may break.
 
-part questions
+import ./ranks { Ranks }
+
+part circle_search, questions, lemmas/waits
 
 pub table Stage     | may_settle: Bool | is_open: Bool {
   unheard           | true             | true
@@ -65,6 +67,7 @@ pub type Docket {
   // Whether every pick so far was made without a shortlist. If so, the oldest can't close a circle,
   // which saves searching a long chain of test cases at each pick.
   is_by_age: Bool = true,
+  pub readonly ranks: ProofOnly<Ranks> = proof_only(Ranks {}),
 }
   // Sittings are in strict order of day and judge, so no judge is booked twice.
   claim every later in 0..@sittings.size {
@@ -101,8 +104,11 @@ pub type Docket {
       appeal < @cases.size and @cases[appeal].questions.has(question)
     }
   }
+  claim @ranks.covers(@cases.size) and if @is_by_age { @ranks.gains.size == 0 }
   claim every appeal in 0..@cases.size {
-    every question in @cases[appeal].holds { is_sound_hold(@cases, @groups, appeal, question) }
+    every question in @cases[appeal].holds {
+      is_sound_hold(@cases, @groups, @ranks, appeal, question)
+    }
   }
   claim every method { keeps_holds(old self, self) }
 
@@ -134,6 +140,10 @@ pub fn Docket.new(question_count: Size) -> Docket {
 pub fn Docket.file(edit self, raised: [Size]) {
   claim @cases.size == old @cases.size + 1
   claim every question in @cases[@cases.size - 1].questions { raised.has(question) }
+  claim every question in raised { @groups[question].members.has(@cases.size - 1) }
+  claim every question, group in old @groups {
+    every appeal in group.members { @groups[question].members.has(appeal) }
+  }
 
   // It's paused behind each of its questions that holds others.
   claim every question in raised {

@@ -3,15 +3,21 @@
 part of docket
 
 // A question only holds an unheard appeal of its own group, while it waits for a test case. That
-// test case is either not paused or is the older of the two, which is why there's never a circle.
-spec fn is_sound_hold(cases: [Case], groups: [Group], appeal: Int, question: Int) -> Bool {
+// test case is either not paused or ranks ahead of it, which is why there's never a circle.
+spec fn is_sound_hold(
+  cases: [Case],
+  groups: [Group],
+  ranks: Ranks,
+  appeal: Int,
+  question: Int,
+) -> Bool {
   0 <= appeal < cases.size
     and 0 <= question < groups.size
     and cases[appeal].stage == :unheard
     and groups[question].members.any(member => member == appeal)
     and groups[question].standing is :pausing(lead)
     and lead < cases.size
-    and (cases[lead].holds.size == 0 or lead < appeal)
+    and (cases[lead].holds.size == 0 or ranks.of(lead) < ranks.of(appeal))
 }
 
 // A hold only ends if its question is decided or released, or the appeal itself settles or takes
@@ -140,41 +146,40 @@ pub fn Docket.held_by(self, question: Size) -> List<Size> {
   @groups[question].members.filter(appeal => @cases[appeal].holds.has(question))
 }
 
-// Whether the group can wait for this appeal without making a circle.
+// Whether the group can wait for this appeal with the ranks as they are.
 spec fn Docket.is_safe_lead(self, question: Size, lead: Size) -> Bool {
   is_free = every held_by in @cases[lead].holds { held_by == question }
-  is_oldest = every appeal in @groups[question].members {
-    if @cases[appeal].stage == :unheard { lead <= appeal }
+  is_first = every appeal in @groups[question].members {
+    case = @cases[appeal]
+    will_wait = case.holds.has(question) or (case.stage == :unheard and not case.is_test_case)
+    if will_wait and appeal != lead { @ranks.of(lead) < @ranks.of(appeal) }
   }
 
-  @groups[question].members.has(lead) and @cases[lead].stage == :unheard and (is_free or is_oldest)
+  @groups[question].members.has(lead) and @cases[lead].stage == :unheard and (is_free or is_first)
+}
+
+// Whether each appeal on a shortlist is in the question's group, once it has been filed.
+pub spec fn Docket.may_list(self, question: Size, shortlist: [Int]) -> Bool {
+  every listed in shortlist {
+    if 0 <= listed < @cases.size { @groups[question].members.has(listed) }
+  }
 }
 
 fn Docket.is_unheard(self, appeal: Int) -> Bool { @cases.get(appeal)?.stage == :unheard }
 
-// Returns the test cases that an appeal waits on, directly or through others.
-fn Docket.leads_ahead_of(self, appeal: Size) -> Set<Size> {
-  var ahead = Set<Size>(), to_visit: List<Size> = [appeal]
-  while to_visit.pop() is some(next) {
-    for question in @cases[next].holds {
-      if @pending_lead(question) is some(lead) and ahead.add(lead) { to_visit.push(lead) }
-    }
-  }
-
-  ahead
-}
-
-// Whether an appeal waits on one that would wait on it, if it led this question.
-fn Docket.would_close_circle(self, question: Size, appeal: Size) -> Bool {
-  @leads_ahead_of(appeal).any(lead => @cases[lead].holds.has(question))
-}
-
 // Returns the first unheard appeal on the shortlist. Failing that, it's the oldest unheard member
 // that no other question holds, or else the oldest one. Any that would close a circle is left out.
 fn Docket.choose_lead(self, question: Size, shortlist: [Int]) -> Size? {
+  proved require question < @groups.size and @may_list(question, shortlist)
   claim match result {
-    some(lead) => @is_safe_lead(question, lead)
+    some(lead) => @groups[question].members.has(lead)
+      and @cases[lead].stage == :unheard
+      and (@is_safe_lead(question, lead) or not @closes_circle(question, lead))
     none => every appeal in @groups[question].members { @cases[appeal].stage != :unheard }
+  }
+
+  claim if @is_by_age and shortlist.is_empty() and result is some(lead) {
+    @is_safe_lead(question, lead)
   }
 
   unheard = @unheard_members(question)
@@ -186,6 +191,7 @@ fn Docket.choose_lead(self, question: Size, shortlist: [Int]) -> Size? {
   free = unheard.filter(appeal => @cases[appeal].holds.all(held_by => held_by == question))
   if free.min() is some(oldest) { return oldest }
   if @is_by_age { return unheard.min() }
+  proof @one_can_lead(question, unheard, unheard[0])
   unheard.first_where(appeal => not @would_close_circle(question, appeal))
 }
 
@@ -195,6 +201,7 @@ fn Docket.choose_lead(self, question: Size, shortlist: [Int]) -> Size? {
 pub fn Docket.appoint_lead(edit self, question: Size, shortlist: [Int], pauses: Bool) -> Size? {
   proved require question < @groups.size and not @is_decided(question)
   proved require pauses or not @is_pausing(question)
+  proved require @may_list(question, shortlist)
   claim (result is none)
     == every appeal in @groups[question].members { @cases[appeal].stage != :unheard }
   claim if pauses { @holds_its_group(question) }
@@ -234,7 +241,10 @@ pub fn Docket.appoint_lead(edit self, question: Size, shortlist: [Int], pauses: 
     return none
   }
 
+  proof @waits_go_on(lead)
+  @ranks = proof_only(@ranks_with_lead(question, lead))
   if not shortlist.is_empty() { @is_by_age = false }
+  prove @is_safe_lead(question, lead)
   @cases[lead].is_test_case = true
   @cases[lead].holds.retain(held_by => held_by != question)
   @groups[question].standing = if pauses { :pausing(lead) } else { :testing(lead) }

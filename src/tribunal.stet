@@ -50,6 +50,7 @@ type Tribunal {
   claim every appeal, case in @docket.cases {
     every question in case.questions { scenario.raises(@scenario.appeals, appeal, question) }
   }
+  claim every question, rules in @scenario.questions { @docket.may_list(question, rules.shortlist) }
   // Sittings keep to the judges' calendars, and to the pauses.
   claim every judge in 0..@benches.size {
     @benches[judge].sitting_days == @scenario.judges[judge].sitting_days.sorted()
@@ -228,7 +229,7 @@ pub fn simulate_days(scenario: Scenario, take lucks: List<Luck>) -> Report {
   }
 
   waiting = tribunal.list_waiting()
-  proof report.older_leads_make_no_circle(waiting)
+  proof report.ranks_make_no_circle(waiting, tribunal.docket.ranks)
   age = report.summarize(waiting.map(entry => entry.age))
   Report {
     waiting,
