@@ -19,6 +19,7 @@ pub type History {
   claim resumes_only_when_free(@events)
   claim leaves_closed_alone(@events)
   claim respects_leads(@events, @diary)
+  claim picks_only_unheard(@events, @diary.sittings)
   claim decides_rightly(@events, @procedure, @appeals)
   claim sends_back_once(@events)
   claim allows_time_to_appeal(@events, @procedure)
@@ -58,6 +59,7 @@ pub fn History.record(edit self, day: Int, kind: EventKind, appeal: Size, questi
   proved require if kind == :resumed { is_free(@events, appeal) }
   proved require is_still_open(@events, event)
   proved require respects_lead(@events, event, @diary)
+  proved require is_picked_unheard(event, @diary.sittings)
   proved require may_decide(@events, event, @procedure, @appeals)
   proved require respects_rehearing(@events, event)
   proved require is_on_time(@events, event, @diary, @questions)

@@ -100,6 +100,19 @@ spec fn respects_lead(before: [Event], event: Event, diary: Diary) -> Bool {
   }
 }
 
+pub spec fn picks_only_unheard(events: [Event], sittings: [Sitting]) -> Bool {
+  every event in events { is_picked_unheard(event, sittings) }
+}
+
+// A day's sittings come after its events, so a test case may first sit on the day that it's picked.
+spec fn is_picked_unheard(event: Event, sittings: [Sitting]) -> Bool {
+  if event.kind == :chosen_as_lead {
+    every sitting in sittings {
+      if sitting.appeal == event.appeal { event.day <= sitting.day }
+    }
+  }
+}
+
 pub spec fn decides_rightly(events: [Event], procedure: Procedure, appeals: [Appeal]) -> Bool {
   every at, event in events { may_decide(events[..at], event, procedure, appeals) }
 }

@@ -165,6 +165,12 @@ pub spec fn Docket.may_list(self, question: Size, shortlist: [Int]) -> Bool {
   }
 }
 
+spec fn Docket.can_lead(self, question: Size, appeal: Int) -> Bool {
+  0 <= appeal < @cases.size
+    and @cases[appeal].stage == :unheard
+    and not @closes_circle(question, appeal)
+}
+
 fn Docket.is_unheard(self, appeal: Int) -> Bool { @cases.get(appeal)?.stage == :unheard }
 
 // Returns the first unheard appeal on the shortlist. Failing that, it's the oldest unheard member
@@ -176,6 +182,14 @@ fn Docket.choose_lead(self, question: Size, shortlist: [Int]) -> Size? {
       and @cases[lead].stage == :unheard
       and (@is_safe_lead(question, lead) or not @closes_circle(question, lead))
     none => every appeal in @groups[question].members { @cases[appeal].stage != :unheard }
+  }
+
+  // The shortlist is followed, as far as it can be without a circle.
+  claim every at, listed in shortlist {
+    if @can_lead(question, listed)
+        and every earlier in shortlist[..at] { not @can_lead(question, earlier) } {
+      result == listed
+    }
   }
 
   claim if @is_by_age and shortlist.is_empty() and result is some(lead) {

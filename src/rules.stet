@@ -13,6 +13,7 @@ pub spec fn are_kept(outcome: Report, scenario: Scenario) -> Bool {
     and accounts_for_each_appeal(outcome, scenario)
     and keeps_closed(outcome)
     and waits_on_no_stranded_lead(outcome, scenario)
+    and picks_only_unheard(outcome)
 }
 
 spec fn diary(outcome: Report, scenario: Scenario) -> Diary {
@@ -78,4 +79,10 @@ spec fn waits_on_no_stranded_lead(outcome: Report, scenario: Scenario) -> Bool {
         and diary(outcome, scenario).has_lost_judge(hold.lead, scenario.last_day))
     }
   }
+}
+
+// Rule 10, with or without shortlists. Rule 5 says that no test case is unseated, and rule 7 that
+// no closed appeal is picked.
+spec fn picks_only_unheard(outcome: Report) -> Bool {
+  history.picks_only_unheard(outcome.events, outcome.sittings)
 }
