@@ -33,6 +33,8 @@ fn Docket.leads_ahead_of(self, appeal: Size) -> Set<Size> {
   proof @waits_go_on(appeal)
   var ahead = Set<Size>(), to_visit: List<Size> = [appeal]
   while to_visit.pop() is some(next) {
+    // Each appeal that's found is really waited on, and is either still to visit or has had its own
+    // test cases found.
     invariant to_visit.has(appeal) or @has_leads_of(ahead, appeal)
     invariant every lead in ahead { to_visit.has(lead) or @has_leads_of(ahead, lead) }
     invariant every lead in ahead { @waits_on(appeal, lead) }
@@ -40,6 +42,7 @@ fn Docket.leads_ahead_of(self, appeal: Size) -> Set<Size> {
 
     prove @waits_through(appeal, next)
     for at, question in @cases[next].holds {
+      // The same holds here, but for the one that's being visited.
       invariant appeal == next or to_visit.has(appeal) or @has_leads_of(ahead, appeal)
       invariant every lead in ahead {
         lead == next or to_visit.has(lead) or @has_leads_of(ahead, lead)

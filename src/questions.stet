@@ -255,6 +255,7 @@ pub fn Docket.appoint_lead(edit self, question: Size, shortlist: [Int], pauses: 
     return none
   }
 
+  // If need be, it moves ahead of its group, along with all that it waits on.
   proof @waits_go_on(lead)
   @ranks = proof_only(@ranks_with_lead(question, lead))
   if not shortlist.is_empty() { @is_by_age = false }

@@ -2,6 +2,7 @@ package main
 
 import (
 	"encoding/json"
+	"math/rand/v2"
 	"os"
 	"path/filepath"
 	"reflect"
@@ -140,5 +141,45 @@ func TestRulesHoldInALargeTribunal(t *testing.T) {
 	}
 	if closed+len(report.Waiting) != len(scenario.Appeals) {
 		t.Errorf("%d closed and %d waiting, of %d", closed, len(report.Waiting), len(scenario.Appeals))
+	}
+}
+
+// With no judge, 110,000 appeals settle while paused behind several of 1,000 questions. Each
+// question shortlists all of its appeals in a random order, so most picks are held by others.
+func TestNoCircleInALargeTangle(t *testing.T) {
+	rng := rand.New(rand.NewPCG(1, 0))
+	scenario := appeals.Scenario{LastDay: 700, Procedure: appeals.Procedure{AdjournmentDays: 1}}
+	for range 1000 {
+		scenario.Questions = append(scenario.Questions, appeals.Question{Policy: appeals.TestCaseAndPause, GroupSize: 1})
+	}
+	for number := range int64(110_000) {
+		appeal := appeals.Appeal{Questions: []int64{number}, HearingDays: 1, WritingDays: 1, SettlementChance: 0.7}
+		if number >= 1000 {
+			appeal.Filed, appeal.Questions = 1, []int64{rng.Int64N(1000), rng.Int64N(1000), rng.Int64N(1000)}
+		}
+		scenario.Appeals = append(scenario.Appeals, appeal)
+	}
+	for _, number := range rng.Perm(len(scenario.Appeals)) {
+		for _, question := range scenario.Appeals[number].Questions {
+			scenario.Questions[question].Shortlist = append(scenario.Questions[question].Shortlist, int64(number))
+		}
+	}
+	report, err := appeals.Run(scenario)
+	must(t, err)
+
+	// Peels off the appeals whose test cases are already peeled off. A circle would be left over.
+	canFinish, rounds := map[int64]bool{}, 0
+	for left := report.Waiting; len(left) > 0; rounds++ {
+		before := len(left)
+		left = slices.DeleteFunc(left, func(w appeals.Waiting) bool {
+			canFinish[w.Appeal] = !slices.ContainsFunc(w.Holds, func(h appeals.Hold) bool { return !canFinish[h.Lead] })
+			return canFinish[w.Appeal]
+		})
+		if len(left) == before {
+			t.Fatalf("%d appeals wait in a circle, or behind one", before)
+		}
+	}
+	if rounds < 5 {
+		t.Errorf("the waits were undone in %d rounds, so they were hardly tangled", rounds)
 	}
 }
