@@ -6,7 +6,8 @@ and chances. It fills hearing days, picks test cases, replaces those that settle
 the end of their judge's calendar, and allows time for written decisions and further appeals. A
 further appeal can settle the law for every case, and can send its own back to another judge. The
 library returns the backlog's age, what each open appeal is waiting for, and the history of the run.
-NOTES.md has the tribunal's detailed rules.
+The registry can shortlist each question's test cases, or leave them to be picked by age. NOTES.md
+has the tribunal's detailed rules.
 
 ## Try it
 You need Stet, Go 1.23 or later and a C compiler.
@@ -30,6 +31,11 @@ does. In this invented tribunal, it saves over a fifth of the sittings and lower
 backlog, but the final backlog is a little larger, and the oldest appeal is nine months older.
 Further appeals bind there, and a quarter of them send the case back. Edit the scenario's JSON to
 try other figures, such as `FurtherAppealsBind` and each appeal's `SendBackChance`.
+
+To try your own choice of test cases, give a question a list such as `"Shortlist": [12, 7]`, of
+appeals that raise it, numbered from 0. Each pick takes the first of them that's filed and unheard,
+and goes by age if there's none. An appeal is passed over if picking it would make cases wait on one
+another in a circle. `compare` keeps the shortlists, and invented tribunals have none.
 
 ## Call it from Go
 The package is hosts/go/appeals, where scenario.go and report.go describe each field.
@@ -59,9 +65,10 @@ from 0 to 36500, which is about a century, and any other is refused before anyth
 run of 110,000 appeals and 250 judges over six years takes about 0.2 s.
 
 ## What's proved
-`run` refuses a scenario only if a figure is out of range, an appeal raises an unknown question, or
-the appeals aren't in filing order, and it always refuses those. For every other scenario, these
-hold of the report that it returns. They're stated in src/rules.stet, and numbered as in NOTES.md.
+`run` refuses a scenario only if a figure is out of range, an appeal raises an unknown question, a
+shortlist has a number that isn't that of an appeal which raises its question, or the appeals aren't
+in filing order, and it always refuses those. For every other scenario, these hold of the report
+that it returns. They're stated in src/rules.stet, and numbered as in NOTES.md.
 1. Once the history shows an appeal as paused, it doesn't resume or get a sitting until each
    question that holds it is decided or released, or has it as its test case. A question is only
    released on the day that its pause reaches `longest_pause`, and no waiting appeal is still held
@@ -85,6 +92,9 @@ hold of the report that it returns. They're stated in src/rules.stet, and number
    case or given a decision. It gets no sitting on that day or any later one.
 8. No waiting appeal is held by a test case that's stranded on the last day.
 
+No appeal is picked as a test case once it has had a sitting. With 5 and 7, that's rule 10: a
+shortlist never unseats a test case, or makes one of an appeal that has had a sitting or has closed.
+
 An appeal is only sent back once its further appeal has run its time. After that it's never paused,
 picked as a test case, appealed further or sent back again, and it isn't final until a new decision
 has been written and the time to appeal has run.
@@ -95,9 +105,13 @@ proved to have no circle after any change, and not only on the last day. It's al
 every day, once test cases have been picked, none of the docket's questions waits for a stranded
 one, under either policy.
 
+When the docket is asked for a test case, it's proved to choose the first appeal on the shortlist
+that it's given which is filed, is unheard and wouldn't close a circle, if there is one. It only
+picks nobody if none of the question's appeals is unheard.
+
 ## Where the proofs stop
 - They rule out what mustn't happen, and say little about what must. A tribunal that never paused or
-  heard anything would keep all eight rules, and so would one that never sent a case back or let a
+  heard anything would keep all of those rules, and so would one that never sent a case back or let a
   further appeal bind.
 - They end at the report that `run` returns, and don't cover the Go code that copies it.
 - They cover the calls that return. Indexes and arithmetic are checked at run time, as are two
@@ -105,11 +119,12 @@ one, under either policy.
 
 ## What's only tested
 - **By worked examples, and a slow, plain model** that has to give the same sittings, events,
-  waiting list and daily backlog on invented scenarios: when a test case is picked and which, who is
-  paused, that an appeal resumes once it's free, the order and length of hearings, notice,
-  adjournments, `last_start`, writing time, settlements, that a decision isn't late, that a binding
-  further appeal decides all of its undecided questions, that an appeal is sent back when its luck
-  says so, a rehearing's turn and length, and the other reasons, dates and ages in the waiting list.
+  waiting list and daily backlog on invented scenarios: when a test case is picked, that the pick
+  goes by that question's shortlist, which appeal is picked by age, who is paused, that an appeal
+  resumes once it's free, the order and length of hearings, notice, adjournments, `last_start`,
+  writing time, settlements, that a decision isn't late, that a binding further appeal decides all
+  of its undecided questions, that an appeal is sent back when its luck says so, a rehearing's turn
+  and length, and the other reasons, dates and ages in the waiting list.
 - **By counting over thousands of appeals,** since the model takes its luck from the library: that
   each chance comes up as often as it says, that an appeal's chances are independent, and that
   appeals and neighboring seeds don't share their luck. That includes the luck of being sent back.
@@ -118,8 +133,10 @@ one, under either policy.
   do, except for the rehearings of that judge's own cases), the backlog's median, mean and oldest
   age, and what a refusal says.
 - **By figures kept from before** further appeals could bind or send a case back: that a scenario
-  which uses neither still gives them (rule 9). Its speed was only measured by hand.
-- **In Go:** that the scenario, with its seed and chances, reaches the library and the report comes
-  back, and that each cell of `compare` is what twenty direct runs give. The table above is checked
-  against the command. Also that a scenario's file is read in full or refused, and that a save which
-  fails, or would put a report over a scenario, leaves the old file as it was.
+  which uses neither still gives them (rule 9). Its speed was only measured by hand. The
+  same goes for shortlists (rule 11): the table above is from before they existed, and without them
+  the model never has to pass an appeal over.
+- **In Go:** that the scenario, with its seed, chances and shortlists, reaches the library and the
+  report comes back, and that each cell of `compare` is what twenty direct runs give. The table
+  above is checked against the command. Also that a scenario's file is read in full or refused, and
+  that a save which fails, or would put a report over a scenario, leaves the old file as it was.
