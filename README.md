@@ -65,49 +65,48 @@ from 0 to 36500, which is about a century, and any other is refused before anyth
 run of 110,000 appeals and 250 judges over six years takes about 0.2 s.
 
 ## What's proved
-`run` refuses a scenario only if a figure is out of range, an appeal raises an unknown question, a
-shortlist has a number that isn't that of an appeal which raises its question, or the appeals aren't
-in filing order, and it always refuses those. For every other scenario, these hold of the report
-that it returns. They're stated in src/rules.stet, and numbered as in NOTES.md.
-1. Once the history shows an appeal as paused, it doesn't resume or get a sitting until each
-   question that holds it is decided or released, or has it as its test case. A question is only
-   released on the day that its pause reaches `longest_pause`, and no waiting appeal is still held
-   by one that has reached it.
-2. The waiting appeals never wait on one another in a circle. Each hold is by an undecided question,
-   and names its latest test case, which hasn't closed or been sent back.
-3. All of an appeal's sittings are before one judge until it's sent back. From that day on, they're
-   all before one other judge.
+`run` refuses a scenario if a figure is out of range, an appeal raises an unknown question, a
+shortlist names anything but an appeal that raises its question, or the appeals aren't in filing
+order. It refuses no other.
+
+These hold of every report. They're stated in src/rules.stet, and the first eight are numbered as in
+NOTES.md. An appeal is *stranded* when it's part heard and its judge has no sitting day left.
+1. A paused appeal doesn't resume or get a sitting until each question that holds it is decided, is
+   released, or takes it as its test case. A question is only released on the day that its pause
+   reaches `longest_pause`, and no waiting appeal is held by a pause that has reached its limit.
+2. The waiting appeals never wait on one another in a circle. They wait only for undecided
+   questions, and for those questions' latest test cases, which haven't closed or been sent back.
+3. An appeal stays with one judge until it's sent back, and then with one other judge.
 4. No judge is booked twice on a day, or on a day that isn't in their calendar.
-5. A test case is only replaced if it has settled or is stranded. That is, it has had a sitting,
-   its judge has no sitting day left by then, and it ends the run settled or still part heard,
-   without having been sent back. A question is decided once at most, and then gets no other test
-   case. It's only decided on the day that an appeal's decision becomes final or it's sent back.
-   That appeal is its latest test case or, where further appeals bind, one that raises it and whose
-   further appeal ends that day. No decision is final until it's written, and the time to appeal
-   and the time for any further appeal have run.
-6. Each appeal that's filed by the last day is either closed once in the history or listed once as
-   waiting, and no other is. The list gives just the holds that haven't ended, and gives "test
-   cases" as the reason for just those appeals. The last day's backlog is the length of that list.
+5. A test case is only replaced if it has settled or is stranded. A question is decided once at
+   most, and then gets no other test case. It's only decided on the day that its test case's
+   decision becomes final or is sent back or, where further appeals bind, on the day that the
+   further appeal ends in a case that raises it.
+6. No appeal is lost. Each one that's filed by the last day is either closed once or listed once as
+   waiting, and no other is. The list gives each appeal's remaining holds, and gives "test cases" as
+   the reason just when there are some. The last day's backlog is the length of the list.
 7. Once an appeal has settled or its decision is final, it's never paused, resumed, picked as a test
    case or given a decision. It gets no sitting on that day or any later one.
-8. No waiting appeal is held by a test case that's stranded on the last day.
+8. No waiting appeal is held by a stranded test case.
 
-No appeal is picked as a test case once it has had a sitting. With 5 and 7, that's rule 10: a
-shortlist never unseats a test case, or makes one of an appeal that has had a sitting or has closed.
+Also:
+- No appeal is picked as a test case once it has had a sitting. With 5 and 7, that gives rule 10: a
+  shortlist never unseats a test case, or makes one of an appeal that has had a sitting or closed.
+- No decision is final until it's written, and its time to appeal and any further appeal have run.
+- An appeal is only sent back once its further appeal has run its time. After that it's never
+  paused, picked as a test case, appealed further or sent back again, and it needs a new written
+  decision to become final.
+- The events are in order of day, and there's one backlog figure for each day, so at most 36,501.
 
-An appeal is only sent back once its further appeal has run its time. After that it's never paused,
-picked as a test case, appealed further or sent back again, and it isn't final until a new decision
-has been written and the time to appeal has run.
+Three things are proved of the whole run, beyond what its report shows:
+- There's no circle at any moment.
+- Once a day's test cases have been picked, no question waits for a stranded one.
+- A pick only finds nobody if none of the question's appeals is unheard.
 
-The events are also proved to be in order of day, and the report to have one backlog for each day,
-so at most 36,501. The docket (src/docket.stet), which every sitting and pause goes through, is
-proved to have no circle after any change, and not only on the last day. It's also proved that on
-every day, once test cases have been picked, none of the docket's questions waits for a stranded
-one, under either policy.
-
-When the docket is asked for a test case, it's proved to choose the first appeal on the shortlist
-that it's given which is filed, is unheard and wouldn't close a circle, if there is one. It only
-picks nobody if none of the question's appeals is unheard.
+That a question's test case comes from its shortlist is only partly proved. Given a shortlist, the
+search for a test case is proved to find the first appeal on it that's filed, is unheard and
+wouldn't close a circle. That the search is given the question's shortlist, and that its answer
+becomes the test case, are only tested.
 
 ## Where the proofs stop
 - They rule out what mustn't happen, and say little about what must. A tribunal that never paused or
