@@ -9,6 +9,7 @@ import (
 	"os"
 	"path/filepath"
 	"slices"
+	"strings"
 	"syscall"
 	"testing"
 
@@ -41,6 +42,69 @@ func TestReportIsNotSavedOverItsScenario(t *testing.T) {
 	}
 	if contents(t, path) != before {
 		t.Error("the scenario was lost")
+	}
+}
+
+// savedRun saves a scenario, and returns its path with the report and the summary that it gives.
+func savedRun(t *testing.T, scenario appeals.Scenario) (path, report, summary string) {
+	t.Helper()
+	path, reportPath := filepath.Join(t.TempDir(), "s.json"), filepath.Join(t.TempDir(), "r.json")
+	must(t, save(path, scenario))
+	var out strings.Builder
+	must(t, command(&out, []string{"run", path, reportPath}))
+	return path, contents(t, reportPath), out.String()
+}
+
+func expectRefusal(t *testing.T, scenario, target string) {
+	t.Helper()
+	before := contents(t, target)
+	var out strings.Builder
+	message := fmt.Sprint(command(&out, []string{"run", scenario, target}))
+	isRefused := strings.Contains(message, target) && strings.Contains(message, "the report needs another name")
+	if !isRefused || out.Len() > 0 || contents(t, target) != before {
+		t.Errorf("a file that held %.60q wasn't refused and kept: %s", before, message)
+	}
+}
+
+func TestReportIsNotSavedOverOtherWork(t *testing.T) {
+	scenario, report, _ := savedRun(t, invent(1, 10))
+	good := contents(t, scenario)
+	target, link := filepath.Join(t.TempDir(), "work"), filepath.Join(t.TempDir(), "link")
+	must(t, os.Symlink(target, link))
+	for _, work := range []string{
+		good,
+		strings.Replace(good, `"Seed": 1,`, `"Seed": 1,,`, 1),
+		strings.Replace(good, "LastDay", "LsatDay", 1),
+		good[:len(good)/2],
+		"{}",
+		"Ask about the pauses.\n",
+		report + "Ask about the pauses.\n",
+	} {
+		for _, name := range []string{target, link} {
+			must(t, os.WriteFile(target, []byte(work), 0o666))
+			expectRefusal(t, scenario, name)
+		}
+	}
+}
+
+func expectSave(t *testing.T, scenario, target, report, summary string) {
+	t.Helper()
+	var out strings.Builder
+	if err := command(&out, []string{"run", scenario, target}); err != nil {
+		t.Error(err)
+	} else if contents(t, target) != report || out.String() != summary {
+		t.Errorf("the report or the summary is wrong, with %s", target)
+	}
+}
+
+func TestReportReplacesAnEmptyFileOrAReport(t *testing.T) {
+	scenario, report, summary := savedRun(t, invent(1, 10))
+	_, ofNoAppeals, _ := savedRun(t, appeals.Scenario{Procedure: appeals.Procedure{AdjournmentDays: 1}})
+	target := filepath.Join(t.TempDir(), "r.json")
+	expectSave(t, scenario, target, report, summary)
+	for _, earlier := range []string{"", report, ofNoAppeals} {
+		must(t, os.WriteFile(target, []byte(earlier), 0o666))
+		expectSave(t, scenario, target, report, summary)
 	}
 }
 
