@@ -3,13 +3,16 @@
 package main
 
 import (
+	"encoding/json"
 	"fmt"
 	"io"
 	"maps"
 	"os"
 	"path/filepath"
+	"regexp"
 	"slices"
 	"strings"
+	"sync"
 	"syscall"
 	"testing"
 
@@ -108,6 +111,71 @@ func TestReportReplacesAnEmptyFileOrAReport(t *testing.T) {
 	}
 }
 
+// Changes a report that has each kind of entry, at each place. Only its layout may be lost.
+func TestOnlyAWholeReportAndNothingMoreIsReplaced(t *testing.T) {
+	paused := threeAppeals()
+	paused.LastDay, paused.Questions[0].Policy = 0, appeals.TestCaseAndPause
+	scenario, report, summary := savedRun(t, paused)
+	target := filepath.Join(t.TempDir(), "r.json")
+
+	var others, layouts []string
+	for _, span := range regexp.MustCompile(`[{}\[\],:]`).FindAllStringIndex(report, -1) {
+		before, after := report[:span[1]], report[span[1]:]
+		for _, note := range []string{"note", `"note",`, `"Note": "mine",`, "7 7", report} {
+			others = append(others, before+note+after)
+		}
+		layouts = append(layouts, before+"\r\n\t"+after)
+		if after != "\n" {
+			others = append(others, before)
+		}
+	}
+	for _, span := range regexp.MustCompile(`"\w+": [^\n]*,\n`).FindAllStringIndex(report, -1) {
+		before, field, after := report[:span[0]], report[span[0]:span[1]], report[span[1]:]
+		others = append(others, before+after, before+field+field+after, before+`"My`+field[1:]+after)
+	}
+	others = append(others, "\n", "null", "[]", "note"+report, "["+report+"]", "\x00\xff")
+
+	var fields map[string]any
+	must(t, json.Unmarshal([]byte(report), &fields))
+	sorted, err := json.Marshal(fields)
+	must(t, err)
+	layouts = append(layouts, string(sorted))
+
+	for _, text := range others {
+		must(t, os.WriteFile(target, []byte(text), 0o666))
+		expectRefusal(t, scenario, target)
+	}
+	for _, text := range layouts {
+		must(t, os.WriteFile(target, []byte(text), 0o666))
+		expectSave(t, scenario, target, report, summary)
+	}
+}
+
+func TestFailedSaveDoesNotBlockTheNext(t *testing.T) {
+	scenario, report, summary := savedRun(t, threeAppeals())
+	target := filepath.Join(t.TempDir(), "r.json")
+	if err := withRoom(t, 100, "run", scenario, target); err == nil {
+		t.Error("the command succeeded")
+	}
+	expectSave(t, scenario, target, report, summary)
+}
+
+func TestRunsSaveToOneNewNameAtOnce(t *testing.T) {
+	scenario, report, summary := savedRun(t, invent(1, 2))
+	for range 10 {
+		target := filepath.Join(t.TempDir(), "r.json")
+		var group sync.WaitGroup
+		for range 6 {
+			group.Add(1)
+			go func() {
+				defer group.Done()
+				expectSave(t, scenario, target, report, summary)
+			}()
+		}
+		group.Wait()
+	}
+}
+
 func TestFullDiskKeepsTheLastReport(t *testing.T) {
 	scenario, report := filepath.Join(t.TempDir(), "s.json"), filepath.Join(t.TempDir(), "r.json")
 	must(t, save(scenario, threeAppeals()))
@@ -142,6 +210,7 @@ func TestCommandSavesInFullOrChangesNothing(t *testing.T) {
 		"scenario":    {"scenario", "to scenario"},
 		"to scenario": {"scenario", "to scenario"},
 		"other":       {"other"},
+		"notes":       {"notes"},
 		"report":      {"report", "to report"},
 		"to report":   {"report", "to report"},
 	}
@@ -152,6 +221,7 @@ func TestCommandSavesInFullOrChangesNothing(t *testing.T) {
 				at := func(name string) string { return filepath.Join(folder, name) }
 				must(t, save(at("scenario"), threeAppeals()))
 				must(t, save(at("other"), appeals.Scenario{Seed: 5}))
+				must(t, os.WriteFile(at("notes"), []byte("Ask about the pauses.\n"), 0o666))
 				must(t, save(at("report"), appeals.Report{}))
 				must(t, os.Chmod(at("report"), 0o640))
 				must(t, os.Symlink("scenario", at("to scenario")))
