@@ -26,6 +26,7 @@
     or has closed.
 11. A scenario with no shortlists gives the same report as it did before they existed, and no more
     slowly.
+12. Saving a report never destroys anything but an earlier report.
 
 An appeal is *stranded* when it's part heard and its judge's calendar has no sitting day today or
 later. The whole calendar counts, including days after the run's last day.
@@ -116,8 +117,10 @@ later. The whole calendar counts, including days after the run's last day.
   its closing brace. A field that's left out or null is 0, off, empty or unset.
 - `invent` makes further appeals bind, and gives each appeal a send-back chance of 0.25. It gives
   no question a shortlist.
-- `run` won't save a report over a file that reads as a scenario. `invent` replaces any file.
-- A save that fails leaves the earlier file as it was.
+- `run` only replaces a file that's empty or reads as a report: one with each of a report's fields,
+  in any layout, and nothing more. For any other, even through a link, it fails, names the file, says
+  "the report needs another name" and prints no summary. `invent` replaces any file.
+- A save that fails leaves the earlier file as it was, or an empty one if there was none.
 
 **The registry's `compare`**
 - Each policy is run with the scenario's shortlists, and with its seed and the 19 after it.

@@ -84,47 +84,104 @@ func checkValue(tokens *json.Decoder, isInList bool) error {
 	return err
 }
 
-// saveReport won't replace a scenario, since that may have been edited by hand.
+// saveReport replaces nothing but a report, since any other file may be someone's work.
 func saveReport(path string, report appeals.Report) error {
-	if info, err := os.Stat(path); err == nil && info.Mode().IsRegular() {
-		if _, err := load(path); err == nil {
-			return fmt.Errorf("%s is a scenario, so the report needs another name", path)
+	// Reading a large report takes longer than encoding one, so the two go on together.
+	refusal := make(chan error, 1)
+	go func() { refusal <- checkNothingToLose(path) }()
+	text, err := encode(report)
+	if err := cmp.Or(<-refusal, err); err != nil {
+		return err
+	}
+	return write(path, text)
+}
+
+func checkNothingToLose(path string) error {
+	info, err := os.Stat(path)
+	if errors.Is(err, os.ErrNotExist) {
+		return nil
+	}
+	if err != nil {
+		return err
+	}
+	if info.Mode()&(os.ModeNamedPipe|os.ModeCharDevice) != 0 {
+		return nil
+	}
+	if info.Mode().IsRegular() {
+		text, err := os.ReadFile(path)
+		if err != nil {
+			return fmt.Errorf("%w, so the report needs another name", err)
+		}
+		if len(text) == 0 || isReport(text) {
+			return nil
 		}
 	}
-	return save(path, report)
+	return fmt.Errorf("%s isn't a report, so the report needs another name", path)
+}
+
+// isReport is whether the text is one whole report and nothing more, however it's laid out.
+func isReport(text []byte) bool {
+	var report appeals.Report
+	decoder := json.NewDecoder(bytes.NewReader(text))
+	decoder.DisallowUnknownFields()
+	if decoder.Decode(&report) != nil || len(bytes.TrimSpace(text[decoder.InputOffset():])) > 0 {
+		return false
+	}
+
+	// The decoder lets a field be missing or repeated. checkDocument is slow on a large report, so
+	// this counts the fields, by their colons.
+	whole, err := json.Marshal(report)
+	return err == nil && bytes.Count(text, []byte(":")) == bytes.Count(whole, []byte(":"))
 }
 
 func save(path string, value any) error {
-	text, err := json.MarshalIndent(value, "", " ")
+	text, err := encode(value)
 	if err != nil {
 		return err
 	}
-	text = append(text, '\n')
-	if info, err := os.Stat(path); err == nil && info.Mode().IsRegular() {
-		return replace(path, text, info.Mode())
-	}
-	return os.WriteFile(path, text, 0o666) // A new file, a pipe or a device has nothing to lose.
+	return write(path, text)
 }
 
-// replace keeps a file's old contents until all of the new ones are on the disk.
-func replace(path string, text []byte, mode os.FileMode) error {
-	path, err := filepath.EvalSymlinks(path)
-	if err != nil {
-		return err
+func encode(value any) ([]byte, error) {
+	text, err := json.MarshalIndent(value, "", " ")
+	return append(text, '\n'), err
+}
+
+func write(path string, text []byte) error {
+	if info, err := os.Stat(path); err == nil && !info.Mode().IsRegular() {
+		return os.WriteFile(path, text, 0o666) // A pipe or a device can't be replaced.
 	}
+	return replace(path, text)
+}
+
+// replace keeps a file's old contents until all of the new ones are written. A new file is empty
+// until then, since half a report would stop the next one from being saved.
+func replace(path string, text []byte) error {
 	// A rename would replace even a read-only file.
-	old, err := os.OpenFile(path, os.O_WRONLY, 0)
+	old, err := os.OpenFile(path, os.O_WRONLY|os.O_CREATE, 0o666)
 	if err != nil {
 		return err
 	}
+	info, err := old.Stat()
 	old.Close()
+	if err != nil {
+		return err
+	}
+	path, err = filepath.EvalSymlinks(path)
+	if err != nil {
+		return err
+	}
 
 	draft, err := os.CreateTemp(filepath.Dir(path), ".registry-*")
 	if err != nil {
 		return err
 	}
 	_, err = draft.Write(text)
-	err = cmp.Or(err, draft.Chmod(mode), draft.Sync(), draft.Close())
+	err = cmp.Or(err, draft.Chmod(info.Mode()))
+	if err == nil && info.Size() > 0 {
+		err = draft.Sync() // Otherwise a power cut could lose both the old contents and the new.
+	}
+	err = cmp.Or(err, draft.Close())
 	if err == nil {
 		err = os.Rename(draft.Name(), path)
 	}
