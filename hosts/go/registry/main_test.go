@@ -2,8 +2,10 @@ package main
 
 import (
 	"encoding/json"
+	"io"
 	"math/rand/v2"
 	"os"
+	"os/exec"
 	"path/filepath"
 	"reflect"
 	"slices"
@@ -18,6 +20,26 @@ func must(t *testing.T, err error) {
 	if err != nil {
 		t.Fatal(err)
 	}
+}
+
+const beRegistry = "TEST_AS_REGISTRY"
+
+func TestMain(m *testing.M) {
+	if os.Getenv(beRegistry) != "" {
+		main()
+		return
+	}
+	m.Run()
+}
+
+// launch runs the command as a program of its own, and returns what it wrote to standard error.
+func launch(out io.Writer, args ...string) (string, error) {
+	var complaints strings.Builder
+	program := exec.Command(os.Args[0], args...)
+	program.Env = append(os.Environ(), beRegistry+"=1")
+	program.Stdout, program.Stderr = out, &complaints
+	err := program.Run()
+	return complaints.String(), err
 }
 
 func TestSavedScenarioGivesTheSameReport(t *testing.T) {
