@@ -6,6 +6,8 @@ import (
 	"io"
 	"os"
 	"path/filepath"
+	"strings"
+	"syscall"
 	"testing"
 )
 
@@ -45,4 +47,55 @@ func TestSavingToStandardOutputKeepsALog(t *testing.T) {
 			t.Errorf("%v left the wrong text in the log", c.args)
 		}
 	}
+}
+
+// Tries each command that saves, with each name for standard output and each place to send that.
+func TestStandardOutputGetsWhatAPipeDoes(t *testing.T) {
+	scenario, report, _ := savedRun(t, threeAppeals())
+	link := filepath.Join(t.TempDir(), "link")
+	must(t, os.Symlink("/dev/stdout", link))
+	for _, verb := range [][]string{{"run", scenario}, {"invent", "1", "1"}} {
+		for _, name := range []string{"/dev/stdout", "/dev/fd/1", link} {
+			args := append(verb, name)
+			var piped strings.Builder
+			mustLaunch(t, &piped, args...)
+
+			for _, earlier := range []string{"", "earlier\n", report} {
+				for _, flag := range []int{os.O_APPEND, 0} {
+					for _, isDeleted := range []bool{false, true} {
+						log := logHolding(t, "", flag)
+						if isDeleted {
+							must(t, os.Remove(log.Name()))
+						}
+						log.WriteString(earlier)
+						mustLaunch(t, log, args...)
+						log.WriteString("later\n")
+						text, err := io.ReadAll(io.NewSectionReader(log, 0, 1<<30))
+						if err != nil || string(text) != earlier+piped.String()+"later\n" {
+							t.Errorf("%v gave a file that held %.20q the wrong text", args, earlier)
+						}
+					}
+				}
+			}
+
+			if throughSocket(t, args) != piped.String() {
+				t.Errorf("%v gave a socket the wrong text", args)
+			}
+		}
+	}
+}
+
+func throughSocket(t *testing.T, args []string) string {
+	t.Helper()
+	ends, err := syscall.Socketpair(syscall.AF_UNIX, syscall.SOCK_STREAM, 0)
+	must(t, err)
+	near, far := os.NewFile(uintptr(ends[0]), "near"), os.NewFile(uintptr(ends[1]), "far")
+	defer near.Close()
+	go func() {
+		defer far.Close()
+		mustLaunch(t, far, args...)
+	}()
+	text, err := io.ReadAll(near)
+	must(t, err)
+	return string(text)
 }
