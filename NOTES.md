@@ -120,6 +120,8 @@ later. The whole calendar counts, including days after the run's last day.
 - `run` only replaces a file that's empty or reads as a report: one with each of a report's fields,
   in any layout, and nothing more. For any other, even through a link, it fails, names the file, says
   "the report needs another name" and prints no summary. `invent` replaces any file.
+- What `run` or `invent` saves to standard output arrives as it would through a pipe, and replaces
+  nothing. That goes for any name of the file that the output is sent to, not just /dev/stdout.
 - A save that fails leaves the earlier file as it was, or an empty one if there was none.
 
 **The registry's `compare`**

@@ -104,7 +104,7 @@ func checkNothingToLose(path string) error {
 	if err != nil {
 		return err
 	}
-	if info.Mode()&(os.ModeNamedPipe|os.ModeCharDevice) != 0 {
+	if isStandardOutput(info) || info.Mode()&(os.ModeNamedPipe|os.ModeCharDevice) != 0 {
 		return nil
 	}
 	if info.Mode().IsRegular() {
@@ -148,10 +148,21 @@ func encode(value any) ([]byte, error) {
 }
 
 func write(path string, text []byte) error {
-	if info, err := os.Stat(path); err == nil && !info.Mode().IsRegular() {
+	info, err := os.Stat(path)
+	switch {
+	case err == nil && isStandardOutput(info):
+		// Opening it again by name would start at the top of any file that it's sent to.
+		_, err := os.Stdout.Write(text)
+		return err
+	case err == nil && !info.Mode().IsRegular():
 		return os.WriteFile(path, text, 0o666) // A pipe or a device can't be replaced.
 	}
 	return replace(path, text)
+}
+
+func isStandardOutput(info os.FileInfo) bool {
+	output, err := os.Stdout.Stat()
+	return err == nil && os.SameFile(info, output)
 }
 
 // replace keeps a file's old contents until all of the new ones are written. A new file is empty
