@@ -11,6 +11,7 @@ import (
 	"path/filepath"
 	"regexp"
 	"slices"
+	"strconv"
 	"strings"
 	"sync"
 	"syscall"
@@ -29,11 +30,17 @@ func contents(t *testing.T, path string) string {
 // withRoom runs a command that can't write a file beyond this many bytes, as on a full disk.
 func withRoom(t *testing.T, room uint64, args ...string) error {
 	t.Helper()
-	var usual syscall.Rlimit
-	must(t, syscall.Getrlimit(syscall.RLIMIT_FSIZE, &usual))
-	must(t, syscall.Setrlimit(syscall.RLIMIT_FSIZE, &syscall.Rlimit{Cur: min(room, usual.Cur), Max: usual.Max}))
-	defer func() { must(t, syscall.Setrlimit(syscall.RLIMIT_FSIZE, &usual)) }()
-	return command(io.Discard, args)
+	t.Setenv("TEST_ROOM", fmt.Sprint(room))
+	_, err := launch(io.Discard, args...)
+	return err
+}
+
+func init() {
+	if room, err := strconv.ParseUint(os.Getenv("TEST_ROOM"), 10, 64); err == nil {
+		if err := syscall.Setrlimit(syscall.RLIMIT_FSIZE, &syscall.Rlimit{Cur: room, Max: room}); err != nil {
+			panic(err)
+		}
+	}
 }
 
 func TestReportIsNotSavedOverItsScenario(t *testing.T) {
