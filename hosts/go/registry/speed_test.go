@@ -3,6 +3,7 @@
 package main
 
 import (
+	"fmt"
 	"math"
 	"math/rand/v2"
 	"reflect"
@@ -20,17 +21,24 @@ func processorTime(t *testing.T) time.Duration {
 	return time.Duration(usage.Utime.Nano() + usage.Stime.Nano())
 }
 
+// timeOf repeats work that's too quick for the clock.
+func timeOf(t *testing.T, work func()) float64 {
+	start := processorTime(t)
+	for count := 1.0; ; count++ {
+		work()
+		if spent := processorTime(t) - start; spent >= 30*time.Millisecond {
+			return spent.Seconds() / count
+		}
+	}
+}
+
 // expectPace fails if some work takes more than so many times as long as its yardstick. To bear a
 // busy machine, it goes by processor time, and gives the work three tries.
 func expectPace(t *testing.T, most float64, work, yardstick func()) {
 	t.Helper()
 	best := math.Inf(1)
 	for try := 0; try < 3 && best > most; try++ {
-		start := processorTime(t)
-		yardstick()
-		middle := processorTime(t)
-		work()
-		best = min(best, float64(processorTime(t)-middle)/float64(middle-start))
+		best = min(best, timeOf(t, work)/timeOf(t, yardstick))
 	}
 	t.Logf("it took %.1f times as long, where the limit is %.1f", best, most)
 	if best > most {
@@ -69,13 +77,17 @@ func century(judgeCount int, groupSize int64) appeals.Scenario {
 	return scenario
 }
 
+func withPolicy(scenario appeals.Scenario, policy appeals.Policy) appeals.Scenario {
+	scenario.Questions = slices.Clone(scenario.Questions)
+	for i := range scenario.Questions {
+		scenario.Questions[i].Policy = policy
+	}
+	return scenario
+}
+
 func expectSameAsNoTestCase(t *testing.T, scenario appeals.Scenario) {
 	t.Helper()
-	plain := scenario
-	plain.Questions = slices.Clone(plain.Questions)
-	for i := range plain.Questions {
-		plain.Questions[i].Policy = appeals.NoTestCase
-	}
+	plain := withPolicy(scenario, appeals.NoTestCase)
 	var got, want appeals.Report
 	expectPace(t, 2, running(t, scenario, &got), running(t, plain, &want))
 	if !reflect.DeepEqual(got, want) {
@@ -89,4 +101,34 @@ func TestGroupsThatNeverFormCostNoTime(t *testing.T) {
 	scenario := century(250, 1000)
 	raiseAtRandom(scenario, 5)
 	expectSameAsNoTestCase(t, scenario)
+}
+
+// Every appeal is filed by day 2189. After that, each question is left idle in one of the ways that
+// it can be, for most of a century. Those days mustn't cost more because it has a large group.
+func TestIdleQuestionsCostNoTime(t *testing.T) {
+	for _, policy := range []appeals.Policy{appeals.TestCase, appeals.TestCaseAndPause} {
+		for _, groupSize := range []int64{0, 1, 5, math.MaxInt64} {
+			for fate, change := range map[string]func(*appeals.Scenario){
+				"are heard":      func(*appeals.Scenario) {},
+				"have no judge":  func(s *appeals.Scenario) { s.Judges = nil; setSettlementChance(*s, 0) },
+				"settle at once": func(s *appeals.Scenario) { setSettlementChance(*s, 1) },
+				"settle one day": func(s *appeals.Scenario) { s.Judges = nil },
+			} {
+				t.Run(fmt.Sprintf("%s, groups of %d that %s", policy, groupSize, fate), func(t *testing.T) {
+					scenario := century(10, groupSize)
+					raiseAtRandom(scenario, 3)
+					change(&scenario)
+					var report appeals.Report
+					expectPace(t, 10, running(t, withPolicy(scenario, policy), &report),
+						running(t, withPolicy(scenario, appeals.NoTestCase), &report))
+				})
+			}
+		}
+	}
+}
+
+func setSettlementChance(scenario appeals.Scenario, chance float64) {
+	for i := range scenario.Appeals {
+		scenario.Appeals[i].SettlementChance = chance
+	}
 }
