@@ -63,6 +63,8 @@ pub type Docket {
   pub readonly cases: List<Case> = [],
   // The group for each question.
   pub readonly groups: List<Group>,
+  // How many unheard appeals raise each question.
+  pub readonly unheard_counts: List<Int>,
   pub readonly sittings: List<Sitting> = [],
   // Whether every pick so far was made without a shortlist. If so, the oldest can't close a circle,
   // which saves searching a long chain of test cases at each pick.
@@ -104,6 +106,11 @@ pub type Docket {
       appeal < @cases.size and @cases[appeal].questions.has(question)
     }
   }
+  claim @unheard_counts.size == @groups.size
+  claim every question, count in @unheard_counts {
+    count == @cases.count(case => case.stage == :unheard and case.questions.has(question))
+  }
+  claim every case in @cases { has_no_repeat(case.questions) }
   claim @ranks.covers(@cases.size) and if @is_by_age { @ranks.gains.size == 0 }
   claim every appeal in 0..@cases.size {
     every question in @cases[appeal].holds {
@@ -123,6 +130,12 @@ spec fn has_sound_judges(case: Case) -> Bool {
   }
 }
 
+spec fn has_no_repeat(questions: [Size]) -> Bool {
+  every later in 0..questions.size {
+    every earlier in 0..later { questions[earlier] != questions[later] }
+  }
+}
+
 spec fn comes_before(sitting: Sitting, day: Int, judge: Int) -> Bool {
   sitting.day < day or (sitting.day == day and sitting.judge < judge)
 }
@@ -133,7 +146,10 @@ pub spec fn Docket.is_free_from(self, day: Int, judge: Int) -> Bool {
 }
 
 pub fn Docket.new(question_count: Size) -> Docket {
-  Docket { groups: List.filled(question_count, Group {}) }
+  Docket {
+    groups: List.filled(question_count, Group {}),
+    unheard_counts: List.filled(question_count, 0),
+  }
 }
 
 // Enters the next appeal in the register.
@@ -158,7 +174,17 @@ pub fn Docket.file(edit self, raised: [Size]) {
   questions.dedup()
   holds = questions.filter(question => @is_pausing(question))
   join_groups(edit @groups, questions, @cases.size)
+  add_to_each(edit @unheard_counts, questions, 1)
   @cases.push(Case { questions, holds })
+}
+
+fn add_to_each(edit counts: [Int], questions: [Size], change: Int) {
+  proved require has_no_repeat(questions)
+  claim every question, count in counts {
+    count == (old counts)[question] + if questions.has(question) { change } else { 0 }
+  }
+
+  for question in questions { counts[question] += change }
 }
 
 pub fn Docket.may_hear(self, judge: Size, appeal: Size) -> Bool {
@@ -172,6 +198,10 @@ pub fn Docket.book(edit self, sitting: Sitting) {
   proved require sitting.appeal < @cases.size and @may_hear(sitting.judge, sitting.appeal)
   proved require @is_free_from(sitting.day, sitting.judge)
   claim @sittings == old @sittings + [sitting]
+
+  if @cases[sitting.appeal].stage == :unheard {
+    add_to_each(edit @unheard_counts, @cases[sitting.appeal].questions, -1)
+  }
 
   @cases[sitting.appeal].stage = :part_heard
   @cases[sitting.appeal].judge = sitting.judge
@@ -195,6 +225,10 @@ pub fn Docket.send_back(edit self, appeal: Size) {
 
 pub fn Docket.settle(edit self, appeal: Size) {
   proved require appeal < @cases.size and @cases[appeal].stage.may_settle
+
+  if @cases[appeal].stage == :unheard {
+    add_to_each(edit @unheard_counts, @cases[appeal].questions, -1)
+  }
 
   @cases[appeal].stage = :settled
   @cases[appeal].holds.clear()

@@ -136,7 +136,7 @@ spec fn has_only_gained(before: Group, after: Group, appeal: Size) -> Bool {
     and every member in after.members { member == appeal or before.members.has(member) }
 }
 
-pub fn Docket.unheard_members(self, question: Size) -> List<Size> {
+fn Docket.unheard_members(self, question: Size) -> List<Size> {
   @groups[question].members.filter(appeal => @cases[appeal].stage == :unheard)
 }
 

@@ -58,7 +58,7 @@ fn Tribunal.has_new_group(self, question: Size) -> Bool {
   rules = @scenario.questions[question]
   rules.policy != :no_test_case
     and @docket.groups[question].standing == :untested
-    and @docket.unheard_members(question).size >= rules.group_size
+    and @docket.unheard_counts[question] >= max(rules.group_size, 1)
 }
 
 fn Tribunal.start_test_case(edit self, question: Size) {
