@@ -1,6 +1,8 @@
 package main
 
 import (
+	"fmt"
+	"math/rand/v2"
 	"path/filepath"
 	"strings"
 	"testing"
@@ -45,15 +47,48 @@ func TestWarningWhenARunOutlastsItsJudges(t *testing.T) {
 	expectWarning(t, scenario, "warning: no judge ever sits\n")
 }
 
+// Draws untidy calendars. With an appeal that's never finished for each judge, a longer run shows
+// the last day on which anyone sits.
+func TestWarningNamesTheLastDayThatAnyoneSits(t *testing.T) {
+	rng := rand.New(rand.NewPCG(1, 0))
+	for range 100 {
+		scenario := appeals.Scenario{LastDay: 9, Procedure: appeals.Procedure{AdjournmentDays: 1}}
+		for range rng.IntN(4) {
+			var judge appeals.Judge
+			for range rng.IntN(4) {
+				judge.SittingDays = append(judge.SittingDays, rng.Int32N(8)-3)
+			}
+			scenario.Judges = append(scenario.Judges, judge)
+			scenario.Appeals = append(scenario.Appeals, appeals.Appeal{HearingDays: 99, WritingDays: 1})
+		}
+		longer, err := appeals.Run(scenario)
+		must(t, err)
+
+		scenario.LastDay = rng.Int32N(6)
+		want := "warning: no judge ever sits\n"
+		for _, sitting := range longer.Sittings {
+			want = fmt.Sprintf("warning: no judge sits after day %d, but the run goes on to day %d\n",
+				sitting.Day, scenario.LastDay)
+			if sitting.Day >= int64(scenario.LastDay) {
+				want = ""
+			}
+		}
+		expectWarning(t, scenario, want)
+	}
+}
+
 func TestRefusedScenarioGetsNoWarning(t *testing.T) {
 	scenario := invent(1, 10)
 	scenario.LastDay = 36501
 	path := filepath.Join(t.TempDir(), "s.json")
 	must(t, save(path, scenario))
-	for _, args := range [][]string{{"run", path, path + ".report"}, {"compare", path}} {
+	for printed, args := range map[string][]string{
+		"": {"run", path, path + ".report"},
+		"Means of 20 runs to day 36501, with ages in days:\n": {"compare", path},
+	} {
 		var out strings.Builder
 		got, err := launch(&out, args...)
-		if err == nil || got != "last_day must be at most 36500\n" || out.Len() > 0 {
+		if err == nil || got != "last_day must be at most 36500\n" || out.String() != printed {
 			t.Errorf("%s gave %v: %s", args[0], err, got)
 		}
 	}
