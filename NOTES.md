@@ -124,6 +124,13 @@ later. The whole calendar counts, including days after the run's last day.
   nothing. That goes for any name of the file that the output is sent to, not just /dev/stdout.
 - A save that fails leaves the earlier file as it was, or an empty one if there was none.
 
+**The registry's warning**
+- If no calendar has a sitting day on or after the last day, `run` and `compare` write once to
+  standard error, after any figures: "warning: no judge sits after day 2248, but the run goes on to
+  day 3650". If none has a day from 0 on, it's "warning: no judge ever sits".
+- That goes by the calendars alone, whatever `last_start` says. It changes neither the other output
+  nor the exit status, and a refused scenario gets no warning.
+
 **The registry's `compare`**
 - Each policy is run with the scenario's shortlists, and with its seed and the 19 after it.
 - Its two ages are means over the runs that end with a backlog. They say how many runs that is if

@@ -45,6 +45,7 @@ func command(out io.Writer, args []string) error {
 		if err != nil {
 			return err
 		}
+		defer warnIfJudgesRunOut(scenario)
 		if err := saveReport(args[2], report); err != nil {
 			return err
 		}
@@ -55,7 +56,27 @@ func command(out io.Writer, args []string) error {
 		if err != nil {
 			return err
 		}
-		return compare(out, scenario)
+		if err := compare(out, scenario); err != nil {
+			return err
+		}
+		warnIfJudgesRunOut(scenario)
+		return nil
 	}
 	return errUsage
+}
+
+// Once every calendar has ended, the backlog only ages or settles, which skews its figures.
+func warnIfJudgesRunOut(scenario appeals.Scenario) {
+	latest := int32(-1)
+	for _, judge := range scenario.Judges {
+		for _, day := range judge.SittingDays {
+			latest = max(latest, day)
+		}
+	}
+	if latest < 0 {
+		fmt.Fprintln(os.Stderr, "warning: no judge ever sits")
+	} else if latest < scenario.LastDay {
+		fmt.Fprintf(os.Stderr, "warning: no judge sits after day %d, but the run goes on to day %d\n",
+			latest, scenario.LastDay)
+	}
 }
