@@ -3,9 +3,13 @@
 package main
 
 import (
+	"crypto/sha256"
 	"fmt"
+	"io"
 	"math"
 	"math/rand/v2"
+	"os"
+	"path/filepath"
 	"reflect"
 	"slices"
 	"syscall"
@@ -130,5 +134,58 @@ func TestIdleQuestionsCostNoTime(t *testing.T) {
 func setSettlementChance(scenario appeals.Scenario, chance float64) {
 	for i := range scenario.Appeals {
 		scenario.Appeals[i].SettlementChance = chance
+	}
+}
+
+// tangle files every appeal before day 0, each with so many of the questions. Each question
+// shortlists up to so many of its appeals, drawn at random.
+func tangle(judgeCount, questionCount, raised, listed int) appeals.Scenario {
+	scenario := invent(1, judgeCount)
+	scenario.Questions = slices.Repeat(scenario.Questions[:1], questionCount)
+	raiseAtRandom(scenario, raised)
+	setSettlementChance(scenario, 0.6)
+	groups := make([][]int64, questionCount)
+	for number, appeal := range scenario.Appeals {
+		scenario.Appeals[number].Filed = -1
+		for _, question := range appeal.Questions {
+			groups[question] = append(groups[question], int64(number))
+		}
+	}
+	rng := rand.New(rand.NewPCG(2, 0))
+	for question, group := range groups {
+		rng.Shuffle(len(group), func(i, j int) { group[i], group[j] = group[j], group[i] })
+		scenario.Questions[question].Shortlist = group[:min(listed, len(group))]
+	}
+	return scenario
+}
+
+// expectShortlistsKeepPace times the whole of the run command, and returns the report that it saves.
+func expectShortlistsKeepPace(t *testing.T, scenario appeals.Scenario) string {
+	t.Helper()
+	plain := scenario
+	plain.Questions = slices.Clone(plain.Questions)
+	for i := range plain.Questions {
+		plain.Questions[i].Shortlist = nil
+	}
+	runOf := func(scenario appeals.Scenario, report string) func() {
+		path := filepath.Join(t.TempDir(), "s.json")
+		must(t, save(path, scenario))
+		return func() {
+			must(t, os.RemoveAll(report))
+			must(t, command(io.Discard, []string{"run", path, report}))
+		}
+	}
+	report := filepath.Join(t.TempDir(), "r.json")
+	expectPace(t, 3, runOf(scenario, report), runOf(plain, report+".plain"))
+	return contents(t, report)
+}
+
+func TestShortlistsKeepPaceInALargeTangle(t *testing.T) {
+	report := expectShortlistsKeepPace(t, tangle(250, 10_000, 8, 3))
+
+	// This is the report that a plain search of all that each appeal waits on gave.
+	const want = "cbd12a44369503fbc764c6fc7929a366233e314b40dc6cb5d518d2548c943ea4"
+	if got := fmt.Sprintf("%x", sha256.Sum256([]byte(report))); got != want {
+		t.Errorf("the report's digest is %s", got)
 	}
 }
