@@ -189,3 +189,41 @@ func TestShortlistsKeepPaceInALargeTangle(t *testing.T) {
 		t.Errorf("the report's digest is %s", got)
 	}
 }
+
+// chain has questions whose test cases wait one behind another, from the first to the last or back.
+// The two at its ends also share appeals that keep settling, and that the first of them shortlists.
+func chain(length int64, step int64) appeals.Scenario {
+	scenario := invent(1, 2)
+	question := scenario.Questions[0]
+	question.GroupSize = 1
+	scenario.Questions, scenario.Appeals = nil, nil
+	file := func(day int32, settlementChance float64, questions ...int64) int64 {
+		scenario.Appeals = append(scenario.Appeals, appeals.Appeal{
+			Filed: day, Questions: questions, HearingDays: 1, WritingDays: 1, SettlementChance: settlementChance,
+		})
+		return int64(len(scenario.Appeals) - 1)
+	}
+	for number := range length {
+		question.Shortlist = []int64{file(0, 0, number, min(max(number+step, 0), length-1))}
+		scenario.Questions = append(scenario.Questions, question)
+	}
+	scenario.LastDay, scenario.Procedure.NoticeDays = 200, 1000
+	scenario.Appeals[0].SettlementChance = 0.999
+	for range 100 {
+		scenario.Questions[0].Shortlist = append(scenario.Questions[0].Shortlist, file(1, 0.999, 0, length-1))
+	}
+	return scenario
+}
+
+func TestShortlistsKeepPaceInTanglesOfEachShape(t *testing.T) {
+	for shape, scenario := range map[string]appeals.Scenario{
+		"few questions":          tangle(25, 10, 3, 3),
+		"many questions":         tangle(25, 20_000, 8, 3),
+		"many questions to each": tangle(25, 2_000, 20, 3),
+		"whole groups listed":    tangle(25, 1_000, 8, math.MaxInt),
+		"a chain behind":         chain(20_000, -1),
+		"a chain ahead":          chain(20_000, 1),
+	} {
+		t.Run(shape, func(t *testing.T) { expectShortlistsKeepPace(t, scenario) })
+	}
+}
