@@ -263,8 +263,24 @@ pub fn Docket.appoint_lead(edit self, question: Size, shortlist: [Int], pauses: 
   @cases[lead].is_test_case = true
   @cases[lead].holds.retain(held_by => held_by != question)
   @groups[question].standing = if pauses { :pausing(lead) } else { :testing(lead) }
+  list_under_each(edit @held_up, @cases[lead].holds, question)
   if pauses { @hold_members(question, lead) }
+  @drop_stale_entries(question)
   lead
+}
+
+fn list_under_each(edit lists: [List<Size>], holds: [Size], question: Size) {
+  claim every other in holds { other < lists.size and lists[other].has(question) }
+  claim every other, list in old lists {
+    every entry in list { lists[other].has(entry) }
+  }
+
+  for other in holds { lists[other].push(question) }
+}
+
+// A pick goes through the question's whole group anyway, so that's a cheap time to do this.
+fn Docket.drop_stale_entries(edit self, question: Size) {
+  @held_up[question] = @held_up[question].filter(other => @is_held_up_by(other, question))
 }
 
 fn Docket.hold_members(edit self, question: Size, lead: Size) {

@@ -2,11 +2,12 @@
 
 part of docket
 
-// Whether these include each test case that an appeal is paused behind.
-spec fn Docket.has_leads_of(self, leads: Set<Size>, appeal: Size) -> Bool {
-  appeal < @cases.size and every question in @cases[appeal].holds {
-    @pausing_lead(question) is some(lead) and leads.has(lead)
-  }
+// Whether a search's list has just the questions that are marked as on its side.
+spec fn lists_side(found: [Size], sides: [Side], side: Side) -> Bool {
+  (every question in found { question < sides.size and sides[question] == side })
+    and every question, mark in sides {
+      if mark == side { found.has(question) }
+    }
 }
 
 // This falls at each step from an appeal to a test case that it's paused behind.
@@ -38,20 +39,41 @@ proof fn Docket.waits_go_on(self, appeal: Size) {
   }
 }
 
-// A set that nothing leads out of has all that an appeal waits on.
-proof fn Docket.search_misses_none(self, leads: Set<Size>, appeal: Size) {
-  require @has_leads_of(leads, appeal) and every lead in leads { @has_leads_of(leads, lead) }
-  decreases @depth(appeal)
-  claim every other: Size {
-    if @waits_on(appeal, other) { leads.has(other) }
-  }
+// The circle can't start with the question itself, whose test case never waits on its group.
+proof fn Docket.circle_has_a_first_step(self, question: Size, appeal: Size) {
+  require appeal < @cases.size
+  claim @closes_circle(question, appeal)
+    == any other in @cases[appeal].holds { other != question and @leads_to(other, question) }
+}
 
-  prove every question in @cases[appeal].holds {
-    every other: Size {
-      if @pausing_lead(question) is some(lead) and @waits_on(lead, other) { leads.has(other) }
+proof fn Docket.steps_lead_on(self, to: Size) {
+  claim every from in 0..@groups.size {
+    every next in 0..@groups.size {
+      if @is_held_up_by(from, next) and @leads_to(next, to) { @leads_to(from, to) }
     }
   } by {
-    if @pausing_lead(question) is some(next) { @search_misses_none(leads, next) }
+    if @pausing_lead(from) is some(lead) { @circle_has_a_first_step(to, lead) }
+  }
+}
+
+// If no step leaves a set of questions, none of them leads to one that's outside it.
+proof fn Docket.no_way_out(self, is_inside: [Bool], from: Size, to: Size) {
+  require is_inside.size == @groups.size and from < @groups.size and to < @groups.size
+  require is_inside[from] and not is_inside[to]
+  require every question in 0..@groups.size {
+    every next in 0..@groups.size {
+      if is_inside[question] and @is_held_up_by(question, next) { is_inside[next] }
+    }
+  }
+
+  decreases if @pausing_lead(from) is some(lead) { @depth(lead) } else { 0 }
+  claim not @leads_to(from, to)
+
+  if @pausing_lead(from) is some(lead) {
+    @circle_has_a_first_step(to, lead)
+    prove every next in @cases[lead].holds { not @leads_to(next, to) } by {
+      @no_way_out(is_inside, next, to)
+    }
   }
 }
 
