@@ -24,3 +24,26 @@ func TestOneJudgeSendsNothingBack(t *testing.T) {
 		}
 	}
 }
+
+// With its judges sitting on and no appeal settling, an invented tribunal must finish every case.
+func TestInventedTribunalCanFinishEveryAppeal(t *testing.T) {
+	for judgeCount := 1; judgeCount <= 4; judgeCount++ {
+		for seed := range uint64(10) {
+			scenario := invent(seed, judgeCount)
+			for i := range scenario.Judges {
+				for day := scenario.LastDay; day <= 10_000; day++ {
+					scenario.Judges[i].SittingDays = append(scenario.Judges[i].SittingDays, day)
+				}
+			}
+			scenario.LastDay = 10_000
+			for i := range scenario.Appeals {
+				scenario.Appeals[i].SettlementChance = 0
+			}
+			report, err := appeals.Run(scenario)
+			must(t, err)
+			if len(report.Waiting) > 0 {
+				t.Errorf("invent %d %d leaves an appeal waiting for %s", judgeCount, seed, report.Waiting[0].Reason)
+			}
+		}
+	}
+}
