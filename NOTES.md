@@ -115,8 +115,8 @@ later. The whole calendar counts, including days after the run's last day.
 **The registry's files**
 - A scenario is refused if it has an unknown or repeated field, a null in a list, or anything after
   its closing brace. A field that's left out or null is 0, off, empty or unset.
-- `invent` makes further appeals bind, and gives each appeal a send-back chance of 0.25. It gives
-  no question a shortlist.
+- `invent` makes further appeals bind, and gives each appeal a send-back chance of 0.25, or of 0 if
+  there's only one judge. It gives no question a shortlist.
 - `run` only replaces a file that's empty or reads as a report: one with each of a report's fields,
   in any layout, and nothing more. For any other, even through a link, it fails, names the file, says
   "the report needs another name" and prints no summary. `invent` replaces any file.

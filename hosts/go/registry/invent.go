@@ -40,7 +40,11 @@ func invent(seed uint64, judgeCount int) appeals.Scenario {
 	}
 
 	for range appealsPerJudge * judgeCount {
-		scenario.Appeals = append(scenario.Appeals, inventAppeal(rng, arisesOn))
+		appeal := inventAppeal(rng, arisesOn)
+		if judgeCount == 1 {
+			appeal.SendBackChance = 0 // A rehearing needs another judge.
+		}
+		scenario.Appeals = append(scenario.Appeals, appeal)
 	}
 	slices.SortStableFunc(scenario.Appeals, func(a, b appeals.Appeal) int {
 		return cmp.Compare(a.Filed, b.Filed)
