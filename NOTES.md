@@ -1,11 +1,7 @@
 # Notes
 
 ## Open questions
-- Shortlists can clash with rule 2. Say that questions 0 and 1 both hold appeals 2 and 3, and both
-  lose their test cases. If question 0 picks appeal 2 and question 1 picks appeal 3, each keeps its
-  other hold, and they wait on one another. For now rule 2 wins: an appeal that would close a circle
-  is passed over for that pick, whether it's shortlisted or the oldest. Is that what the registry
-  wants? The other way out is to lift a hold early, which rule 1 forbids.
+None.
 
 ## Rules that must always hold
 1. A paused appeal resumes only when all the questions holding it are decided or released.
@@ -57,6 +53,7 @@ later. The whole calendar counts, including days after the run's last day.
 - An appeal is passed over if it waits, directly or through other test cases, on one that the
   question holds, since picking it would close a circle. The next in that order is picked, and there
   always is one. That goes by the holds at that moment, even one that's released later that day.
+  The report doesn't mark an appeal that's passed over.
 - A paused appeal that's chosen as a test case is released from that one question, and no other.
 - A question is released when its pause reaches `longest_pause`. Its test case goes on.
 - An appeal that's already a test case is never paused behind a further question. It may lead
@@ -68,6 +65,7 @@ later. The whole calendar counts, including days after the run's last day.
   left, the question waits for a new group, which may be paused afresh.
 - A test case is first stranded on the day after its judge's last sitting day, even if it's
   adjourned. One whose hearing has ended isn't stranded, and its decision is written as usual.
+- A judge's long absence doesn't strand a test case. `longest_pause` is there for that.
 - Replacing a test case doesn't restart `longest_pause`, or pause a released group again.
 
 **Shortlists**

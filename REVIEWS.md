@@ -1,4 +1,5 @@
 # Reviews
+The bugs below have been fixed, and the owner has decided each point. NOTES.md has the rules.
 
 ## 2027-01-09, of ed85f3c
 No wrong answer or panic was found. There's one bug, which is about speed.
