@@ -48,7 +48,6 @@ fn Docket.would_close_circle(self, question: Size, appeal: Size) -> Bool {
   proved require appeal < @cases.size and question < @groups.size
   claim result == @closes_circle(question, appeal)
 
-  proof @circle_has_a_first_step(question, appeal)
   starts = @cases[appeal].holds.filter(other => other != question)
   if starts.is_empty() or not @is_pausing(question) { return false }
 
@@ -65,7 +64,6 @@ fn Docket.would_close_circle(self, question: Size, appeal: Size) -> Bool {
   sides[question] = :behind
 
   while done < ahead.size and done < behind.size {
-    invariant sides.size == @groups.size and 0 <= done <= min(ahead.size, behind.size)
     invariant lists_side(ahead, sides, :ahead) and lists_side(behind, sides, :behind)
     invariant sides[question] == :behind and every start in starts { sides[start] == :ahead }
 

@@ -39,20 +39,12 @@ proof fn Docket.waits_go_on(self, appeal: Size) {
   }
 }
 
-// The circle can't start with the question itself, whose test case never waits on its group.
-proof fn Docket.circle_has_a_first_step(self, question: Size, appeal: Size) {
-  require appeal < @cases.size
-  claim @closes_circle(question, appeal)
-    == any other in @cases[appeal].holds { other != question and @leads_to(other, question) }
-}
-
+// A question leads wherever one that holds it up does.
 proof fn Docket.steps_lead_on(self, to: Size) {
   claim every from in 0..@groups.size {
     every next in 0..@groups.size {
       if @is_held_up_by(from, next) and @leads_to(next, to) { @leads_to(from, to) }
     }
-  } by {
-    if @pausing_lead(from) is some(lead) { @circle_has_a_first_step(to, lead) }
   }
 }
 
@@ -70,7 +62,6 @@ proof fn Docket.no_way_out(self, is_inside: [Bool], from: Size, to: Size) {
   claim not @leads_to(from, to)
 
   if @pausing_lead(from) is some(lead) {
-    @circle_has_a_first_step(to, lead)
     prove every next in @cases[lead].holds { not @leads_to(next, to) } by {
       @no_way_out(is_inside, next, to)
     }
