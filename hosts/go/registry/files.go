@@ -84,39 +84,49 @@ func checkValue(tokens *json.Decoder, isInList bool) error {
 	return err
 }
 
-// saveReport replaces nothing but a report, since any other file may be someone's work.
-func saveReport(path string, report appeals.Report) error {
-	// Reading a large report takes longer than encoding one, so the two go on together.
-	refusal := make(chan error, 1)
-	go func() { refusal <- checkNothingToLose(path) }()
-	text, err := encode(report)
-	if err := cmp.Or(<-refusal, err); err != nil {
-		return err
+// reportSaver returns a function that saves one report. That replaces nothing but a report, since
+// any other file may be someone's work. A large one is slow to read, so the reading starts now.
+func reportSaver(path string) func(appeals.Report) error {
+	known := make(chan []byte, 1)
+	go func() {
+		text, _ := earlierReport(path, nil) // The file may yet change, so the save looks again.
+		known <- text
+	}()
+	return func(report appeals.Report) error {
+		text, err := encode(report)
+		if err != nil {
+			return err
+		}
+		if _, err := earlierReport(path, <-known); err != nil {
+			return err
+		}
+		return write(path, text)
 	}
-	return write(path, text)
 }
 
-func checkNothingToLose(path string) error {
+// earlierReport returns any report that a save would replace, and fails if it would lose anything
+// else. It needn't decode a text that's already known to be a report.
+func earlierReport(path string, known []byte) ([]byte, error) {
 	info, err := os.Stat(path)
 	if errors.Is(err, os.ErrNotExist) {
-		return nil
+		return nil, nil
 	}
 	if err != nil {
-		return err
+		return nil, err
 	}
 	if isStandardOutput(info) || info.Mode()&(os.ModeNamedPipe|os.ModeCharDevice) != 0 {
-		return nil
+		return nil, nil
 	}
 	if info.Mode().IsRegular() {
 		text, err := os.ReadFile(path)
 		if err != nil {
-			return fmt.Errorf("%w, so the report needs another name", err)
+			return nil, fmt.Errorf("%w, so the report needs another name", err)
 		}
-		if len(text) == 0 || isReport(text) {
-			return nil
+		if len(text) == 0 || bytes.Equal(text, known) || isReport(text) {
+			return text, nil
 		}
 	}
-	return fmt.Errorf("%s isn't a report, so the report needs another name", path)
+	return nil, fmt.Errorf("%s isn't a report, so the report needs another name", path)
 }
 
 // isReport is whether the text is one whole report and nothing more, however it's laid out.

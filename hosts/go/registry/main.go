@@ -37,6 +37,7 @@ func command(out io.Writer, args []string) error {
 		return save(args[3], invent(seed, judges))
 
 	case len(args) == 3 && args[0] == "run":
+		saveReport := reportSaver(args[2])
 		scenario, err := load(args[1])
 		if err != nil {
 			return err
@@ -46,7 +47,7 @@ func command(out io.Writer, args []string) error {
 			return err
 		}
 		defer warnIfJudgesRunOut(scenario)
-		if err := saveReport(args[2], report); err != nil {
+		if err := saveReport(report); err != nil {
 			return err
 		}
 		return summarize(out, report)

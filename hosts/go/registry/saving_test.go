@@ -16,6 +16,7 @@ import (
 	"sync"
 	"syscall"
 	"testing"
+	"time"
 
 	"tribunal/appeals"
 )
@@ -155,6 +156,18 @@ func TestOnlyAWholeReportAndNothingMoreIsReplaced(t *testing.T) {
 	for _, text := range layouts {
 		must(t, os.WriteFile(target, []byte(text), 0o666))
 		expectSave(t, scenario, target, report, summary)
+	}
+}
+
+func TestNotesWrittenDuringARunAreKept(t *testing.T) {
+	_, report, _ := savedRun(t, threeAppeals())
+	target := filepath.Join(t.TempDir(), "r.json")
+	must(t, os.WriteFile(target, []byte(report), 0o666))
+	saveReport := reportSaver(target)
+	time.Sleep(50 * time.Millisecond) // This stands for the run.
+	must(t, os.WriteFile(target, []byte(report+"note"), 0o666))
+	if err := saveReport(appeals.Report{}); err == nil || contents(t, target) != report+"note" {
+		t.Errorf("the note wasn't kept (%v)", err)
 	}
 }
 
