@@ -37,6 +37,10 @@ appeals that raise it, numbered from 0. Each pick takes the first of them that's
 and goes by age if there's none. An appeal is passed over if picking it would make cases wait on one
 another in a circle. `compare` keeps the shortlists, and invented tribunals have none.
 
+`run` saves its report to a new name, an empty file, an earlier report or /dev/stdout, and refuses
+any other file. If you raise `LastDay` past the end of every judge's calendar, `run` and `compare`
+warn you on standard error.
+
 ## Call it from Go
 The package is hosts/go/appeals, where scenario.go and report.go describe each field.
 
@@ -63,6 +67,12 @@ appeal 1, 130 days old: test cases [{Question:0 Lead:0}]
 The same scenario always gives the same report, so to see an earlier day, lower `LastDay`. It can be
 from 0 to 36500, which is about a century, and any other is refused before anything is simulated. A
 run of 110,000 appeals and 250 judges over six years takes about 0.2 s.
+
+Shortlists add to that in a tangled backlog, where each pick has to be checked for a circle. Say that
+110,000 appeals each raise eight of 10,000 questions and often settle, and each question shortlists
+three. The `run` command then takes 4.2 s, against 2.5 s without shortlists, and `compare`, which
+spends less of its time on files, takes a minute. A wider tangle costs more: with 30,000 questions,
+`run` takes 12 s against 2.7 s.
 
 ## What's proved
 `run` refuses a scenario if a figure is out of range, an appeal raises an unknown question, a
@@ -98,10 +108,12 @@ Also:
   decision to become final.
 - The events are in order of day, and there's one backlog figure for each day, so at most 36,501.
 
-Three things are proved of the whole run, beyond what its report shows:
+Four things are proved of the whole run, beyond what its report shows:
 - There's no circle at any moment.
 - Once a day's test cases have been picked, no question waits for a stranded one.
 - A pick only finds nobody if none of the question's appeals is unheard.
+- The count that's kept of each question's unheard appeals is right, and asking whether a question
+  needs a test case takes a fixed number of steps, however large its group.
 
 That a question's test case comes from its shortlist is only partly proved. Given a shortlist, the
 search for a test case is proved to find the first appeal on it that's filed, is unheard and
@@ -137,5 +149,10 @@ becomes the test case, are only tested.
   the model never has to pass an appeal over.
 - **In Go:** that the scenario, with its seed, chances and shortlists, reaches the library and the
   report comes back, and that each cell of `compare` is what twenty direct runs give. The table
-  above is checked against the command. Also that a scenario's file is read in full or refused, and
-  that a save which fails, or would put a report over a scenario, leaves the old file as it was.
+  above is checked against the command. Also that a scenario's file is read in full or refused, that
+  a save which fails, or would put a report over anything but a report, leaves the old file as it was
+  (rule 12), that standard output gets what a pipe would, when the warning is given, and that an
+  invented tribunal can finish every appeal.
+- **By timing, in Go:** that a run whose groups never form takes about as long as with no test case,
+  and that shortlists don't triple the time of `run`, in the tangle of 10,000 questions above and
+  in smaller ones of six shapes.
