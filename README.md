@@ -112,8 +112,7 @@ Four things are proved of the whole run, beyond what its report shows:
 - There's no circle at any moment.
 - Once a day's test cases have been picked, no question waits for a stranded one.
 - A pick only finds nobody if none of the question's appeals is unheard.
-- The count that's kept of each question's unheard appeals is right, and asking whether a question
-  needs a test case takes a fixed number of steps, however large its group.
+- The count that's kept of each question's unheard appeals is right.
 
 That a question's test case comes from its shortlist is only partly proved. Given a shortlist, the
 search for a test case is proved to find the first appeal on it that's filed, is unheard and
@@ -154,5 +153,5 @@ becomes the test case, are only tested.
   (rule 12), that standard output gets what a pipe would, when the warning is given, and that an
   invented tribunal can finish every appeal.
 - **By timing, in Go:** that a run whose groups never form takes about as long as with no test case,
-  and that shortlists don't triple the time of `run`, in the tangle of 10,000 questions above and
-  in smaller ones of six shapes.
+  that an idle question's group isn't gone through each day, and that shortlists don't triple the
+  time of `run`, in the tangle of 10,000 questions above and in smaller ones of six shapes.

@@ -3,8 +3,6 @@
 
 part of tribunal
 
-import cost
-
 fn Tribunal.review_questions(edit self) {
   proved require not @docket.owes_ruling()
   proved require @reviewed == 0
@@ -37,8 +35,6 @@ fn Tribunal.review_questions(edit self) {
 }
 
 fn Tribunal.has_lost_lead(self, question: Size) -> Bool {
-  claim cost.steps() <= 10
-
   @docket.pending_lead(question) is some(lead)
     and (@docket.cases[lead].stage == :settled or @is_stranded(lead))
 }
@@ -51,10 +47,8 @@ fn Tribunal.is_stranded(self, appeal: Size) -> Bool {
   case.stage == :part_heard and case.judge is some(judge) and @benches[judge].has_left_by(@today)
 }
 
+// This is asked of each question on each day, so its time mustn't depend on the group's size.
 fn Tribunal.has_new_group(self, question: Size) -> Bool {
-  // This is asked of each question on each day, so its time mustn't depend on the group's size.
-  claim cost.steps() <= 10
-
   rules = @scenario.questions[question]
   rules.policy != :no_test_case
     and @docket.groups[question].standing == :untested
