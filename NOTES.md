@@ -9,20 +9,16 @@ None.
 3. Each hearing stays with the judge who began it. A case that's sent back is never reheard by the
    judge who first heard it.
 4. No judge is booked twice on a day, or on a day that isn't in their calendar.
-5. A test case is replaced only if it has settled or is stranded. A question is decided once at
+5. Whatever any shortlist says, an appeal that has had a sitting is never picked as a test case, and
+   a test case is replaced only if it has settled or is stranded. A question is decided once at
    most: by its test case's final decision or sending back, or, where further appeals bind, by the
    end of one that raises it.
 6. No appeal is lost: each one that's filed is either closed or reported as waiting, with the reason.
-7. An appeal that has settled or been finally decided stays closed, and takes no more sitting days.
+7. An appeal that has settled or been finally decided stays closed. It takes no more sitting days,
+   and is never picked as a test case, even from a shortlist.
 8. On no day are appeals still paused behind a stranded test case once that day's test cases have
    been picked.
-9. A scenario in which further appeals don't bind and every send-back chance is 0 gives the same
-   report as it did before those two settings existed, and no more slowly.
-10. A shortlist never unseats a test case, and never makes one of an appeal that has had a sitting
-    or has closed.
-11. A scenario with no shortlists gives the same report as it did before they existed, and no more
-    slowly.
-12. Saving a report never destroys anything but an earlier report.
+9. Saving a report never destroys anything but an earlier report.
 
 An appeal is *stranded* when it's part heard and its judge's calendar has no sitting day today or
 later. The whole calendar counts, including days after the run's last day.

@@ -100,8 +100,7 @@ NOTES.md. An appeal is *stranded* when it's part heard and its judge has no sitt
 8. No waiting appeal is held by a stranded test case.
 
 Also:
-- No appeal is picked as a test case once it has had a sitting. With 5 and 7, that gives rule 10: a
-  shortlist never unseats a test case, or makes one of an appeal that has had a sitting or closed.
+- No appeal is picked as a test case once it has had a sitting. That is part of rule 5.
 - No decision is final until it's written, and its time to appeal and any further appeal have run.
 - An appeal is only sent back once its further appeal has run its time. After that it's never
   paused, picked as a test case, appealed further or sent back again, and it needs a new written
@@ -143,14 +142,14 @@ becomes the test case, are only tested.
   do, except for the rehearings of that judge's own cases), the backlog's median, mean and oldest
   age, and what a refusal says.
 - **By figures kept from before** further appeals could bind or send a case back: that a scenario
-  which uses neither still gives them (rule 9). Its speed was only measured by hand. The
-  same goes for shortlists (rule 11): the table above is from before they existed, and without them
+  which uses neither still gives them. Its speed was only measured by hand. The
+  same goes for shortlists: the table above is from before they existed, and without them
   the model never has to pass an appeal over.
 - **In Go:** that the scenario, with its seed, chances and shortlists, reaches the library and the
   report comes back, and that each cell of `compare` is what twenty direct runs give. The table
   above is checked against the command. Also that a scenario's file is read in full or refused, that
   a save which fails, or would put a report over anything but a report, leaves the old file as it was
-  (rule 12), that standard output gets what a pipe would, when the warning is given, and that an
+  (rule 9), that standard output gets what a pipe would, when the warning is given, and that an
   invented tribunal can finish every appeal.
 - **By timing, in Go:** that a run whose groups never form takes about as long as with no test case,
   that an idle question's group isn't gone through each day, and that shortlists don't triple the

@@ -81,8 +81,7 @@ spec fn waits_on_no_stranded_lead(outcome: Report, scenario: Scenario) -> Bool {
   }
 }
 
-// Rule 10, with or without shortlists. Rule 5 says that no test case is unseated, and rule 7 that
-// no closed appeal is picked.
+// The rest of rule 5.
 spec fn picks_only_unheard(outcome: Report) -> Bool {
   history.picks_only_unheard(outcome.events, outcome.sittings)
 }
