@@ -1,6 +1,6 @@
 import /appeals { run }
 import /src/report { Hold }
-import /src/scenario { Appeal, Days, Scenario }
+import /src/scenario { Appeal, Days, Question, Scenario }
 import ./helpers { appeal, days_of, diary, grouped, holds, raising, run_settling }
 
 fn pausing(take appeals: List<Appeal>, last_day: Days = 100) -> Scenario {
@@ -80,6 +80,22 @@ test "a pause that reaches its limit is released, and the test case still decide
   expect days_of(report, :question_released) == [(12, 0)]
   expect days_of(report, :paused) == [(2, 1)] and days_of(report, :resumed) == [(12, 1)]
   expect days_of(report, :question_decided) == [(19, 0)]
+}
+
+test "a group size of 0 is as one of 1, so the limit runs from the first filing" {
+  var scenario = pausing([raising([0], 5), raising([0], 8)])
+  scenario.judges[0].sitting_days.retain(day => day <= 100)
+  scenario.questions = [
+    Question { policy: :test_case_and_pause, group_size: 0, argument_days: 1, longest_pause: 10 },
+  ]
+  report = run(scenario)
+  expect days_of(report, :chosen_as_lead) == [(5, 0)] and days_of(report, :paused) == [(8, 1)]
+  expect days_of(report, :question_released) == [(15, 0)] and days_of(report, :resumed) == [(15, 1)]
+  expect diary(report) == [(5, 0, 0), (6, 0, 0), (15, 0, 1), (16, 0, 1)]
+  expect days_of(report, :question_decided) == [(21, 0)]
+
+  scenario.questions[0].group_size = 1
+  expect run(scenario) == report
 }
 
 test "a replacement doesn't restart the limit, or pause a released group again" {

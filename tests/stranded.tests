@@ -45,6 +45,22 @@ test "a test case isn't stranded if its judge sits again after the run's last da
   expect holds(report) == [(1, 0, 0), (2, 0, 0)]
 }
 
+test "a test case whose judge is long absent keeps its place, and the limit frees its group" {
+  var scenario = three_alike()
+  scenario.judges[0].sitting_days = [0, 5000]
+  scenario.judges[1].sitting_days.retain(day => day >= 1)
+  scenario.questions.truncate(1)
+  scenario.questions[0].longest_pause = 30
+  report = run(scenario)
+  expect days_of(report, :chosen_as_lead) == [(0, 0)]
+  expect days_of(report, :question_released) == [(30, 0)]
+  expect days_of(report, :question_decided) == []
+  expect diary(report) == [(0, 0, 0), (30, 1, 1), (31, 1, 1), (32, 1, 2), (33, 1, 2)]
+  expect days_of(report, :decision_final) == [(46, 1), (48, 2)]
+  expect report.waiting
+    == [Waiting { appeal: 0, age: 100, reason: :its_judge, until: 5000, judge: 0, holds: [] }]
+}
+
 test "a test case isn't stranded if its hearing ends on its judge's last day" {
   var scenario = three_alike()
   scenario.judges[0].sitting_days = [0, 1]

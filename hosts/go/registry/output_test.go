@@ -99,3 +99,43 @@ func throughSocket(t *testing.T, args []string) string {
 	must(t, err)
 	return string(text)
 }
+
+func TestLogIsStandardOutputByItsOwnNameToo(t *testing.T) {
+	scenario, report, summary := savedRun(t, invent(1, 10))
+	log := logHolding(t, "earlier\n", os.O_APPEND)
+	mustLaunch(t, log, "run", scenario, log.Name())
+	if contents(t, log.Name()) != "earlier\n"+report+summary {
+		t.Error("the log has the wrong text")
+	}
+}
+
+func TestReportCanBeThrownAway(t *testing.T) {
+	scenario, _, _ := savedRun(t, invent(1, 10))
+	var out strings.Builder
+	mustLaunch(t, &out, "run", scenario, "/dev/null")
+	if !strings.HasPrefix(out.String(), "Open appeals: 412. Age in days: median 146, mean 214, oldest 1005.\n") {
+		t.Errorf("got\n%s", out.String())
+	}
+}
+
+func TestNamedPipeGetsTheReportAndStaysAPipe(t *testing.T) {
+	scenario, report, summary := savedRun(t, invent(1, 10))
+	pipe := filepath.Join(t.TempDir(), "pipe")
+	must(t, syscall.Mkfifo(pipe, 0o666))
+	received := make(chan string, 1)
+	go func() {
+		text, _ := os.ReadFile(pipe) // A failure shows as the wrong text.
+		received <- string(text)
+	}()
+
+	var out strings.Builder
+	must(t, command(&out, []string{"run", scenario, pipe}))
+	info, err := os.Lstat(pipe)
+	must(t, err)
+	if info.Mode().Type() != os.ModeNamedPipe {
+		t.Fatalf("the pipe's mode is now %v", info.Mode())
+	}
+	if <-received != report || out.String() != summary {
+		t.Error("the report or the summary is wrong")
+	}
+}

@@ -98,6 +98,16 @@ func TestReportIsNotSavedOverOtherWork(t *testing.T) {
 	}
 }
 
+func TestReportIsNotSavedToAFolder(t *testing.T) {
+	scenario, _, _ := savedRun(t, invent(1, 10))
+	folder := t.TempDir()
+	var out strings.Builder
+	err := command(&out, []string{"run", scenario, folder})
+	if fmt.Sprint(err) != folder+" isn't a report, so the report needs another name" || out.Len() > 0 {
+		t.Errorf("got %v, and printed %q", err, out.String())
+	}
+}
+
 func expectSave(t *testing.T, scenario, target, report, summary string) {
 	t.Helper()
 	var out strings.Builder

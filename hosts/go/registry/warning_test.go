@@ -1,9 +1,12 @@
 package main
 
 import (
+	"encoding/json"
 	"fmt"
 	"math/rand/v2"
+	"os"
 	"path/filepath"
+	"slices"
 	"strings"
 	"testing"
 
@@ -91,5 +94,49 @@ func TestRefusedScenarioGetsNoWarning(t *testing.T) {
 		if err == nil || got != "last_day must be at most 36500\n" || out.String() != printed {
 			t.Errorf("%s gave %v: %s", args[0], err, got)
 		}
+	}
+}
+
+func TestRefusedSaveStillGetsTheWarning(t *testing.T) {
+	scenario := invent(1, 10)
+	scenario.LastDay = 2249
+	path, notes := filepath.Join(t.TempDir(), "s.json"), filepath.Join(t.TempDir(), "notes")
+	must(t, save(path, scenario))
+	must(t, os.WriteFile(notes, []byte("Ask about the pauses.\n"), 0o666))
+
+	var out strings.Builder
+	got, err := launch(&out, "run", path, notes)
+	want := "warning: no judge sits after day 2248, but the run goes on to day 2249\n" +
+		notes + " isn't a report, so the report needs another name\n"
+	if err == nil || got != want || out.Len() > 0 {
+		t.Errorf("got %v: %s, and printed %q", err, got, out.String())
+	}
+	if contents(t, notes) != "Ask about the pauses.\n" {
+		t.Error("the notes were lost")
+	}
+}
+
+func TestLastStartGetsNoWarning(t *testing.T) {
+	scenario, day := invent(1, 10), int32(0)
+	for i := range scenario.Judges {
+		scenario.Judges[i].LastStart = &day
+	}
+	expectWarning(t, scenario, "")
+}
+
+func TestBarestScenarioRunsWithAWarning(t *testing.T) {
+	path, reportPath := filepath.Join(t.TempDir(), "s.json"), filepath.Join(t.TempDir(), "r.json")
+	must(t, os.WriteFile(path, []byte(`{"Procedure": {"AdjournmentDays": 1}, "Judges": null}`), 0o666))
+	var out strings.Builder
+	got, err := launch(&out, "run", path, reportPath)
+	must(t, err)
+	if got != "warning: no judge ever sits\n" || out.String() != "No appeals are open.\n" {
+		t.Errorf("it warned %q, and printed %q", got, out.String())
+	}
+
+	var report appeals.Report
+	must(t, json.Unmarshal([]byte(contents(t, reportPath)), &report))
+	if !slices.Equal(report.BacklogByDay, []int64{0}) || report.Age != nil {
+		t.Errorf("got %+v", report)
 	}
 }
