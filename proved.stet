@@ -2,7 +2,7 @@
 
 import ./src/docket { Docket }
 
-spec fn waits_on(docket: Docket, appeal: Size, other: Size) -> Bool {
+spec fn waits_directly_on(docket: Docket, appeal: Size, other: Size) -> Bool {
   appeal < docket.cases.size
     and any question in docket.cases[appeal].holds { docket.pending_lead(question) == other }
 }
@@ -10,7 +10,7 @@ spec fn waits_on(docket: Docket, appeal: Size, other: Size) -> Bool {
 // Cases never wait on one another in a circle, however long, and none waits on itself.
 pub proof fn no_circle(docket: Docket, chain: [Size]) {
   require chain.size >= 2
-  require every i in 1..chain.size { waits_on(docket, chain[i - 1], chain[i]) }
+  require every i in 1..chain.size { waits_directly_on(docket, chain[i - 1], chain[i]) }
   claim chain[chain.size - 1] != chain[0]
 
   chain_moves_ahead(docket, chain, chain.size - 1)
@@ -18,7 +18,7 @@ pub proof fn no_circle(docket: Docket, chain: [Size]) {
 
 proof fn chain_moves_ahead(docket: Docket, chain: [Size], end: Int) {
   require 1 <= end < chain.size
-  require every i in 1..chain.size { waits_on(docket, chain[i - 1], chain[i]) }
+  require every i in 1..chain.size { waits_directly_on(docket, chain[i - 1], chain[i]) }
   claim not docket.cases[chain[end]].is_paused()
     or docket.ranks.of(chain[end]) < docket.ranks.of(chain[0])
 

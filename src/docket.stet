@@ -65,8 +65,8 @@ pub type Docket {
   pub readonly groups: List<Group>,
   // How many unheard appeals raise each question.
   pub readonly unheard_counts: List<Int>,
-  // For each question, the others whose test cases it holds, and some whose test cases it used to.
-  held_up: List<List<Size>>,
+  // For each question, the others that are blocked by it, and some that used to be.
+  waiters: List<List<Size>>,
   pub readonly sittings: List<Sitting> = [],
   // Whether every pick so far was made without a shortlist. If so, the oldest can't close a circle,
   // which saves searching a long chain of test cases at each pick.
@@ -113,10 +113,10 @@ pub type Docket {
     count == @cases.count(case => case.stage == :unheard and case.questions.has(question))
   }
   claim every case in @cases { has_no_repeat(case.questions) }
-  claim @held_up.size == @groups.size
+  claim @waiters.size == @groups.size
   claim every question, group in @groups {
     if group.standing is :pausing(lead) {
-      every other in @cases[lead].holds { other < @held_up.size and @held_up[other].has(question) }
+      every other in @cases[lead].holds { other < @waiters.size and @waiters[other].has(question) }
     }
   }
   claim @ranks.covers(@cases.size) and if @is_by_age { @ranks.gains.size == 0 }
@@ -157,7 +157,7 @@ pub fn Docket.new(question_count: Size) -> Docket {
   Docket {
     groups: List.filled(question_count, Group {}),
     unheard_counts: List.filled(question_count, 0),
-    held_up: List.filled(question_count, []),
+    waiters: List.filled(question_count, []),
   }
 }
 

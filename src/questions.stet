@@ -255,15 +255,15 @@ pub fn Docket.appoint_lead(edit self, question: Size, shortlist: [Int], pauses: 
     return none
   }
 
-  // If need be, it moves ahead of its group, along with all that it waits on.
-  proof @waits_go_on(lead)
+  // If need be, it moves ahead of its group in rank, along with all that it depends on.
+  proof @dependence_goes_on(lead)
   @ranks = proof_only(@ranks_with_lead(question, lead))
   if not shortlist.is_empty() { @is_by_age = false }
   prove @is_safe_lead(question, lead)
   @cases[lead].is_test_case = true
   @cases[lead].holds.retain(held_by => held_by != question)
   @groups[question].standing = if pauses { :pausing(lead) } else { :testing(lead) }
-  list_under_each(edit @held_up, @cases[lead].holds, question)
+  list_under_each(edit @waiters, @cases[lead].holds, question)
   if pauses { @hold_members(question, lead) }
   @drop_stale_entries(question)
   lead
@@ -280,7 +280,7 @@ fn list_under_each(edit lists: [List<Size>], holds: [Size], question: Size) {
 
 // A pick goes through the question's whole group anyway, so that's a cheap time to do this.
 fn Docket.drop_stale_entries(edit self, question: Size) {
-  @held_up[question] = @held_up[question].filter(other => @is_held_up_by(other, question))
+  @waiters[question] = @waiters[question].filter(other => @is_blocked_by(other, question))
 }
 
 fn Docket.hold_members(edit self, question: Size, lead: Size) {

@@ -137,14 +137,15 @@ pub spec fn loses_no_appeal(report: Report, scenario: Scenario) -> Bool {
   }
 }
 
-spec fn waits_on(waiting: [Waiting], appeal: Int, other: Int) -> Bool {
+spec fn waits_directly_on(waiting: [Waiting], appeal: Int, other: Int) -> Bool {
   any entry in waiting {
     entry.appeal == appeal and any hold in entry.holds { hold.lead == other }
   }
 }
 
 spec fn is_chain(waiting: [Waiting], chain: [Size]) -> Bool {
-  chain.size >= 2 and every i in 1..chain.size { waits_on(waiting, chain[i - 1], chain[i]) }
+  chain.size >= 2
+    and every i in 1..chain.size { waits_directly_on(waiting, chain[i - 1], chain[i]) }
 }
 
 // No chain of appeals, each waiting on the next, ends where it began.

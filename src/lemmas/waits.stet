@@ -16,59 +16,59 @@ spec fn Docket.depth(self, appeal: Size) -> Int {
   if is_paused { @ranks.of(appeal) + @ranks.most_gained + 1 } else { 0 }
 }
 
-// An appeal waits on whatever its test cases are paused behind.
-spec fn Docket.waits_through(self, appeal: Size, middle: Size) -> Bool {
-  if @waits_on(appeal, middle) {
+// An appeal depends on whatever its test cases are paused behind.
+spec fn Docket.depends_through(self, appeal: Size, middle: Size) -> Bool {
+  if @depends_on(appeal, middle) {
     every question in @cases[middle].holds {
-      @pausing_lead(question) is some(last) and @waits_on(appeal, last)
+      @lead_if_pausing(question) is some(last) and @depends_on(appeal, last)
     }
   }
 }
 
-proof fn Docket.waits_go_on(self, appeal: Size) {
+proof fn Docket.dependence_goes_on(self, appeal: Size) {
   require appeal < @cases.size
   decreases @depth(appeal)
-  claim every middle: Size { @waits_through(appeal, middle) }
+  claim every middle: Size { @depends_through(appeal, middle) }
 
   prove every question in @cases[appeal].holds {
     every middle: Size {
-      if @pausing_lead(question) is some(lead) { @waits_through(lead, middle) }
+      if @lead_if_pausing(question) is some(lead) { @depends_through(lead, middle) }
     }
   } by {
-    if @pausing_lead(question) is some(next) { @waits_go_on(next) }
+    if @lead_if_pausing(question) is some(next) { @dependence_goes_on(next) }
   }
 }
 
-// A question leads wherever one that holds it up does.
-proof fn Docket.steps_lead_on(self, to: Size) {
+// A question reaches whatever its blockers do.
+proof fn Docket.waiters_reach_too(self, to: Size) {
   claim every from in 0..@groups.size {
     every next in 0..@groups.size {
-      if @is_held_up_by(from, next) and @leads_to(next, to) { @leads_to(from, to) }
+      if @is_blocked_by(from, next) and @reaches(next, to) { @reaches(from, to) }
     }
   }
 }
 
-// If no step leaves a set of questions, none of them leads to one that's outside it.
+// If no step leaves a set of questions, none of them reaches one that's outside it.
 proof fn Docket.no_way_out(self, is_inside: [Bool], from: Size, to: Size) {
   require is_inside.size == @groups.size and from < @groups.size and to < @groups.size
   require is_inside[from] and not is_inside[to]
   require every question in 0..@groups.size {
     every next in 0..@groups.size {
-      if is_inside[question] and @is_held_up_by(question, next) { is_inside[next] }
+      if is_inside[question] and @is_blocked_by(question, next) { is_inside[next] }
     }
   }
 
-  decreases if @pausing_lead(from) is some(lead) { @depth(lead) } else { 0 }
-  claim not @leads_to(from, to)
+  decreases if @lead_if_pausing(from) is some(lead) { @depth(lead) } else { 0 }
+  claim not @reaches(from, to)
 
-  if @pausing_lead(from) is some(lead) {
-    prove every next in @cases[lead].holds { not @leads_to(next, to) } by {
+  if @lead_if_pausing(from) is some(lead) {
+    prove every next in @cases[lead].holds { not @reaches(next, to) } by {
       @no_way_out(is_inside, next, to)
     }
   }
 }
 
-// If one appeal would close a circle, try the one that it waits on, and so on until that ends.
+// If one appeal would close a circle, try the one that it depends on, and so on until that ends.
 proof fn Docket.one_can_lead(self, question: Size, unheard: [Size], tried: Size) {
   require unheard.has(tried)
   require every appeal: Size {
@@ -79,7 +79,7 @@ proof fn Docket.one_can_lead(self, question: Size, unheard: [Size], tried: Size)
   claim any appeal in unheard { not @closes_circle(question, appeal) }
 
   prove every other: Size {
-    if @waits_on(tried, other) and @holds(other, question) {
+    if @depends_on(tried, other) and @holds(other, question) {
       any appeal in unheard { not @closes_circle(question, appeal) }
     }
   } by {
@@ -91,6 +91,6 @@ proof fn Docket.one_can_lead(self, question: Size, unheard: [Size], tried: Size)
 spec fn Docket.ranks_with_lead(self, question: Size, lead: Size) -> Ranks {
   if @is_safe_lead(question, lead) { return @ranks }
   @ranks.promote(
-    range_list(0, @cases.size).map(appeal => appeal == lead or @waits_on(lead, appeal))
+    range_list(0, @cases.size).map(appeal => appeal == lead or @depends_on(lead, appeal))
   )
 }
