@@ -170,3 +170,17 @@ fn Docket.add_waiters(self, from: Size, edit sides: [Side], edit found: List<Siz
 
   false
 }
+
+fn list_under_each(edit lists: [List<Size>], holds: [Size], question: Size) {
+  claim every other in holds { other < lists.size and lists[other].has(question) }
+  claim every other, list in old lists {
+    every entry in list { lists[other].has(entry) }
+  }
+
+  for other in holds { lists[other].push(question) }
+}
+
+// A pick goes through the question's whole group anyway, so that's a cheap time to do this.
+fn Docket.drop_stale_entries(edit self, question: Size) {
+  @waiters[question] = @waiters[question].filter(other => @is_blocked_by(other, question))
+}

@@ -3,7 +3,7 @@
 
 import ./ranks { Ranks }
 
-part circle_search, questions, lemmas/waits
+part circle_search, docket_terms, holds, picking, lemmas/waits
 
 pub table Stage     | may_settle: Bool | is_open: Bool {
   unheard           | true             | true
@@ -161,6 +161,18 @@ pub fn Docket.new(question_count: Size) -> Docket {
   }
 }
 
+pub fn Docket.is_decided(self, question: Size) -> Bool { @groups[question].standing is :decided(_) }
+
+pub fn Docket.is_pausing(self, question: Size) -> Bool { @groups[question].standing is :pausing(_) }
+
+// Returns the test case that a question is waiting for.
+pub fn Docket.pending_lead(self, question: Size) -> Size? {
+  match @groups[question].standing {
+    :testing(lead) | :pausing(lead) => lead
+    :untested | :decided(_) => none
+  }
+}
+
 // Enters the next appeal in the register.
 pub fn Docket.file(edit self, raised: [Size]) {
   claim @cases.size == old @cases.size + 1
@@ -185,6 +197,28 @@ pub fn Docket.file(edit self, raised: [Size]) {
   join_groups(edit @groups, questions, @cases.size)
   add_to_each(edit @unheard_counts, questions, 1)
   @cases.push(Case { questions, holds })
+}
+
+fn join_groups(edit groups: [Group], questions: [Size], appeal: Size) {
+  claim every question in questions {
+    question < groups.size and groups[question].members.has(appeal)
+  }
+
+  claim every question in 0..groups.size {
+    has_only_gained((old groups)[question], groups[question], appeal)
+  }
+
+  claim every question in 0..groups.size {
+    if not questions.has(question) { groups[question].members == (old groups)[question].members }
+  }
+
+  for question in questions { groups[question].members.push(appeal) }
+}
+
+spec fn has_only_gained(before: Group, after: Group, appeal: Size) -> Bool {
+  after.standing == before.standing
+    and (every member in before.members { after.members.has(member) })
+    and every member in after.members { member == appeal or before.members.has(member) }
 }
 
 fn add_to_each(edit counts: [Int], questions: [Size], change: Int) {
