@@ -150,12 +150,12 @@ fn Docket.add_waiters(self, from: Size, edit sides: [Side], edit found: List<Siz
   }
 
   prove every next in 0..sides.size {
-    if @is_blocked_by(next, from) { @waiters[from].has(next) }
+    if @is_blocked_by(next, from) { @index.waiters[from].has(next) }
   }
 
-  for at, next in @waiters[from] {
+  for at, next in @index.waiters[from] {
     invariant every other, side in sides {
-      if @is_blocked_by(other, from) and @waiters[from][..at].has(other) {
+      if @is_blocked_by(other, from) and @index.waiters[from][..at].has(other) {
         side == :waiter and (old sides)[other] != :blocker
       } else {
         side == (old sides)[other]
@@ -169,18 +169,4 @@ fn Docket.add_waiters(self, from: Size, edit sides: [Side], edit found: List<Siz
   }
 
   false
-}
-
-fn list_under_each(edit lists: [List<Size>], holds: [Size], question: Size) {
-  claim every other in holds { other < lists.size and lists[other].has(question) }
-  claim every other, list in old lists {
-    every entry in list { lists[other].has(entry) }
-  }
-
-  for other in holds { lists[other].push(question) }
-}
-
-// A pick goes through the question's whole group anyway, so that's a cheap time to do this.
-fn Docket.drop_stale_entries(edit self, question: Size) {
-  @waiters[question] = @waiters[question].filter(other => @is_blocked_by(other, question))
 }

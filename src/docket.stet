@@ -3,7 +3,7 @@
 
 import ./ranks { Ranks }
 
-part circle_search, docket_terms, holds, picking, lemmas/waits
+part circle_search, docket_terms, holds, picking, search_index, lemmas/waits
 
 pub table Stage     | may_settle: Bool | is_open: Bool {
   unheard           | true             | true
@@ -65,12 +65,8 @@ pub type Docket {
   pub readonly groups: List<Group>,
   // How many unheard appeals raise each question.
   pub readonly unheard_counts: List<Int>,
-  // For each question, the others that are blocked by it, and some that used to be.
-  waiters: List<List<Size>>,
   pub readonly sittings: List<Sitting> = [],
-  // Whether every pick so far was made without a shortlist. If so, the oldest can't close a circle,
-  // which saves searching a long chain of test cases at each pick.
-  is_by_age: Bool = true,
+  index: SearchIndex,
   pub readonly ranks: ProofOnly<Ranks> = proof_only(Ranks {}),
 }
   // Sittings are in strict order of day and judge, so no judge is booked twice.
@@ -113,13 +109,16 @@ pub type Docket {
     count == @cases.count(case => case.stage == :unheard and case.questions.has(question))
   }
   claim every case in @cases { has_no_repeat(case.questions) }
-  claim @waiters.size == @groups.size
+  // The index misses no waiter, and no rank has moved while every pick is by age.
+  claim @index.waiters.size == @groups.size
   claim every question, group in @groups {
     if group.standing is :pausing(lead) {
-      every other in @cases[lead].holds { other < @waiters.size and @waiters[other].has(question) }
+      every other in @cases[lead].holds {
+        other < @index.waiters.size and @index.waiters[other].has(question)
+      }
     }
   }
-  claim @ranks.covers(@cases.size) and if @is_by_age { @ranks.gains.size == 0 }
+  claim @ranks.covers(@cases.size) and if @index.is_by_age { @ranks.gains.size == 0 }
   claim every appeal in 0..@cases.size {
     every question in @cases[appeal].holds {
       is_sound_hold(@cases, @groups, @ranks, appeal, question)
@@ -157,7 +156,7 @@ pub fn Docket.new(question_count: Size) -> Docket {
   Docket {
     groups: List.filled(question_count, Group {}),
     unheard_counts: List.filled(question_count, 0),
-    waiters: List.filled(question_count, []),
+    index: SearchIndex { waiters: List.filled(question_count, []) },
   }
 }
 

@@ -52,7 +52,7 @@ fn Docket.choose_lead(self, question: Size, shortlist: [Int]) -> Size? {
     }
   }
 
-  claim if @is_by_age and shortlist.is_empty() and result is some(lead) {
+  claim if @index.is_by_age and shortlist.is_empty() and result is some(lead) {
     @is_safe_lead(question, lead)
   }
 
@@ -64,7 +64,7 @@ fn Docket.choose_lead(self, question: Size, shortlist: [Int]) -> Size? {
 
   free = unheard.filter(appeal => @cases[appeal].holds.all(held_by => held_by == question))
   if free.min() is some(oldest) { return oldest }
-  if @is_by_age { return unheard.min() }
+  if @index.is_by_age { return unheard.min() }
   proof @one_can_lead(question, unheard, unheard[0])
   unheard.first_where(appeal => not @would_close_circle(question, appeal))
 }
@@ -118,13 +118,12 @@ pub fn Docket.appoint_lead(edit self, question: Size, shortlist: [Int], pauses: 
   // If need be, it moves ahead of its group in rank, along with all that it depends on.
   proof @dependence_goes_on(lead)
   @ranks = proof_only(@ranks_with_lead(question, lead))
-  if not shortlist.is_empty() { @is_by_age = false }
+  @index.note_pick(question, @cases[lead].holds, has_shortlist: not shortlist.is_empty())
   prove @is_safe_lead(question, lead)
   @cases[lead].is_test_case = true
   @cases[lead].holds.retain(held_by => held_by != question)
   @groups[question].standing = if pauses { :pausing(lead) } else { :testing(lead) }
-  list_under_each(edit @waiters, @cases[lead].holds, question)
   if pauses { @hold_members(question, lead) }
-  @drop_stale_entries(question)
+  @drop_stale_waiters(question)
   lead
 }
