@@ -1,7 +1,10 @@
 # Notes
 
 ## Open questions
-None.
+- Should `run` refuse a file that has only a report's fields, but leaves some out and repeats as
+  many others? One is `{"Age":null,"Age":null,"Waiting":[],"Sittings":[],"Events":[]}`. By rule 9
+  and "The registry's files" it should, but today it takes that for a report and replaces it, since
+  it only counts the fields. This was found in a tidying that was to change no behavior.
 
 ## Rules that must always hold
 1. A paused appeal resumes only when all the questions holding it are decided or released.
