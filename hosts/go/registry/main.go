@@ -26,47 +26,60 @@ func main() {
 func command(out io.Writer, args []string) error {
 	switch {
 	case len(args) == 4 && args[0] == "invent":
-		judges, err := strconv.Atoi(args[1])
-		if err != nil || judges < 1 {
-			return errors.New("JUDGES must be a whole number, at least 1")
-		}
-		seed, err := strconv.ParseUint(args[2], 10, 64)
-		if err != nil {
-			return errors.New("SEED must be a whole number, at least 0")
-		}
-		return save(args[3], invent(seed, judges))
-
+		return inventCommand(args[1], args[2], args[3])
 	case len(args) == 3 && args[0] == "run":
-		saveReport := reportSaver(args[2])
-		scenario, err := load(args[1])
-		if err != nil {
-			return err
-		}
-		report, err := appeals.Run(scenario)
-		if err != nil {
-			return err
-		}
-		defer warnIfJudgesRunOut(scenario)
-		if err := saveReport(report); err != nil {
-			return err
-		}
-		return summarize(out, report)
-
+		return runCommand(out, args[1], args[2])
 	case len(args) == 2 && args[0] == "compare":
-		scenario, err := load(args[1])
-		if err != nil {
-			return err
-		}
-		if err := compare(out, scenario); err != nil {
-			return err
-		}
-		warnIfJudgesRunOut(scenario)
-		return nil
+		return compareCommand(out, args[1])
 	}
 	return errUsage
 }
 
-// Once every calendar has ended, the backlog only ages or settles, which skews its figures.
+func inventCommand(judgesText, seedText, scenarioPath string) error {
+	judges, err := strconv.Atoi(judgesText)
+	if err != nil || judges < 1 {
+		return errors.New("JUDGES must be a whole number, at least 1")
+	}
+	seed, err := strconv.ParseUint(seedText, 10, 64)
+	if err != nil {
+		return errors.New("SEED must be a whole number, at least 0")
+	}
+	return save(scenarioPath, invent(seed, judges))
+}
+
+func runCommand(out io.Writer, scenarioPath, reportPath string) error {
+	saveReport := reportSaver(reportPath)
+	scenario, err := load(scenarioPath)
+	if err != nil {
+		return err
+	}
+	report, err := appeals.Run(scenario)
+	if err != nil {
+		return err
+	}
+
+	err = saveReport(report)
+	if err == nil {
+		err = summarize(out, report)
+	}
+	warnIfJudgesRunOut(scenario) // The scenario was accepted, so this is due even if the save failed.
+	return err
+}
+
+func compareCommand(out io.Writer, scenarioPath string) error {
+	scenario, err := load(scenarioPath)
+	if err != nil {
+		return err
+	}
+	if err := compare(out, scenario); err != nil {
+		return err // The scenario may have been refused, and such a one gets no warning.
+	}
+	warnIfJudgesRunOut(scenario)
+	return nil
+}
+
+// Once every calendar has ended, the backlog only ages or settles, which skews its figures. The
+// commands warn last, so that the warning comes after those figures.
 func warnIfJudgesRunOut(scenario appeals.Scenario) {
 	latest := int32(-1)
 	for _, judge := range scenario.Judges {
