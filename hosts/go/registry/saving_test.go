@@ -44,18 +44,6 @@ func init() {
 	}
 }
 
-func TestReportIsNotSavedOverItsScenario(t *testing.T) {
-	path := filepath.Join(t.TempDir(), "s.json")
-	must(t, save(path, threeAppeals()))
-	before := contents(t, path)
-	if err := command(io.Discard, []string{"run", path, path}); err == nil {
-		t.Error("the command succeeded")
-	}
-	if contents(t, path) != before {
-		t.Error("the scenario was lost")
-	}
-}
-
 // savedRun saves a scenario, and returns its path with the report and the summary that it gives.
 func savedRun(t *testing.T, scenario appeals.Scenario) (path, report, summary string) {
 	t.Helper()
@@ -206,19 +194,6 @@ func TestRunsSaveToOneNewNameAtOnce(t *testing.T) {
 	}
 }
 
-func TestFullDiskKeepsTheLastReport(t *testing.T) {
-	scenario, report := filepath.Join(t.TempDir(), "s.json"), filepath.Join(t.TempDir(), "r.json")
-	must(t, save(scenario, threeAppeals()))
-	must(t, command(io.Discard, []string{"run", scenario, report}))
-	before := contents(t, report)
-	if err := withRoom(t, 100, "run", scenario, report); err == nil {
-		t.Error("the command succeeded")
-	}
-	if contents(t, report) != before {
-		t.Error("the last report was lost")
-	}
-}
-
 // kept describes each entry in a folder by its permissions, its type and what it holds.
 func kept(t *testing.T, folder string) map[string]string {
 	t.Helper()
@@ -234,6 +209,7 @@ func kept(t *testing.T, folder string) map[string]string {
 }
 
 // Tries each command that saves, on each kind of file that's kept, with and without room to finish.
+// That includes a report that's aimed at its own scenario, and a disk that fills over an earlier one.
 func TestCommandSavesInFullOrChangesNothing(t *testing.T) {
 	const plenty = 1 << 30
 	sameFile := map[string][]string{
