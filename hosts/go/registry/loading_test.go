@@ -2,8 +2,6 @@ package main
 
 import (
 	"encoding/json"
-	"os"
-	"path/filepath"
 	"regexp"
 	"slices"
 	"strings"
@@ -13,13 +11,12 @@ import (
 func TestSlipsOfTheHandAreRefused(t *testing.T) {
 	saved, err := json.Marshal(threeAppeals())
 	must(t, err)
-	path := filepath.Join(t.TempDir(), "s.json")
 	for _, slip := range []struct{ was, is, want string }{
 		{`,"Appeals"`, `},"Appeals"`, "line 1: there's more after the scenario's closing brace"},
 		{`"Seed"`, "\"LastDay\":100,\n\"Seed\"", "line 2: LastDay is given twice"},
 		{`"Questions":[0]`, `"Questions":[null]`, "line 1: a list can't hold null"},
 	} {
-		must(t, os.WriteFile(path, []byte(strings.Replace(string(saved), slip.was, slip.is, 1)), 0o666))
+		path := fileHolding(t, strings.Replace(string(saved), slip.was, slip.is, 1))
 		if _, err := load(path); err == nil || err.Error() != path+": "+slip.want {
 			t.Errorf("%s gave %v, want %s", slip.is, err, slip.want)
 		}
@@ -45,7 +42,7 @@ func TestLoadedScenarioHasJustTheFiguresInItsFile(t *testing.T) {
 		scraps = append(scraps, field+"77,", field+"[77],", ","+strings.ToLower(field)+"77")
 	}
 
-	path := filepath.Join(t.TempDir(), "s.json")
+	path := newPath(t, "scenario.json")
 	accepted := 0
 	for at := range len(text) + 1 {
 		if 0 < at && at < len(text) && !strings.ContainsAny(text[at-1:at+1], "{}[],:") {
@@ -53,7 +50,7 @@ func TestLoadedScenarioHasJustTheFiguresInItsFile(t *testing.T) {
 		}
 		for _, scrap := range scraps {
 			edited := text[:at] + scrap + text[at:]
-			must(t, os.WriteFile(path, []byte(edited), 0o666))
+			setContents(t, path, edited)
 			loaded, err := load(path)
 			if err != nil {
 				continue

@@ -2,11 +2,7 @@ package main
 
 import (
 	"encoding/json"
-	"io"
 	"math/rand/v2"
-	"os"
-	"os/exec"
-	"path/filepath"
 	"reflect"
 	"slices"
 	"strings"
@@ -15,43 +11,14 @@ import (
 	"tribunal/appeals"
 )
 
-func must(t *testing.T, err error) {
-	t.Helper()
-	if err != nil {
-		t.Fatal(err)
-	}
-}
-
-const beRegistry = "TEST_AS_REGISTRY"
-
-func TestMain(m *testing.M) {
-	if os.Getenv(beRegistry) != "" {
-		main()
-		return
-	}
-	m.Run()
-}
-
-// launch runs the command as a program of its own, and returns what it wrote to standard error.
-func launch(out io.Writer, args ...string) (string, error) {
-	var complaints strings.Builder
-	program := exec.Command(os.Args[0], args...)
-	program.Env = append(os.Environ(), beRegistry+"=1")
-	program.Stdout, program.Stderr = out, &complaints
-	err := program.Run()
-	return complaints.String(), err
-}
-
 func TestSavedScenarioGivesTheSameReport(t *testing.T) {
-	scenarioPath, reportPath := filepath.Join(t.TempDir(), "s.json"), filepath.Join(t.TempDir(), "r.json")
+	scenarioPath, reportPath := newPath(t, "scenario.json"), newPath(t, "report.json")
 	var out strings.Builder
 	must(t, command(&out, []string{"invent", "2", "7", scenarioPath}))
 	must(t, command(&out, []string{"run", scenarioPath, reportPath}))
 
-	text, err := os.ReadFile(reportPath)
-	must(t, err)
 	var saved appeals.Report
-	must(t, json.Unmarshal(text, &saved))
+	must(t, json.Unmarshal([]byte(contents(t, reportPath)), &saved))
 	want, err := appeals.Run(invent(7, 2))
 	must(t, err)
 	if !reflect.DeepEqual(saved, want) {
@@ -64,19 +31,6 @@ func TestInventedTribunalsHaveNoShortlists(t *testing.T) {
 		if len(question.Shortlist) > 0 {
 			t.Errorf("question %d has %v", number, question.Shortlist)
 		}
-	}
-}
-
-// Three appeals share a question that takes two days to argue. A decision is final the day after
-// its hearing, and the one judge sits every day.
-func threeAppeals() appeals.Scenario {
-	appeal := appeals.Appeal{Questions: []int64{0}, HearingDays: 1, WritingDays: 1}
-	return appeals.Scenario{
-		LastDay:   4,
-		Procedure: appeals.Procedure{AdjournmentDays: 1},
-		Judges:    []appeals.Judge{{SittingDays: []int32{0, 1, 2, 3, 4}}},
-		Questions: []appeals.Question{{Policy: appeals.NoTestCase, GroupSize: 2, ArgumentDays: 2}},
-		Appeals:   []appeals.Appeal{appeal, appeal, appeal},
 	}
 }
 
@@ -102,8 +56,7 @@ test case and pause  2                1              (1-1)    4           4     
 }
 
 func TestBadCommands(t *testing.T) {
-	path := filepath.Join(t.TempDir(), "s.json")
-	must(t, os.WriteFile(path, []byte(`{"LastDays": 9}`), 0o666))
+	path := fileHolding(t, `{"LastDays": 9}`)
 	for want, args := range map[string][]string{
 		"usage":    {"run", path},
 		"JUDGES":   {"invent", "0", "1", path},

@@ -5,24 +5,15 @@ package main
 import (
 	"io"
 	"os"
-	"path/filepath"
 	"strings"
 	"syscall"
 	"testing"
 )
 
-func mustLaunch(t *testing.T, out io.Writer, args ...string) {
-	t.Helper()
-	if complaints, err := launch(out, args...); err != nil || complaints != "" {
-		t.Errorf("%v gave %v: %s", args, err, complaints)
-	}
-}
-
 // logHolding returns a file that holds this text, opened as a shell would for > or >>.
 func logHolding(t *testing.T, text string, flag int) *os.File {
 	t.Helper()
-	path := filepath.Join(t.TempDir(), "log")
-	must(t, os.WriteFile(path, []byte(text), 0o666))
+	path := fileHolding(t, text)
 	log, err := os.OpenFile(path, os.O_RDWR|flag, 0)
 	must(t, err)
 	t.Cleanup(func() { log.Close() })
@@ -31,7 +22,7 @@ func logHolding(t *testing.T, text string, flag int) *os.File {
 
 func TestSavingToStandardOutputKeepsALog(t *testing.T) {
 	scenario, report, summary := savedRun(t, invent(1, 10))
-	invented, _, _ := savedRun(t, invent(1, 2))
+	invented := savedScenario(t, invent(1, 2))
 	for _, c := range []struct {
 		args []string
 		flag int
@@ -52,7 +43,7 @@ func TestSavingToStandardOutputKeepsALog(t *testing.T) {
 // Tries each command that saves, with each name for standard output and each place to send that.
 func TestStandardOutputGetsWhatAPipeDoes(t *testing.T) {
 	scenario, report, _ := savedRun(t, threeAppeals())
-	link := filepath.Join(t.TempDir(), "link")
+	link := newPath(t, "link")
 	must(t, os.Symlink("/dev/stdout", link))
 	for _, verb := range [][]string{{"run", scenario}, {"invent", "1", "1"}} {
 		for _, name := range []string{"/dev/stdout", "/dev/fd/1", link} {
@@ -110,7 +101,7 @@ func TestLogIsStandardOutputByItsOwnNameToo(t *testing.T) {
 }
 
 func TestReportCanBeThrownAway(t *testing.T) {
-	scenario, _, _ := savedRun(t, invent(1, 10))
+	scenario := savedScenario(t, invent(1, 10))
 	var out strings.Builder
 	mustLaunch(t, &out, "run", scenario, "/dev/null")
 	if !strings.HasPrefix(out.String(), "Open appeals: 412. Age in days: median 146, mean 214, oldest 1005.\n") {
@@ -120,7 +111,7 @@ func TestReportCanBeThrownAway(t *testing.T) {
 
 func TestNamedPipeGetsTheReportAndStaysAPipe(t *testing.T) {
 	scenario, report, summary := savedRun(t, invent(1, 10))
-	pipe := filepath.Join(t.TempDir(), "pipe")
+	pipe := newPath(t, "pipe")
 	must(t, syscall.Mkfifo(pipe, 0o666))
 	received := make(chan string, 1)
 	go func() {

@@ -11,48 +11,13 @@ import (
 	"path/filepath"
 	"regexp"
 	"slices"
-	"strconv"
 	"strings"
 	"sync"
-	"syscall"
 	"testing"
 	"time"
 
 	"tribunal/appeals"
 )
-
-func contents(t *testing.T, path string) string {
-	t.Helper()
-	text, err := os.ReadFile(path)
-	must(t, err)
-	return string(text)
-}
-
-// withRoom runs a command that can't write a file beyond this many bytes, as on a full disk.
-func withRoom(t *testing.T, room uint64, args ...string) error {
-	t.Helper()
-	t.Setenv("TEST_ROOM", fmt.Sprint(room))
-	_, err := launch(io.Discard, args...)
-	return err
-}
-
-func init() {
-	if room, err := strconv.ParseUint(os.Getenv("TEST_ROOM"), 10, 64); err == nil {
-		if err := syscall.Setrlimit(syscall.RLIMIT_FSIZE, &syscall.Rlimit{Cur: room, Max: room}); err != nil {
-			panic(err)
-		}
-	}
-}
-
-// savedRun saves a scenario, and returns its path with the report and the summary that it gives.
-func savedRun(t *testing.T, scenario appeals.Scenario) (path, report, summary string) {
-	t.Helper()
-	path, reportPath := filepath.Join(t.TempDir(), "s.json"), filepath.Join(t.TempDir(), "r.json")
-	must(t, save(path, scenario))
-	var out strings.Builder
-	must(t, command(&out, []string{"run", path, reportPath}))
-	return path, contents(t, reportPath), out.String()
-}
 
 func expectRefusal(t *testing.T, scenario, target string) {
 	t.Helper()
@@ -68,7 +33,7 @@ func expectRefusal(t *testing.T, scenario, target string) {
 func TestReportIsNotSavedOverOtherWork(t *testing.T) {
 	scenario, report, _ := savedRun(t, invent(1, 10))
 	good := contents(t, scenario)
-	target, link := filepath.Join(t.TempDir(), "work"), filepath.Join(t.TempDir(), "link")
+	target, link := newPath(t, "work"), newPath(t, "link")
 	must(t, os.Symlink(target, link))
 	for _, work := range []string{
 		good,
@@ -80,14 +45,14 @@ func TestReportIsNotSavedOverOtherWork(t *testing.T) {
 		report + "Ask about the pauses.\n",
 	} {
 		for _, name := range []string{target, link} {
-			must(t, os.WriteFile(target, []byte(work), 0o666))
+			setContents(t, target, work)
 			expectRefusal(t, scenario, name)
 		}
 	}
 }
 
 func TestReportIsNotSavedToAFolder(t *testing.T) {
-	scenario, _, _ := savedRun(t, invent(1, 10))
+	scenario := savedScenario(t, invent(1, 10))
 	folder := t.TempDir()
 	var out strings.Builder
 	err := command(&out, []string{"run", scenario, folder})
@@ -109,10 +74,10 @@ func expectSave(t *testing.T, scenario, target, report, summary string) {
 func TestReportReplacesAnEmptyFileOrAReport(t *testing.T) {
 	scenario, report, summary := savedRun(t, invent(1, 10))
 	_, ofNoAppeals, _ := savedRun(t, appeals.Scenario{Procedure: appeals.Procedure{AdjournmentDays: 1}})
-	target := filepath.Join(t.TempDir(), "r.json")
+	target := newPath(t, "report.json")
 	expectSave(t, scenario, target, report, summary)
 	for _, earlier := range []string{"", report, ofNoAppeals} {
-		must(t, os.WriteFile(target, []byte(earlier), 0o666))
+		setContents(t, target, earlier)
 		expectSave(t, scenario, target, report, summary)
 	}
 }
@@ -122,7 +87,7 @@ func TestOnlyAWholeReportAndNothingMoreIsReplaced(t *testing.T) {
 	paused := threeAppeals()
 	paused.LastDay, paused.Questions[0].Policy = 0, appeals.TestCaseAndPause
 	scenario, report, summary := savedRun(t, paused)
-	target := filepath.Join(t.TempDir(), "r.json")
+	target := newPath(t, "report.json")
 
 	var others, layouts []string
 	for _, span := range regexp.MustCompile(`[{}\[\],:]`).FindAllStringIndex(report, -1) {
@@ -148,22 +113,21 @@ func TestOnlyAWholeReportAndNothingMoreIsReplaced(t *testing.T) {
 	layouts = append(layouts, string(sorted))
 
 	for _, text := range others {
-		must(t, os.WriteFile(target, []byte(text), 0o666))
+		setContents(t, target, text)
 		expectRefusal(t, scenario, target)
 	}
 	for _, text := range layouts {
-		must(t, os.WriteFile(target, []byte(text), 0o666))
+		setContents(t, target, text)
 		expectSave(t, scenario, target, report, summary)
 	}
 }
 
 func TestNotesWrittenDuringARunAreKept(t *testing.T) {
 	_, report, _ := savedRun(t, threeAppeals())
-	target := filepath.Join(t.TempDir(), "r.json")
-	must(t, os.WriteFile(target, []byte(report), 0o666))
+	target := fileHolding(t, report)
 	saveReport := reportSaver(target)
 	time.Sleep(50 * time.Millisecond) // This stands for the run.
-	must(t, os.WriteFile(target, []byte(report+"note"), 0o666))
+	setContents(t, target, report+"note")
 	if err := saveReport(appeals.Report{}); err == nil || contents(t, target) != report+"note" {
 		t.Errorf("the note wasn't kept (%v)", err)
 	}
@@ -171,7 +135,7 @@ func TestNotesWrittenDuringARunAreKept(t *testing.T) {
 
 func TestFailedSaveDoesNotBlockTheNext(t *testing.T) {
 	scenario, report, summary := savedRun(t, threeAppeals())
-	target := filepath.Join(t.TempDir(), "r.json")
+	target := newPath(t, "report.json")
 	if err := withRoom(t, 100, "run", scenario, target); err == nil {
 		t.Error("the command succeeded")
 	}
@@ -181,7 +145,7 @@ func TestFailedSaveDoesNotBlockTheNext(t *testing.T) {
 func TestRunsSaveToOneNewNameAtOnce(t *testing.T) {
 	scenario, report, summary := savedRun(t, invent(1, 2))
 	for range 10 {
-		target := filepath.Join(t.TempDir(), "r.json")
+		target := newPath(t, "report.json")
 		var group sync.WaitGroup
 		for range 6 {
 			group.Add(1)
@@ -227,7 +191,7 @@ func TestCommandSavesInFullOrChangesNothing(t *testing.T) {
 				at := func(name string) string { return filepath.Join(folder, name) }
 				must(t, save(at("scenario"), threeAppeals()))
 				must(t, save(at("other"), appeals.Scenario{Seed: 5}))
-				must(t, os.WriteFile(at("notes"), []byte("Ask about the pauses.\n"), 0o666))
+				setContents(t, at("notes"), "Ask about the pauses.\n")
 				must(t, save(at("report"), appeals.Report{}))
 				must(t, os.Chmod(at("report"), 0o640))
 				must(t, os.Symlink("scenario", at("to scenario")))
@@ -240,7 +204,7 @@ func TestCommandSavesInFullOrChangesNothing(t *testing.T) {
 				want := kept(t, folder)
 				shouldSave := room == plenty && (verb == "invent" || slices.Contains(names, "report"))
 				if shouldSave {
-					fresh := filepath.Join(t.TempDir(), "fresh")
+					fresh := newPath(t, "fresh")
 					must(t, command(io.Discard, append(args, fresh)))
 					for _, name := range names {
 						info, err := os.Lstat(at(name))

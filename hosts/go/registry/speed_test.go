@@ -9,7 +9,6 @@ import (
 	"math"
 	"math/rand/v2"
 	"os"
-	"path/filepath"
 	"reflect"
 	"slices"
 	"syscall"
@@ -168,14 +167,13 @@ func expectShortlistsKeepPace(t *testing.T, scenario appeals.Scenario) string {
 		plain.Questions[i].Shortlist = nil
 	}
 	runOf := func(scenario appeals.Scenario, report string) func() {
-		path := filepath.Join(t.TempDir(), "s.json")
-		must(t, save(path, scenario))
+		path := savedScenario(t, scenario)
 		return func() {
 			must(t, os.RemoveAll(report))
 			must(t, command(io.Discard, []string{"run", path, report}))
 		}
 	}
-	report := filepath.Join(t.TempDir(), "r.json")
+	report := newPath(t, "report.json")
 	expectPace(t, 3, runOf(scenario, report), runOf(plain, report+".plain"))
 	return contents(t, report)
 }

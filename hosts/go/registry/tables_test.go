@@ -2,8 +2,6 @@ package main
 
 import (
 	"fmt"
-	"os"
-	"path/filepath"
 	"regexp"
 	"slices"
 	"strings"
@@ -108,8 +106,7 @@ func TestCompareKeepsShortlists(t *testing.T) {
 	scenario := threeAppeals()
 	scenario.Appeals[2].HearingDays = 9
 	scenario.Questions[0].Shortlist = []int64{2}
-	path := filepath.Join(t.TempDir(), "s.json")
-	must(t, save(path, scenario))
+	path := savedScenario(t, scenario)
 	loaded, err := load(path)
 	must(t, err)
 	rows := compared(t, loaded)
@@ -173,13 +170,11 @@ func TestCompareSaysWhenAnAgeIsFromFewerRuns(t *testing.T) {
 }
 
 func TestReadmeShowsWhatCompareSays(t *testing.T) {
-	path := filepath.Join(t.TempDir(), "s.json")
+	path := newPath(t, "scenario.json")
 	var out strings.Builder
 	must(t, command(&out, []string{"invent", "10", "1", path}))
 	must(t, command(&out, []string{"compare", path}))
-	readme, err := os.ReadFile("../../../README.md")
-	must(t, err)
-	if !strings.Contains(string(readme), "```\n"+out.String()+"```\n") {
+	if !strings.Contains(contents(t, "../../../README.md"), "```\n"+out.String()+"```\n") {
 		t.Errorf("README.md doesn't show\n%s", out.String())
 	}
 }
@@ -221,10 +216,9 @@ func TestSummaryTellsItsFiguresApart(t *testing.T) {
 	scenario.Judges = nil
 	scenario.Procedure.NoticeDays = 10
 	scenario.Appeals[0].Filed, scenario.Appeals[1].Filed = -100, -8
-	path := filepath.Join(t.TempDir(), "s.json")
-	must(t, save(path, scenario))
+	path := savedScenario(t, scenario)
 	var out strings.Builder
-	must(t, command(&out, []string{"run", path, filepath.Join(t.TempDir(), "r.json")}))
+	must(t, command(&out, []string{"run", path, newPath(t, "report.json")}))
 	must(t, summarize(&out, appeals.Report{}))
 	want := `Open appeals: 3. Age in days: median 12, mean 40, oldest 104.
 waiting for        appeals

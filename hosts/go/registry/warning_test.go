@@ -1,11 +1,11 @@
+//go:build unix
+
 package main
 
 import (
 	"encoding/json"
 	"fmt"
 	"math/rand/v2"
-	"os"
-	"path/filepath"
 	"slices"
 	"strings"
 	"testing"
@@ -16,8 +16,7 @@ import (
 // expectWarning also checks that run and compare succeed, and print just their tables.
 func expectWarning(t *testing.T, scenario appeals.Scenario, want string) {
 	t.Helper()
-	path := filepath.Join(t.TempDir(), "s.json")
-	must(t, save(path, scenario))
+	path := savedScenario(t, scenario)
 	report, err := appeals.Run(scenario)
 	must(t, err)
 	var summary, table strings.Builder
@@ -25,7 +24,7 @@ func expectWarning(t *testing.T, scenario appeals.Scenario, want string) {
 	must(t, compare(&table, scenario))
 
 	for printed, args := range map[string][]string{
-		summary.String(): {"run", path, filepath.Join(t.TempDir(), "r.json")},
+		summary.String(): {"run", path, newPath(t, "report.json")},
 		table.String():   {"compare", path},
 	} {
 		var out strings.Builder
@@ -83,8 +82,7 @@ func TestWarningNamesTheLastDayThatAnyoneSits(t *testing.T) {
 func TestRefusedScenarioGetsNoWarning(t *testing.T) {
 	scenario := invent(1, 10)
 	scenario.LastDay = 36501
-	path := filepath.Join(t.TempDir(), "s.json")
-	must(t, save(path, scenario))
+	path := savedScenario(t, scenario)
 	for printed, args := range map[string][]string{
 		"": {"run", path, path + ".report"},
 		"Means of 20 runs to day 36501, with ages in days:\n": {"compare", path},
@@ -100,9 +98,7 @@ func TestRefusedScenarioGetsNoWarning(t *testing.T) {
 func TestRefusedSaveStillGetsTheWarning(t *testing.T) {
 	scenario := invent(1, 10)
 	scenario.LastDay = 2249
-	path, notes := filepath.Join(t.TempDir(), "s.json"), filepath.Join(t.TempDir(), "notes")
-	must(t, save(path, scenario))
-	must(t, os.WriteFile(notes, []byte("Ask about the pauses.\n"), 0o666))
+	path, notes := savedScenario(t, scenario), fileHolding(t, "Ask about the pauses.\n")
 
 	var out strings.Builder
 	got, err := launch(&out, "run", path, notes)
@@ -125,8 +121,8 @@ func TestLastStartGetsNoWarning(t *testing.T) {
 }
 
 func TestBarestScenarioRunsWithAWarning(t *testing.T) {
-	path, reportPath := filepath.Join(t.TempDir(), "s.json"), filepath.Join(t.TempDir(), "r.json")
-	must(t, os.WriteFile(path, []byte(`{"Procedure": {"AdjournmentDays": 1}, "Judges": null}`), 0o666))
+	path := fileHolding(t, `{"Procedure": {"AdjournmentDays": 1}, "Judges": null}`)
+	reportPath := newPath(t, "report.json")
 	var out strings.Builder
 	got, err := launch(&out, "run", path, reportPath)
 	must(t, err)
