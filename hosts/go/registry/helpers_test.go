@@ -5,6 +5,7 @@ package main
 import (
 	"os"
 	"path/filepath"
+	"slices"
 	"strings"
 	"testing"
 
@@ -29,6 +30,24 @@ func threeAppeals() appeals.Scenario {
 		Questions: []appeals.Question{{Policy: appeals.NoTestCase, GroupSize: 2, ArgumentDays: 2}},
 		Appeals:   []appeals.Appeal{appeal, appeal, appeal},
 	}
+}
+
+// withPolicy returns a copy of the scenario, in which every question has this policy.
+func withPolicy(scenario appeals.Scenario, policy appeals.Policy) appeals.Scenario {
+	scenario.Questions = slices.Clone(scenario.Questions)
+	for i := range scenario.Questions {
+		scenario.Questions[i].Policy = policy
+	}
+	return scenario
+}
+
+// withSettlementChance returns a copy of the scenario, in which every appeal has this yearly chance.
+func withSettlementChance(scenario appeals.Scenario, chance float64) appeals.Scenario {
+	scenario.Appeals = slices.Clone(scenario.Appeals)
+	for i := range scenario.Appeals {
+		scenario.Appeals[i].SettlementChance = chance
+	}
+	return scenario
 }
 
 // newPath returns a path with this name, in a new and empty folder.

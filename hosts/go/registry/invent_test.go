@@ -36,9 +36,7 @@ func TestInventedTribunalCanFinishEveryAppeal(t *testing.T) {
 				}
 			}
 			scenario.LastDay = 10_000
-			for i := range scenario.Appeals {
-				scenario.Appeals[i].SettlementChance = 0
-			}
+			scenario = withSettlementChance(scenario, 0)
 			report, err := appeals.Run(scenario)
 			must(t, err)
 			if len(report.Waiting) > 0 {

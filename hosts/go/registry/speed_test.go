@@ -80,14 +80,6 @@ func century(judgeCount int, groupSize int64) appeals.Scenario {
 	return scenario
 }
 
-func withPolicy(scenario appeals.Scenario, policy appeals.Policy) appeals.Scenario {
-	scenario.Questions = slices.Clone(scenario.Questions)
-	for i := range scenario.Questions {
-		scenario.Questions[i].Policy = policy
-	}
-	return scenario
-}
-
 func expectSameAsNoTestCase(t *testing.T, scenario appeals.Scenario) {
 	t.Helper()
 	plain := withPolicy(scenario, appeals.NoTestCase)
@@ -113,8 +105,8 @@ func TestIdleQuestionsCostNoTime(t *testing.T) {
 		for _, groupSize := range []int64{0, 1, 5, math.MaxInt64} {
 			for fate, change := range map[string]func(*appeals.Scenario){
 				"are heard":      func(*appeals.Scenario) {},
-				"have no judge":  func(s *appeals.Scenario) { s.Judges = nil; setSettlementChance(*s, 0) },
-				"settle at once": func(s *appeals.Scenario) { setSettlementChance(*s, 1) },
+				"have no judge":  func(s *appeals.Scenario) { s.Judges = nil; *s = withSettlementChance(*s, 0) },
+				"settle at once": func(s *appeals.Scenario) { *s = withSettlementChance(*s, 1) },
 				"settle one day": func(s *appeals.Scenario) { s.Judges = nil },
 			} {
 				t.Run(fmt.Sprintf("%s, groups of %d that %s", policy, groupSize, fate), func(t *testing.T) {
@@ -130,19 +122,13 @@ func TestIdleQuestionsCostNoTime(t *testing.T) {
 	}
 }
 
-func setSettlementChance(scenario appeals.Scenario, chance float64) {
-	for i := range scenario.Appeals {
-		scenario.Appeals[i].SettlementChance = chance
-	}
-}
-
 // tangle files every appeal before day 0, each with so many of the questions. Each question
 // shortlists up to so many of its appeals, drawn at random.
 func tangle(judgeCount, questionCount, raised, listed int) appeals.Scenario {
 	scenario := invent(1, judgeCount)
 	scenario.Questions = slices.Repeat(scenario.Questions[:1], questionCount)
 	raiseAtRandom(scenario, raised)
-	setSettlementChance(scenario, 0.6)
+	scenario = withSettlementChance(scenario, 0.6)
 	groups := make([][]int64, questionCount)
 	for number, appeal := range scenario.Appeals {
 		scenario.Appeals[number].Filed = -1

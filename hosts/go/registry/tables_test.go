@@ -3,7 +3,6 @@ package main
 import (
 	"fmt"
 	"regexp"
-	"slices"
 	"strings"
 	"testing"
 
@@ -33,10 +32,7 @@ func compared(t *testing.T, scenario appeals.Scenario) map[string]map[string]str
 // ages from the waiting list. It also returns how many of the runs left a backlog.
 func plainRow(t *testing.T, scenario appeals.Scenario, policy appeals.Policy) (map[string]string, float64) {
 	t.Helper()
-	scenario.Questions = slices.Clone(scenario.Questions)
-	for i := range scenario.Questions {
-		scenario.Questions[i].Policy = policy
-	}
+	scenario = withPolicy(scenario, policy)
 
 	var daysOpen, final, median, oldest, sittings, withBacklog float64
 	least, most := len(scenario.Appeals), 0
@@ -123,15 +119,11 @@ func TestCompareTakesAgesFromRunsWithABacklog(t *testing.T) {
 	scenario := threeAppeals()
 	scenario.LastDay = 400
 	want := map[string]string{"median age": "-", "oldest": "-"}
-	for i := range scenario.Appeals {
-		scenario.Appeals[i].SettlementChance = 1
-	}
+	scenario = withSettlementChance(scenario, 1)
 	row := compared(t, scenario)[string(appeals.NoTestCase)]
 	expectRow(t, map[string]string{"median age": row["median age"], "oldest": row["oldest"]}, want)
 
-	for i := range scenario.Appeals {
-		scenario.Appeals[i].SettlementChance = 0.6
-	}
+	scenario = withSettlementChance(scenario, 0.6)
 	want, withBacklog := plainRow(t, scenario, appeals.NoTestCase)
 	if withBacklog == 0 || withBacklog == 20 {
 		t.Fatalf("%v runs left a backlog, and this test needs some of each kind", withBacklog)
@@ -145,9 +137,7 @@ func TestEachCellIsOfTwentyRunsOrSaysHowMany(t *testing.T) {
 	isSeen := map[float64]bool{}
 	for percent := range 101 {
 		scenario.Seed += 20
-		for i := range scenario.Appeals {
-			scenario.Appeals[i].SettlementChance = float64(percent) / 100
-		}
+		scenario = withSettlementChance(scenario, float64(percent)/100)
 		for policy, row := range compared(t, scenario) {
 			want, withBacklog := plainRow(t, scenario, appeals.Policy(policy))
 			expectRow(t, row, want)
