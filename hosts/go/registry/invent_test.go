@@ -25,6 +25,14 @@ func TestOneJudgeSendsNothingBack(t *testing.T) {
 	}
 }
 
+func TestInventedTribunalsHaveNoShortlists(t *testing.T) {
+	for number, question := range invent(7, 2).Questions {
+		if len(question.Shortlist) > 0 {
+			t.Errorf("question %d has %v", number, question.Shortlist)
+		}
+	}
+}
+
 // With its judges sitting on and no appeal settling, an invented tribunal must finish every case.
 func TestInventedTribunalCanFinishEveryAppeal(t *testing.T) {
 	for judgeCount := 1; judgeCount <= 4; judgeCount++ {

@@ -81,6 +81,27 @@ func expectRow(t *testing.T, got, want map[string]string) {
 	}
 }
 
+func TestTables(t *testing.T) {
+	var out strings.Builder
+	report, err := appeals.Run(threeAppeals())
+	must(t, err)
+	must(t, summarize(&out, report))
+	must(t, compare(&out, threeAppeals()))
+	want := `Open appeals: 2. Age in days: median 4, mean 4, oldest 4.
+waiting for        appeals
+first hearing day  1
+its judge          1
+Means of 20 runs to day 4, with ages in days:
+policy               average backlog  final backlog  (range)  median age  oldest  sittings
+no test case         3                2              (2-2)    4           4       5
+test case            2                1              (1-1)    4           4       5
+test case and pause  2                1              (1-1)    4           4       5
+`
+	if out.String() != want {
+		t.Errorf("got\n%s", out.String())
+	}
+}
+
 func TestCompareAveragesTwentySeeds(t *testing.T) {
 	scenario := invent(8, 2)
 	rows := compared(t, scenario)
