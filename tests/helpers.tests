@@ -9,7 +9,10 @@ pub fn appeal(filed: Day = 0, hearing_days: Days = 1) -> Appeal {
   Appeal { filed, hearing_days, writing_days: 10 }
 }
 
-pub fn daily_judge() -> Judge { Judge { sitting_days: List.filled_by(200, day => i32(day)) } }
+// A judge who sits on every day from 0 to this one.
+pub fn daily_judge(last_day: Int = 199) -> Judge {
+  Judge { sitting_days: List.filled_by(last_day + 1, day => i32(day)) }
+}
 
 // One judge sits every day, and no notice is needed. A decision is final 15 days after the hearing,
 // or 55 if it's appealed.
@@ -37,14 +40,20 @@ pub fn appealed(questions: [Int]) -> Appeal {
   Appeal { ..raising(questions), further_appeal_chance: 1.0 }
 }
 
-// Two judges sit on days 0 to 100, and a further appeal takes 20 days and binds. Each of three
-// questions has a test case and a pause, and takes a day to argue.
-pub fn binding(take appeals: List<Appeal>, last_day: Days = 100) -> Scenario {
+// Two judges sit on days 0 to 100, and a further appeal takes 20 days. Each of three questions has
+// a test case and a pause, and takes a day to argue.
+pub fn standard(take appeals: List<Appeal>, last_day: Days = 100) -> Scenario {
   var scenario = grouped(:test_case_and_pause, appeals, last_day)
   scenario.procedure.further_appeal_days = 20
-  scenario.procedure.further_appeals_bind = true
-  scenario.judges = List.filled(2, Judge { sitting_days: List.filled_by(101, day => i32(day)) })
+  scenario.judges = List.filled(2, daily_judge(100))
   for edit question in scenario.questions { question.argument_days = 1 }
+  scenario
+}
+
+// As `standard`, but further appeals bind.
+pub fn binding(take appeals: List<Appeal>, last_day: Days = 100) -> Scenario {
+  var scenario = standard(appeals, last_day)
+  scenario.procedure.further_appeals_bind = true
   scenario
 }
 

@@ -4,7 +4,7 @@
 import /appeals { run }
 import /src/luck { Luck }
 import /src/scenario { Appeal, Judge, Policy, Scenario }
-import ./helpers { appeal, appealed, binding, days_of, grouped, raising, small }
+import ./helpers { appeal, appealed, binding, daily_judge, days_of, grouped, raising, small }
 
 const crowd = 8000
 
@@ -179,7 +179,7 @@ fn rehearing_adjournments(scenario: Scenario, number: Int) -> List<Bool> {
 test "a rehearing has the same luck under every policy" (seed: u64) {
   last = Appeal { ..appealed([0]), hearing_days: 3, adjournment_chance: 0.3, send_back_chance: 0.5 }
   var scenario = Scenario { ..binding([raising([0]), last], last_day: 999), seed }
-  for edit judge in scenario.judges { judge.sitting_days = List.filled_by(1000, day => i32(day)) }
+  scenario.judges = List.filled(2, daily_judge(999))
   paused = rehearing_adjournments(scenario, 1)
   scenario.questions[0].policy = each(:no_test_case, :test_case)
   expect rehearing_adjournments(scenario, 1) == paused

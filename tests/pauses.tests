@@ -1,7 +1,7 @@
 import /appeals { run }
 import /src/report { Hold }
 import /src/scenario { Appeal, Days, Question, Scenario }
-import ./helpers { appeal, days_of, diary, grouped, holds, raising, run_settling }
+import ./helpers { appeal, daily_judge, days_of, diary, grouped, holds, raising, run_settling }
 
 fn pausing(take appeals: List<Appeal>, last_day: Days = 100) -> Scenario {
   grouped(:test_case_and_pause, appeals, last_day)
@@ -84,7 +84,7 @@ test "a pause that reaches its limit is released, and the test case still decide
 
 test "a group size of 0 is as one of 1, so the limit runs from the first filing" {
   var scenario = pausing([raising([0], 5), raising([0], 8)])
-  scenario.judges[0].sitting_days.retain(day => day <= 100)
+  scenario.judges = [daily_judge(100)]
   scenario.questions = [
     Question { policy: :test_case_and_pause, group_size: 0, argument_days: 1, longest_pause: 10 },
   ]

@@ -4,18 +4,14 @@ import /appeals { run }
 import /src/luck
 import /src/report { Event, Waiting }
 import /src/scenario { Appeal, Days, Judge, Scenario }
-import ./helpers { appeal, appealed, binding, days_of, diary, raising, rulings, run_settling }
+import ./helpers {
+  appeal, appealed, binding, days_of, diary, raising, rulings, run_settling, standard,
+}
 
 fn doomed(questions: [Int]) -> Appeal { Appeal { ..appealed(questions), send_back_chance: 1.0 } }
 
-fn not_binding(take appeals: List<Appeal>) -> Scenario {
-  var scenario = binding(appeals)
-  scenario.procedure.further_appeals_bind = false
-  scenario
-}
-
 fn with_notice(last_day: Days = 100) -> Scenario {
-  var scenario = binding([doomed([])], last_day)
+  var scenario = standard([doomed([])], last_day)
   scenario.procedure.notice_days = 3
   scenario
 }
@@ -41,7 +37,7 @@ test "it keeps its age, gets fresh notice, and has no judge until its rehearing"
 }
 
 test "its first judge takes the next appeal, and it waits if no other judge will start it" {
-  var scenario = binding([doomed([]), appeal(35)])
+  var scenario = standard([doomed([]), appeal(35)])
   scenario.judges[1].last_start = 30
   report = run(scenario)
   expect days_of(report, :sent_back) == [(35, 0)]
@@ -51,7 +47,7 @@ test "its first judge takes the next appeal, and it waits if no other judge will
 }
 
 test "it decides just the question that it leads, and doesn't count toward another's group" {
-  report = run(not_binding([doomed([0, 1]), raising([0]), raising([1], 37)]))
+  report = run(standard([doomed([0, 1]), raising([0]), raising([1], 37)]))
   expect days_of(report, :sent_back) == [(37, 0)] and rulings(report) == [(37, 0, 0)]
   expect days_of(report, :chosen_as_lead) == [(0, 0)] and days_of(report, :resumed) == [(37, 1)]
   expect diary(report)
@@ -60,14 +56,14 @@ test "it decides just the question that it leads, and doesn't count toward anoth
 }
 
 test "it's neither picked as a test case nor paused" {
-  report = run(not_binding([doomed([0, 1]), raising([0]), raising([1], 37), raising([1], 37)]))
+  report = run(standard([doomed([0, 1]), raising([0]), raising([1], 37), raising([1], 37)]))
   expect days_of(report, :chosen_as_lead) == [(0, 0), (37, 2)]
   expect days_of(report, :paused) == [(0, 1), (37, 3)]
   expect diary(report).filter(sitting => sitting.2 == 0)[3..] == [(37, 1, 0), (38, 1, 0)]
 }
 
 test "it may settle on its own ruling" {
-  var scenario = not_binding([doomed([0]), raising([0])])
+  var scenario = standard([doomed([0]), raising([0])])
   scenario.appeals[0].settlement_chance_after_ruling = 1.0
   report = run(scenario)
   expect report.events.filter(event => event.day == 36) == [
@@ -89,7 +85,7 @@ test "it may settle on a ruling that came while it couldn't, or that comes befor
   expect rulings(report) == [(36, 0, 0)] and days_of(report, :sent_back) == [(40, 1)]
   expect days_of(report, :settled) == [(40, 1)]
 
-  scenario = not_binding([doomed([0]), raising([0], 30), raising([0], 30)])
+  scenario = standard([doomed([0]), raising([0], 30), raising([0], 30)])
   scenario.appeals[0].settlement_chance_after_ruling = 1.0
   scenario.judges[1].sitting_days = []
   expect days_of(run(scenario), :settled) == [(46, 0)]
@@ -102,7 +98,7 @@ test "a further appeal that binds decides all of its questions, though it sends 
 }
 
 test "only an appeal that's appealed further is sent back" {
-  report = run(binding([Appeal { ..appeal(), send_back_chance: 1.0 }]))
+  report = run(standard([Appeal { ..appeal(), send_back_chance: 1.0 }]))
   expect days_of(report, :sent_back) == [] and days_of(report, :decision_final) == [(15, 0)]
 }
 
@@ -122,7 +118,7 @@ test "it settles on its new day, unless its rehearing has ended" (seed: u64) {
 // Appeal 1 leads two questions, which puts it in the queue more than once. Nobody takes another
 // appeal from there until day 50.
 test "it has no priority from having been a test case" {
-  var scenario = binding([appeal(), doomed([0, 1])])
+  var scenario = standard([appeal(), doomed([0, 1])])
   for edit question in scenario.questions { question.group_size = 1 }
   scenario.judges = [Judge { sitting_days: [0, 1, 2] }, Judge { sitting_days: [50, 51] }]
   report = run(scenario)
@@ -131,7 +127,7 @@ test "it has no priority from having been a test case" {
 }
 
 test "those that their first judge passes over keep their turns with the other judges" {
-  var scenario = binding([doomed([]), appeal(), doomed([]), doomed([]), appeal(40), appeal(45)])
+  var scenario = standard([doomed([]), appeal(), doomed([]), doomed([]), appeal(40), appeal(45)])
   scenario.appeals[0].writing_days = 18
   scenario.judges[1].sitting_days = [45, 46, 47, 48]
   scenario.judges[0].sitting_days.retain(day => day < 45)
@@ -141,7 +137,7 @@ test "those that their first judge passes over keep their turns with the other j
 }
 
 test "a rehearing stays with its judge, and may be stranded" {
-  var scenario = binding([Appeal { ..doomed([]), hearing_days: 2 }])
+  var scenario = standard([Appeal { ..doomed([]), hearing_days: 2 }])
   scenario.judges = [scenario.judges[0], Judge { sitting_days: [36] }, scenario.judges[1]]
   report = run(scenario)
   expect diary(report) == [(0, 0, 0), (1, 0, 0), (36, 1, 0)]
@@ -150,7 +146,7 @@ test "a rehearing stays with its judge, and may be stranded" {
 }
 
 test "with no notice and no waits, it's reheard on the day that its first decision is written" {
-  var scenario = binding([doomed([])])
+  var scenario = standard([doomed([])])
   scenario.procedure.days_to_appeal = 0
   scenario.procedure.further_appeal_days = 0
   report = run(scenario)

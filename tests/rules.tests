@@ -2,7 +2,8 @@
 
 import /appeals { run }
 import /src/report { Event, EventKind, Reason, Report }
-import /src/scenario { Judge, Scenario }
+import /src/scenario { Scenario }
+import ./helpers { daily_judge }
 import ./invented { invent, invent_tangle, known_seeds }
 
 fn day_of(report: Report, kind: EventKind, appeal: Int) -> Int? {
@@ -179,7 +180,7 @@ test "while one judge keeps sitting, every appeal ends unless it has no judge to
 ) {
   var scenario = invent(seed)
   scenario.last_day = 3000
-  scenario.judges.push(Judge { sitting_days: List.filled_by(3001, day => i32(day)) })
+  scenario.judges.push(daily_judge(3000))
   report = run(scenario)
   without_judge = stranded(scenario, report) + never_reheard(report, scenario.judges.size - 1)
   expect report.waiting.map(entry => entry.appeal) == without_judge.sorted()
@@ -188,7 +189,7 @@ test "while one judge keeps sitting, every appeal ends unless it has no judge to
 test "while two judges keep sitting, every appeal ends unless its own judge has left" (seed: u64) {
   var scenario = each(invent(seed), invent_tangle(seed))
   scenario.last_day = 3000
-  scenario.judges.grow_by(2, Judge { sitting_days: List.filled_by(3001, day => i32(day)) })
+  scenario.judges.grow_by(2, daily_judge(3000))
   report = run(scenario)
   expect report.waiting.map(entry => entry.appeal) == stranded(scenario, report)
 }
@@ -196,7 +197,7 @@ test "while two judges keep sitting, every appeal ends unless its own judge has 
 test "with a judge who keeps sitting, every appeal ends unless it's sent back" (seed: u64) {
   var scenario = invent(seed)
   scenario.last_day = 3000
-  scenario.judges = [Judge { sitting_days: List.filled_by(3000, day => i32(day)) }]
+  scenario.judges = [daily_judge(2999)]
   report = run(scenario)
   expect report.waiting.map(entry => entry.appeal) == never_reheard(report, 0).sorted()
 }

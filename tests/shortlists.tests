@@ -3,18 +3,18 @@
 import /appeals { run }
 import /src/report { Report }
 import /src/scenario { Appeal, Days, Judge, Question, Scenario }
-import ./helpers { days_of, diary, holds, raising, rulings, run_settling, small }
+import ./helpers { days_of, diary, holds, raising, rulings, run_settling, standard }
 
-// One judge sits on days 0 to 100. There's a question for each shortlist, which has a test case and
-// a pause, and takes a day to argue.
-fn listing(shortlists: [List<Int>], take appeals: List<Appeal>, last_day: Days = 100) -> Scenario {
-  Scenario {
-    ..small(appeals, last_day),
-    judges: [Judge { sitting_days: List.filled_by(101, day => i32(day)) }],
-    questions: shortlists.map(shortlist => {
-      Question { policy: :test_case_and_pause, group_size: 2, argument_days: 1, shortlist }
-    }),
-  }
+// As `standard`, with just one judge, and a question for each shortlist.
+fn shortlisted(
+  shortlists: [List<Int>],
+  take appeals: List<Appeal>,
+  last_day: Days = 100,
+) -> Scenario {
+  var scenario = standard(appeals, last_day)
+  scenario.judges.truncate(1)
+  scenario.questions = shortlists.map(shortlist => Question { ..scenario.questions[0], shortlist })
+  scenario
 }
 
 fn alike(count: Size) -> List<Appeal> { List.filled(count, raising([0])) }
@@ -27,22 +27,22 @@ fn picks(report: Report) -> List<(Int, Int, Int)> {
 }
 
 test "the first appeal on the shortlist is the test case, and a repeat changes nothing" {
-  report = run(listing([[2, 1]], alike(3)))
+  report = run(shortlisted([[2, 1]], alike(3)))
   expect picks(report) == [(0, 2, 0)] and days_of(report, :paused) == [(0, 0), (0, 1)]
   expect diary(report) == [(0, 0, 2), (1, 0, 2), (16, 0, 0), (17, 0, 1)]
   expect rulings(report) == [(16, 2, 0)]
-  expect run(listing([[2, 1, 2]], alike(3))) == report
+  expect run(shortlisted([[2, 1, 2]], alike(3))) == report
 }
 
 test "a shortlisted appeal that has settled isn't picked" {
-  var scenario = listing([[2, 1]], alike(3))
+  var scenario = shortlisted([[2, 1]], alike(3))
   scenario.appeals[2].settlement_chance = 1.0
   report = run(scenario)
   expect days_of(report, :settled) == [(0, 2)] and picks(report) == [(0, 1, 0)]
 }
 
 test "a shortlist applies without a pause, and does nothing without a test case" {
-  var scenario = listing([[2, 1]], alike(3))
+  var scenario = shortlisted([[2, 1]], alike(3))
   scenario.questions[0].policy = :test_case
   expect diary(run(scenario)) == [(0, 0, 2), (1, 0, 2), (2, 0, 0), (3, 0, 0), (4, 0, 1), (5, 0, 1)]
 
@@ -55,7 +55,7 @@ test "a shortlist applies without a pause, and does nothing without a test case"
 test "a stranded test case is replaced from the shortlist, or by age if that has run out" {
   has_reserve = each(true, false)
   next = if has_reserve { 2 } else { 0 }
-  var scenario = listing([if has_reserve { [3, 2] } else { [3] }], alike(4))
+  var scenario = shortlisted([if has_reserve { [3, 2] } else { [3] }], alike(4))
   scenario.judges[0].sitting_days.retain(day => day >= 10)
   scenario.judges.insert(0, Judge { sitting_days: [0] })
   report = run(scenario)
@@ -66,13 +66,13 @@ test "a stranded test case is replaced from the shortlist, or by age if that has
 }
 
 test "nobody waits for a shortlisted appeal to be filed, and it unseats no test case" {
-  report = run(listing([[2]], alike(2) + [raising([0], 1)]))
+  report = run(shortlisted([[2]], alike(2) + [raising([0], 1)]))
   expect picks(report) == [(0, 0, 0)] and days_of(report, :paused) == [(0, 1), (1, 2)]
   expect rulings(report) == [(16, 0, 0)]
 }
 
 test "a shortlisted appeal is heard like any other until it's picked, and then can't be" {
-  var scenario = listing([[0, 3]], alike(1) + List.filled(3, raising([0], 5)))
+  var scenario = shortlisted([[0, 3]], alike(1) + List.filled(3, raising([0], 5)))
   scenario.questions[0].group_size = 3
   report = run(scenario)
   expect diary(report)[..4] == [(0, 0, 0), (1, 0, 0), (5, 0, 3), (6, 0, 3)]
@@ -82,9 +82,9 @@ test "a shortlisted appeal is heard like any other until it's picked, and then c
 
 test "a shortlisted appeal that another question holds is picked, and keeps that hold" {
   appeals = [raising([0]), raising([1]), raising([0, 1])]
-  expect holds(run(listing([[], [2]], appeals, last_day: 10))) == [(1, 1, 2), (2, 0, 0)]
+  expect holds(run(shortlisted([[], [2]], appeals, last_day: 10))) == [(1, 1, 2), (2, 0, 0)]
 
-  report = run(listing([[], [2]], appeals))
+  report = run(shortlisted([[], [2]], appeals))
   expect picks(report) == [(0, 0, 0), (0, 2, 1)]
   expect days_of(report, :resumed) == [(16, 2), (32, 1)]
   expect diary(report)[2..] == [(16, 0, 2), (17, 0, 2), (32, 0, 1)]
@@ -92,19 +92,19 @@ test "a shortlisted appeal that another question holds is picked, and keeps that
 }
 
 test "an appeal that's on two shortlists leads both questions" {
-  report = run(listing([[1], [1]], List.filled(2, raising([0, 1]))))
+  report = run(shortlisted([[1], [1]], List.filled(2, raising([0, 1]))))
   expect picks(report) == [(0, 1, 0), (0, 1, 1)]
   expect diary(report) == [(0, 0, 1), (1, 0, 1), (2, 0, 1), (17, 0, 0)]
   expect rulings(report) == [(17, 1, 0), (17, 1, 1)]
 }
 
 test "an appeal that wasn't filed for the first pick may be the replacement" {
-  scenario = listing([[3, 1]], alike(3) + [raising([0], 1)])
+  scenario = shortlisted([[3, 1]], alike(3) + [raising([0], 1)])
   expect picks(run_settling(scenario, [(1, 1)])) == [(0, 1, 0), (1, 3, 0)]
 }
 
 test "a shortlisted appeal isn't picked once it has been adjourned or sent back" {
-  var scenario = listing([[0]], alike(1) + List.filled(2, raising([0], 60)))
+  var scenario = shortlisted([[0]], alike(1) + List.filled(2, raising([0], 60)))
   scenario.appeals[0].adjournment_chance = each(0.0, 1.0)
   scenario.appeals[0].further_appeal_chance = 1.0
   scenario.appeals[0].send_back_chance = 1.0
@@ -117,7 +117,7 @@ test "a shortlisted appeal isn't picked once it has been adjourned or sent back"
 // day 1, too late to be picked first.
 fn crossed(shortlists: [List<Int>], count: Size, last_day: Days = 100) -> Scenario {
   appeals = [raising([0]), raising([1])] + List.filled(count, raising([0, 1], 1))
-  var scenario = listing(shortlists, appeals, last_day)
+  var scenario = shortlisted(shortlists, appeals, last_day)
   for edit question in scenario.questions { question.group_size = 1 }
   scenario.judges[0].sitting_days.retain(day => day >= 10)
   scenario
@@ -140,7 +140,7 @@ test "the next on the shortlist then comes before an older appeal" {
 
 test "the oldest is passed over too, if another question's shortlist has put it behind another" {
   leads = [raising([0]), raising([1]), raising([2])]
-  scenario = listing([[0, 4], [], []], leads[..] + [raising([0, 1]), raising([0, 1, 2])])
+  scenario = shortlisted([[0, 4], [], []], leads[..] + [raising([0, 1]), raising([0, 1, 2])])
   report = run_settling(scenario, [(0, 1), (1, 1)])
   expect picks(report)[3..] == [(1, 4, 0), (1, 4, 1)] and report.waiting == []
 }
@@ -148,14 +148,14 @@ test "the oldest is passed over too, if another question's shortlist has put it 
 test "a held appeal isn't passed over for being younger than those that will wait on it" {
   leads = [raising([0]), raising([1]), raising([2])]
   others = [raising([0]), raising([0, 1]), raising([1, 2])]
-  scenario = listing([[0, 4], [1, 5], []], leads[..] + others, last_day: 1)
+  scenario = shortlisted([[0, 4], [1, 5], []], leads[..] + others, last_day: 1)
   expect holds(run_settling(scenario, [(0, 1), (1, 1)])) == [(3, 0, 4), (4, 1, 5), (5, 2, 2)]
 }
 
 test "no circle is closed through three questions" {
   leads = [raising([0]), raising([1]), raising([2])]
   links = [raising([0, 1]), raising([1, 2]), raising([2, 0])]
-  scenario = listing([[0, 3], [1, 4], [2, 5]], leads[..] + links)
+  scenario = shortlisted([[0, 3], [1, 4], [2, 5]], leads[..] + links)
   report = run_settling(scenario, [(0, 1), (1, 1), (2, 1)])
   expect picks(report)[3..] == [(1, 3, 0), (1, 4, 1), (1, 4, 2)] and report.waiting == []
 }

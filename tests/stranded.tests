@@ -2,19 +2,15 @@
 
 import /appeals { run }
 import /src/report { Event, Waiting }
-import /src/scenario { Appeal, Days, Judge, Question, Scenario }
-import ./helpers { days_of, diary, holds, raising, run_settling, small }
+import /src/scenario { Appeal, Days, Judge, Scenario }
+import ./helpers { days_of, diary, holds, raising, run_settling, standard }
 
-// Judge 0 sits only on day 0, and judge 1 on days 0 to 100. Each of two questions takes a day to
-// argue, so no hearing that raises one can end on day 0.
+// As `standard`, but judge 0 sits only on day 0. A question takes a day to argue, so no hearing
+// that raises one can end then.
 fn leaving(take appeals: List<Appeal>, last_day: Days = 100) -> Scenario {
-  question = Question { policy: :test_case_and_pause, group_size: 2, argument_days: 1 }
-  staying = Judge { sitting_days: List.filled_by(101, day => i32(day)) }
-  Scenario {
-    ..small(appeals, last_day),
-    judges: [Judge { sitting_days: [0] }, staying],
-    questions: [question, question],
-  }
+  var scenario = standard(appeals, last_day)
+  scenario.judges[0].sitting_days = [0]
+  scenario
 }
 
 fn three_alike(last_day: Days = 100) -> Scenario { leaving(List.filled(3, raising([0])), last_day) }

@@ -1,6 +1,6 @@
 import /appeals { run }
 import /src/scenario { Appeal, Question }
-import ./helpers { appeal, days_of, diary, grouped, raising, rulings, run_settling }
+import ./helpers { appeal, daily_judge, days_of, diary, grouped, raising, rulings, run_settling }
 
 test "with no test case, each appeal argues its question again" {
   report = run(grouped(:no_test_case, [raising([0]), raising([0]), raising([0], 50)]))
@@ -23,7 +23,7 @@ test "a test case is picked when the group is large enough, and a repeated quest
 test "a group that fills late forms on its day, and heard appeals don't count toward it" {
   var scenario =
     grouped(:test_case_and_pause, [0, 0, 5, 5, 6, 6].map(day => raising([0], i32(day))))
-  scenario.judges[0].sitting_days.retain(day => day <= 100)
+  scenario.judges = [daily_judge(100)]
   scenario.questions = [Question { policy: :test_case_and_pause, group_size: 3, argument_days: 1 }]
   report = run(scenario)
   expect days_of(report, :chosen_as_lead) == [(6, 3)] and rulings(report) == [(23, 3, 0)]
