@@ -3,7 +3,7 @@
 import /appeals { run }
 import /src/scenario { Policy, Scenario }
 import ./helpers {
-  appeal, appealed, binding, days_of, diary, holds, raising, rulings, run_settling,
+  appeal, appealed, binding, days_of, holds, raising, rulings, run_settling, sittings,
 }
 
 fn far_apart(policy: Policy = :no_test_case) -> Scenario {
@@ -16,7 +16,7 @@ test "a further appeal decides a question that has no test case, under every pol
   report = run(far_apart(each(Policy.all)))
   expect days_of(report, :decision_final) == [(36, 0), (55, 1)]
   expect rulings(report) == [(36, 0, 0)]
-  expect diary(report) == [(0, 0, 0), (1, 0, 0), (40, 0, 1)]
+  expect sittings(report) == [(0, 0, 0), (1, 0, 0), (40, 0, 1)]
 }
 
 test "an ordinary appeal decides nothing unless it's appealed further, and that binds" {
@@ -29,7 +29,7 @@ test "an ordinary appeal decides nothing unless it's appealed further, and that 
 
   report = run(scenario)
   expect rulings(report) == []
-  expect diary(report) == [(0, 0, 0), (1, 0, 0), (40, 0, 1), (41, 0, 1)]
+  expect sittings(report) == [(0, 0, 0), (1, 0, 0), (40, 0, 1), (41, 0, 1)]
 }
 
 test "a further appeal decides its questions in order, whichever it leads, and each only once" {
@@ -48,7 +48,7 @@ test "an overtaken test case goes on, and doesn't decide its question again" {
   expect days_of(report, :chosen_as_lead) == [(30, 1)]
   expect rulings(report) == [(36, 0, 0)]
   expect days_of(report, :resumed) == [(36, 2)]
-  expect diary(report)[2..] == [(30, 0, 1), (31, 0, 1), (36, 0, 2)]
+  expect sittings(report)[2..] == [(30, 0, 1), (31, 0, 1), (36, 0, 2)]
   expect days_of(report, :decision_final) == [(36, 0), (46, 1), (51, 2)]
 }
 
@@ -59,7 +59,7 @@ test "an overtaken test case may settle on the ruling, and isn't replaced" {
   report = run(scenario)
   expect days_of(report, :settled) == [(36, 1)]
   expect days_of(report, :chosen_as_lead) == [(30, 1)]
-  expect diary(report)[2..] == [(50, 0, 2)]
+  expect sittings(report)[2..] == [(50, 0, 2)]
 }
 
 test "a test case that's lost on the day of the ruling, or later, isn't replaced" {
@@ -75,7 +75,7 @@ test "an appeal stays paused behind a question that the further appeal didn't ra
   report = run(binding([appealed([0]), raising([0], 30), raising([1], 30), raising([0, 1], 30)]))
   expect rulings(report) == [(36, 0, 0), (46, 2, 1)]
   expect days_of(report, :resumed) == [(46, 3)]
-  expect diary(report).filter(sitting => sitting.2 == 3) == [(46, 0, 3)]
+  expect sittings(report).filter(sitting => sitting.2 == 3) == [(46, 0, 3)]
 }
 
 test "an overtaken test case keeps its priority and its other question, and isn't paused" {
@@ -85,7 +85,7 @@ test "an overtaken test case keeps its priority and its other question, and isn'
   scenario.judges[0].sitting_days.retain(day => day < 2 or day >= 50)
   report = run(scenario)
   expect days_of(report, :paused) == [(30, 3), (30, 4), (40, 5)]
-  expect diary(report)[2..6] == [(50, 0, 2), (51, 0, 2), (52, 0, 2), (53, 0, 1)]
+  expect sittings(report)[2..6] == [(50, 0, 2), (51, 0, 2), (52, 0, 2), (53, 0, 1)]
   expect rulings(report) == [(36, 0, 0), (67, 2, 1), (67, 2, 2)]
 }
 

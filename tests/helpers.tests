@@ -69,15 +69,21 @@ pub fn days_of(report: Report, kind: EventKind) -> List<(Int, Int)> {
   report.events.filter(event => event.kind == kind).map(event => (event.day, Int(event.appeal)))
 }
 
-// Returns each decided question as (day, appeal, question).
-pub fn rulings(report: Report) -> List<(Int, Int, Int)> {
-  report.events.filter(event => event.kind == :question_decided).map(event => {
+// Returns the events of a kind that's about a question, each as (day, appeal, question).
+fn question_events(report: Report, kind: EventKind) -> List<(Int, Int, Int)> {
+  report.events.filter(event => event.kind == kind).map(event => {
     (event.day, Int(event.appeal), Int(event.question else panic("no question")))
   })
 }
 
+pub fn picks(report: Report) -> List<(Int, Int, Int)> { question_events(report, :chosen_as_lead) }
+
+pub fn rulings(report: Report) -> List<(Int, Int, Int)> {
+  question_events(report, :question_decided)
+}
+
 // Returns each sitting as (day, judge, appeal).
-pub fn diary(report: Report) -> List<(Int, Int, Int)> {
+pub fn sittings(report: Report) -> List<(Int, Int, Int)> {
   report.sittings.map(sitting => (sitting.day, Int(sitting.judge), Int(sitting.appeal)))
 }
 

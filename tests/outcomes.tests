@@ -1,6 +1,6 @@
 import /appeals { run }
 import /src/scenario { Appeal, Scenario }
-import ./helpers { appeal, daily_judge, days_of, diary, run_settling, small }
+import ./helpers { appeal, daily_judge, days_of, run_settling, sittings, small }
 
 test "a decision is written after the hearing, and is final when the time to appeal has passed" {
   report = run(small([appeal(0, 3)]))
@@ -26,13 +26,13 @@ test "an adjournment loses the day, and the appeal comes back to the same judge"
   scenario.judges = [daily_judge(), daily_judge()]
   scenario.judges[0].sitting_days.retain(day => day != 7)
   report = run(scenario)
-  expect diary(report) == [(0, 0, 0), (1, 0, 1), (8, 0, 0), (15, 0, 0)]
+  expect sittings(report) == [(0, 0, 0), (1, 0, 1), (8, 0, 0), (15, 0, 0)]
   expect report.sittings.map(sitting => sitting.is_adjourned) == [true, false, true, true]
 }
 
 test "an appeal that settles gives up its hearing days, even if it's part heard" {
   report = run_settling(small([appeal(0, 9), appeal(), appeal()]), [(0, 2), (1, 1)])
-  expect diary(report) == [(0, 0, 0), (1, 0, 0), (2, 0, 2)]
+  expect sittings(report) == [(0, 0, 0), (1, 0, 0), (2, 0, 2)]
   expect days_of(report, :settled) == [(1, 1), (2, 0)]
 }
 

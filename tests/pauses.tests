@@ -1,7 +1,7 @@
 import /appeals { run }
 import /src/report { Hold }
 import /src/scenario { Appeal, Days, Question, Scenario }
-import ./helpers { appeal, daily_judge, days_of, diary, grouped, holds, raising, run_settling }
+import ./helpers { appeal, daily_judge, days_of, grouped, holds, raising, run_settling, sittings }
 
 fn pausing(take appeals: List<Appeal>, last_day: Days = 100) -> Scenario {
   grouped(:test_case_and_pause, appeals, last_day)
@@ -14,7 +14,7 @@ test "a group waits for its test case, and resumes in a wave with notice and sho
   expect days_of(report, :paused) == [(0, 1), (8, 3)]
   expect days_of(report, :question_decided) == [(17, 0)]
   expect days_of(report, :resumed) == [(17, 1), (17, 3)]
-  expect diary(report) == [(0, 0, 0), (1, 0, 0), (2, 0, 0), (3, 0, 2), (21, 0, 1), (22, 0, 3)]
+  expect sittings(report) == [(0, 0, 0), (1, 0, 0), (2, 0, 0), (3, 0, 2), (21, 0, 1), (22, 0, 3)]
 }
 
 test "a paused appeal is reported with its question and test case" {
@@ -91,7 +91,7 @@ test "a group size of 0 is as one of 1, so the limit runs from the first filing"
   report = run(scenario)
   expect days_of(report, :chosen_as_lead) == [(5, 0)] and days_of(report, :paused) == [(8, 1)]
   expect days_of(report, :question_released) == [(15, 0)] and days_of(report, :resumed) == [(15, 1)]
-  expect diary(report) == [(5, 0, 0), (6, 0, 0), (15, 0, 1), (16, 0, 1)]
+  expect sittings(report) == [(5, 0, 0), (6, 0, 0), (15, 0, 1), (16, 0, 1)]
   expect days_of(report, :question_decided) == [(21, 0)]
 
   scenario.questions[0].group_size = 1

@@ -5,7 +5,7 @@ import /src/luck
 import /src/report { Event, Waiting }
 import /src/scenario { Appeal, Days, Judge, Scenario }
 import ./helpers {
-  appeal, appealed, binding, days_of, diary, raising, rulings, run_settling, standard,
+  appeal, appealed, binding, days_of, raising, rulings, run_settling, sittings, standard,
 }
 
 fn doomed(questions: [Int]) -> Appeal { Appeal { ..appealed(questions), send_back_chance: 1.0 } }
@@ -18,7 +18,7 @@ fn with_notice(last_day: Days = 100) -> Scenario {
 
 test "an appeal that's sent back stays open, and another judge hears it and decides it for good" {
   report = run(with_notice())
-  expect diary(report) == [(3, 0, 0), (41, 1, 0)]
+  expect sittings(report) == [(3, 0, 0), (41, 1, 0)]
   expect report.events.map(event => (event.day, event.kind)) == [
     (13, :decision_written),
     (18, :appealed_further),
@@ -41,7 +41,7 @@ test "its first judge takes the next appeal, and it waits if no other judge will
   scenario.judges[1].last_start = 30
   report = run(scenario)
   expect days_of(report, :sent_back) == [(35, 0)]
-  expect diary(report) == [(0, 0, 0), (35, 0, 1)]
+  expect sittings(report) == [(0, 0, 0), (35, 0, 1)]
   expect report.waiting
     == [Waiting { appeal: 0, age: 100, reason: :rehearing, until: none, judge: none, holds: [] }]
 }
@@ -50,7 +50,7 @@ test "it decides just the question that it leads, and doesn't count toward anoth
   report = run(standard([doomed([0, 1]), raising([0]), raising([1], 37)]))
   expect days_of(report, :sent_back) == [(37, 0)] and rulings(report) == [(37, 0, 0)]
   expect days_of(report, :chosen_as_lead) == [(0, 0)] and days_of(report, :resumed) == [(37, 1)]
-  expect diary(report)
+  expect sittings(report)
     == [(0, 0, 0), (1, 0, 0), (2, 0, 0), (37, 0, 1), (37, 1, 0), (38, 0, 2), (38, 1, 0), (39, 0, 2)]
   expect days_of(report, :decision_final) == [(52, 1), (53, 0), (54, 2)]
 }
@@ -59,7 +59,7 @@ test "it's neither picked as a test case nor paused" {
   report = run(standard([doomed([0, 1]), raising([0]), raising([1], 37), raising([1], 37)]))
   expect days_of(report, :chosen_as_lead) == [(0, 0), (37, 2)]
   expect days_of(report, :paused) == [(0, 1), (37, 3)]
-  expect diary(report).filter(sitting => sitting.2 == 0)[3..] == [(37, 1, 0), (38, 1, 0)]
+  expect sittings(report).filter(sitting => sitting.2 == 0)[3..] == [(37, 1, 0), (38, 1, 0)]
 }
 
 test "it may settle on its own ruling" {
@@ -72,7 +72,7 @@ test "it may settle on its own ruling" {
     Event { day: 36, kind: :resumed, appeal: 1, question: none },
     Event { day: 36, kind: :settled, appeal: 0, question: none },
   ]
-  expect diary(report) == [(0, 0, 0), (1, 0, 0), (36, 0, 1)]
+  expect sittings(report) == [(0, 0, 0), (1, 0, 0), (36, 0, 1)]
   expect days_of(report, :decision_final) == [(51, 1)]
 }
 
@@ -94,7 +94,7 @@ test "it may settle on a ruling that came while it couldn't, or that comes befor
 test "a further appeal that binds decides all of its questions, though it sends the case back" {
   report = run(binding([doomed([1, 0])]))
   expect rulings(report) == [(37, 0, 0), (37, 0, 1)]
-  expect diary(report)[3..] == [(37, 1, 0)]
+  expect sittings(report)[3..] == [(37, 1, 0)]
 }
 
 test "only an appeal that's appealed further is sent back" {
@@ -123,7 +123,7 @@ test "it has no priority from having been a test case" {
   scenario.judges = [Judge { sitting_days: [0, 1, 2] }, Judge { sitting_days: [50, 51] }]
   report = run(scenario)
   expect days_of(report, :sent_back) == [(37, 1)]
-  expect diary(report)[3..] == [(50, 1, 0), (51, 1, 1)]
+  expect sittings(report)[3..] == [(50, 1, 0), (51, 1, 1)]
 }
 
 test "those that their first judge passes over keep their turns with the other judges" {
@@ -133,14 +133,14 @@ test "those that their first judge passes over keep their turns with the other j
   scenario.judges[0].sitting_days.retain(day => day < 45)
   report = run(scenario)
   expect days_of(report, :sent_back) == [(37, 2), (38, 3), (43, 0)]
-  expect diary(report)[4..] == [(40, 0, 4), (45, 1, 0), (46, 1, 2), (47, 1, 3), (48, 1, 5)]
+  expect sittings(report)[4..] == [(40, 0, 4), (45, 1, 0), (46, 1, 2), (47, 1, 3), (48, 1, 5)]
 }
 
 test "a rehearing stays with its judge, and may be stranded" {
   var scenario = standard([Appeal { ..doomed([]), hearing_days: 2 }])
   scenario.judges = [scenario.judges[0], Judge { sitting_days: [36] }, scenario.judges[1]]
   report = run(scenario)
-  expect diary(report) == [(0, 0, 0), (1, 0, 0), (36, 1, 0)]
+  expect sittings(report) == [(0, 0, 0), (1, 0, 0), (36, 1, 0)]
   expect report.waiting
     == [Waiting { appeal: 0, age: 100, reason: :its_judge, until: none, judge: 1, holds: [] }]
 }
@@ -150,6 +150,6 @@ test "with no notice and no waits, it's reheard on the day that its first decisi
   scenario.procedure.days_to_appeal = 0
   scenario.procedure.further_appeal_days = 0
   report = run(scenario)
-  expect diary(report) == [(0, 0, 0), (10, 1, 0)]
+  expect sittings(report) == [(0, 0, 0), (10, 1, 0)]
   expect days_of(report, :sent_back) == [(10, 0)] and days_of(report, :decision_final) == [(20, 0)]
 }

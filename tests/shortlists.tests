@@ -1,9 +1,8 @@
 // Test cases that the registry shortlists.
 
 import /appeals { run }
-import /src/report { Report }
 import /src/scenario { Appeal, Days, Judge, Question, Scenario }
-import ./helpers { days_of, diary, holds, raising, rulings, run_settling, standard }
+import ./helpers { days_of, holds, picks, raising, rulings, run_settling, sittings, standard }
 
 // As `standard`, with just one judge, and a question for each shortlist.
 fn shortlisted(
@@ -19,17 +18,10 @@ fn shortlisted(
 
 fn alike(count: Size) -> List<Appeal> { List.filled(count, raising([0])) }
 
-// Returns each choice of a test case as (day, appeal, question).
-fn picks(report: Report) -> List<(Int, Int, Int)> {
-  report.events.filter(event => event.kind == :chosen_as_lead).map(event => {
-    (event.day, Int(event.appeal), Int(event.question else panic("no question")))
-  })
-}
-
 test "the first appeal on the shortlist is the test case, and a repeat changes nothing" {
   report = run(shortlisted([[2, 1]], alike(3)))
   expect picks(report) == [(0, 2, 0)] and days_of(report, :paused) == [(0, 0), (0, 1)]
-  expect diary(report) == [(0, 0, 2), (1, 0, 2), (16, 0, 0), (17, 0, 1)]
+  expect sittings(report) == [(0, 0, 2), (1, 0, 2), (16, 0, 0), (17, 0, 1)]
   expect rulings(report) == [(16, 2, 0)]
   expect run(shortlisted([[2, 1, 2]], alike(3))) == report
 }
@@ -44,12 +36,13 @@ test "a shortlisted appeal that has settled isn't picked" {
 test "a shortlist applies without a pause, and does nothing without a test case" {
   var scenario = shortlisted([[2, 1]], alike(3))
   scenario.questions[0].policy = :test_case
-  expect diary(run(scenario)) == [(0, 0, 2), (1, 0, 2), (2, 0, 0), (3, 0, 0), (4, 0, 1), (5, 0, 1)]
+  expect sittings(run(scenario))
+    == [(0, 0, 2), (1, 0, 2), (2, 0, 0), (3, 0, 0), (4, 0, 1), (5, 0, 1)]
 
   scenario.questions[0].policy = :no_test_case
   report = run(scenario)
   expect picks(report) == []
-  expect diary(report) == [(0, 0, 0), (1, 0, 0), (2, 0, 1), (3, 0, 1), (4, 0, 2), (5, 0, 2)]
+  expect sittings(report) == [(0, 0, 0), (1, 0, 0), (2, 0, 1), (3, 0, 1), (4, 0, 2), (5, 0, 2)]
 }
 
 test "a stranded test case is replaced from the shortlist, or by age if that has run out" {
@@ -61,7 +54,7 @@ test "a stranded test case is replaced from the shortlist, or by age if that has
   report = run(scenario)
   expect picks(report) == [(0, 3, 0), (1, next, 0)]
   expect days_of(report, :resumed)[0] == (1, next)
-  expect diary(report)[..3] == [(0, 0, 3), (10, 1, next), (11, 1, next)]
+  expect sittings(report)[..3] == [(0, 0, 3), (10, 1, next), (11, 1, next)]
   expect rulings(report) == [(26, next, 0)]
 }
 
@@ -75,7 +68,7 @@ test "a shortlisted appeal is heard like any other until it's picked, and then c
   var scenario = shortlisted([[0, 3]], alike(1) + List.filled(3, raising([0], 5)))
   scenario.questions[0].group_size = 3
   report = run(scenario)
-  expect diary(report)[..4] == [(0, 0, 0), (1, 0, 0), (5, 0, 3), (6, 0, 3)]
+  expect sittings(report)[..4] == [(0, 0, 0), (1, 0, 0), (5, 0, 3), (6, 0, 3)]
   expect days_of(report, :decision_final)[0] == (16, 0)
   expect picks(report) == [(5, 3, 0)] and rulings(report) == [(21, 3, 0)]
 }
@@ -87,14 +80,14 @@ test "a shortlisted appeal that another question holds is picked, and keeps that
   report = run(shortlisted([[], [2]], appeals))
   expect picks(report) == [(0, 0, 0), (0, 2, 1)]
   expect days_of(report, :resumed) == [(16, 2), (32, 1)]
-  expect diary(report)[2..] == [(16, 0, 2), (17, 0, 2), (32, 0, 1)]
+  expect sittings(report)[2..] == [(16, 0, 2), (17, 0, 2), (32, 0, 1)]
   expect rulings(report) == [(16, 0, 0), (32, 2, 1)]
 }
 
 test "an appeal that's on two shortlists leads both questions" {
   report = run(shortlisted([[1], [1]], List.filled(2, raising([0, 1]))))
   expect picks(report) == [(0, 1, 0), (0, 1, 1)]
-  expect diary(report) == [(0, 0, 1), (1, 0, 1), (2, 0, 1), (17, 0, 0)]
+  expect sittings(report) == [(0, 0, 1), (1, 0, 1), (2, 0, 1), (17, 0, 0)]
   expect rulings(report) == [(17, 1, 0), (17, 1, 1)]
 }
 

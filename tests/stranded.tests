@@ -3,7 +3,7 @@
 import /appeals { run }
 import /src/report { Event, Waiting }
 import /src/scenario { Appeal, Days, Judge, Scenario }
-import ./helpers { days_of, diary, holds, raising, run_settling, standard }
+import ./helpers { days_of, holds, raising, run_settling, sittings, standard }
 
 // As `standard`, but judge 0 sits only on day 0. A question takes a day to argue, so no hearing
 // that raises one can end then.
@@ -20,7 +20,7 @@ test "a stranded test case is replaced, and goes on waiting for its judge" {
   expect days_of(report, :chosen_as_lead) == [(0, 0), (1, 1)]
   expect days_of(report, :paused) == [(0, 1), (0, 2)]
   expect days_of(report, :resumed) == [(1, 1), (17, 2)]
-  expect diary(report) == [(0, 0, 0), (1, 1, 1), (2, 1, 1), (17, 1, 2)]
+  expect sittings(report) == [(0, 0, 0), (1, 1, 1), (2, 1, 1), (17, 1, 2)]
   expect days_of(report, :question_decided) == [(17, 1)]
   expect days_of(report, :decision_final) == [(17, 1), (32, 2)]
   expect report.waiting
@@ -51,7 +51,7 @@ test "a test case whose judge is long absent keeps its place, and the limit free
   expect days_of(report, :chosen_as_lead) == [(0, 0)]
   expect days_of(report, :question_released) == [(30, 0)]
   expect days_of(report, :question_decided) == []
-  expect diary(report) == [(0, 0, 0), (30, 1, 1), (31, 1, 1), (32, 1, 2), (33, 1, 2)]
+  expect sittings(report) == [(0, 0, 0), (30, 1, 1), (31, 1, 1), (32, 1, 2), (33, 1, 2)]
   expect days_of(report, :decision_final) == [(46, 1), (48, 2)]
   expect report.waiting
     == [Waiting { appeal: 0, age: 100, reason: :its_judge, until: 5000, judge: 0, holds: [] }]
@@ -72,7 +72,7 @@ test "replacing a stranded test case doesn't restart the limit" {
   expect days_of(report, :chosen_as_lead) == [(0, 0), (1, 1)]
   expect days_of(report, :question_released) == [(10, 1)]
   expect days_of(report, :resumed) == [(1, 1), (10, 2)]
-  expect diary(report)[3..] == [(10, 1, 2), (11, 1, 2)]
+  expect sittings(report)[3..] == [(10, 1, 2), (11, 1, 2)]
   expect days_of(report, :question_decided) == [(17, 1)]
 }
 
@@ -116,7 +116,7 @@ test "a stranded test case's replacement stays paused behind its other question"
   report = run(leaving([raising([0]), raising([1]), raising([0, 1])]))
   expect days_of(report, :chosen_as_lead) == [(0, 0), (0, 1), (1, 2)]
   expect days_of(report, :resumed) == [(16, 2)]
-  expect diary(report)[3..] == [(16, 1, 2), (17, 1, 2)]
+  expect sittings(report)[3..] == [(16, 1, 2), (17, 1, 2)]
   expect days_of(report, :question_decided) == [(16, 1), (32, 2)]
 }
 

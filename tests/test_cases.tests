@@ -1,6 +1,6 @@
 import /appeals { run }
 import /src/scenario { Appeal, Question }
-import ./helpers { appeal, daily_judge, days_of, diary, grouped, raising, rulings, run_settling }
+import ./helpers { appeal, daily_judge, days_of, grouped, raising, rulings, run_settling, sittings }
 
 test "with no test case, each appeal argues its question again" {
   report = run(grouped(:no_test_case, [raising([0]), raising([0]), raising([0], 50)]))
@@ -11,7 +11,7 @@ test "with no test case, each appeal argues its question again" {
 test "the oldest appeal of a group is its test case, and is heard before older appeals" {
   report = run(grouped(:test_case, [appeal(-9), raising([0], -5), raising([0])]))
   expect days_of(report, :chosen_as_lead) == [(0, 1)]
-  expect diary(report)[..5] == [(0, 0, 1), (1, 0, 1), (2, 0, 1), (3, 0, 0), (4, 0, 2)]
+  expect sittings(report)[..5] == [(0, 0, 1), (1, 0, 1), (2, 0, 1), (3, 0, 0), (4, 0, 2)]
 }
 
 test "a test case is picked when the group is large enough, and a repeated question counts once" {
