@@ -1,7 +1,8 @@
 // The events of a run. Whoever records one has to prove that the rules allow it.
 
+import ./calendars { Diary }
 import ./docket { Sitting }
-import ./report { Diary, Event, EventKind, Waiting }
+import ./report { Event, EventKind, Waiting }
 import ./scenario { Appeal, Judge, Procedure, Question, Scenario }
 
 part history_rules, history_terms, lemmas/diaries

@@ -153,7 +153,7 @@ pub spec fn replaces_no_heard_lead(events: [Event], waiting: [Waiting]) -> Bool 
   every appeal: Size {
     if was_replaced(events, appeal) {
       sent_back_on(events, appeal) is none
-        and (ending(events, appeal)?.kind == :settled or report.is_part_heard(waiting, appeal))
+        and (ending(events, appeal)?.kind == :settled or is_part_heard(waiting, appeal))
     }
   }
 }

@@ -1,4 +1,4 @@
-// What a caller can work out from the events, the sittings and the calendars alone.
+// What a caller can work out from a report and its scenario alone.
 
 part of history
 
@@ -65,6 +65,13 @@ spec fn replaces(before: [Event], event: Event, appeal: Size) -> Bool {
   event.kind == :chosen_as_lead
     and event.question is some(question)
     and lead_of(before, question) == appeal
+}
+
+// Whether the waiting list shows that an appeal's hearing has begun, and hasn't ended.
+pub spec fn is_part_heard(waiting: [Waiting], appeal: Size) -> Bool {
+  any entry in waiting {
+    entry.appeal == appeal and entry.reason is :adjournment | :its_judge
+  }
 }
 
 // Whether a question's latest test case had neither closed nor lost its judge by this day.

@@ -156,7 +156,7 @@ fn Tribunal.hearing_length(self, appeal: Size) -> Int {
 fn Tribunal.sit(edit self, judge: Size, appeal: Size) {
   proved require appeal < @docket.cases.size and @docket.may_hear(judge, appeal)
   proved require @docket.is_free_from(@today, judge)
-  proved require report.sits_on(@scenario.judges, judge, @today)
+  proved require calendars.sits_on(@scenario.judges, judge, @today)
   claim @docket.is_free_from(@today, judge + 1)
   claim every other: Size {
     if @is_stranded_on(other, @today) { (old self).is_stranded_on(other, @today) }

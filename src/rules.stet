@@ -1,8 +1,12 @@
 // The rules of NOTES.md, as they show in a report.
 
+import ./calendars { Diary }
+import ./docket { Sitting }
 import ./history
-import ./report { Diary, Report }
-import ./scenario { Scenario }
+import ./report { Event, Report, Waiting }
+import ./scenario { Judge, Scenario }
+
+part report_rules, lemmas/circles
 
 pub spec fn are_kept(outcome: Report, scenario: Scenario) -> Bool {
   history.is_in_order(outcome.events)
@@ -38,15 +42,14 @@ spec fn keeps_pauses(outcome: Report, scenario: Scenario) -> Bool {
 // Rule 2. No appeal waits in a circle, or for a test case that has closed or been sent back, or for
 // a question that has been decided.
 spec fn waits_can_end(outcome: Report) -> Bool {
-  report.has_no_circle(outcome.waiting)
-    and history.waits_on_open_leads(outcome.events, outcome.waiting)
+  has_no_circle(outcome.waiting) and history.waits_on_open_leads(outcome.events, outcome.waiting)
 }
 
 // Rules 3 and 4.
 spec fn keeps_to_judges(outcome: Report, scenario: Scenario) -> Bool {
-  report.keeps_each_judge(outcome.sittings, outcome.events)
-    and report.books_no_judge_twice(outcome.sittings)
-    and report.keeps_to_calendars(outcome.sittings, scenario.judges)
+  keeps_each_judge(outcome.sittings, outcome.events)
+    and books_no_judge_twice(outcome.sittings)
+    and keeps_to_calendars(outcome.sittings, scenario.judges)
 }
 
 // Rule 5.
@@ -60,7 +63,7 @@ spec fn waits_for_final_decisions(outcome: Report, scenario: Scenario) -> Bool {
 
 // Rule 6.
 spec fn accounts_for_each_appeal(outcome: Report, scenario: Scenario) -> Bool {
-  report.loses_no_appeal(outcome, scenario)
+  loses_no_appeal(outcome, scenario)
     and history.shows_each_hold(outcome.events, outcome.waiting)
     and outcome.backlog_by_day.last() == outcome.waiting.size
 }
@@ -75,7 +78,7 @@ spec fn keeps_closed(outcome: Report) -> Bool {
 spec fn waits_on_no_stranded_lead(outcome: Report, scenario: Scenario) -> Bool {
   every entry in outcome.waiting {
     every hold in entry.holds {
-      not (report.is_part_heard(outcome.waiting, hold.lead)
+      not (history.is_part_heard(outcome.waiting, hold.lead)
         and diary(outcome, scenario).has_lost_judge(hold.lead, scenario.last_day))
     }
   }

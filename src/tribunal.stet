@@ -1,5 +1,6 @@
 // Runs a scenario a day at a time.
 
+import ./calendars
 import ./docket { Docket, Sitting, Stage }
 import ./history { History }
 import ./luck { Luck }
@@ -55,7 +56,7 @@ type Tribunal {
   claim every judge in 0..@benches.size {
     @benches[judge].sitting_days == @scenario.judges[judge].sitting_days.sorted()
   }
-  claim report.keeps_to_calendars(@docket.sittings, @scenario.judges)
+  claim rules.keeps_to_calendars(@docket.sittings, @scenario.judges)
   claim history.hears_only_when_free(@history.events, @docket.sittings)
   claim history.hears_only_while_open(@history.events, @docket.sittings)
   // The history sends back the same appeals as the docket, and their judges change on that day.
@@ -151,7 +152,7 @@ spec fn Tribunal.is_stranded_on(self, appeal: Size, day: Int) -> Bool {
   appeal < @docket.cases.size
     and @docket.cases[appeal].stage == :part_heard
     and @docket.cases[appeal].judge is some(judge)
-    and report.has_left(@scenario.judges, judge, day)
+    and calendars.has_left(@scenario.judges, judge, day)
 }
 
 spec fn Tribunal.has_stranded_lead(self, question: Size, day: Int) -> Bool {
@@ -229,7 +230,7 @@ pub fn simulate_days(scenario: Scenario, take lucks: List<Luck>) -> Report {
   }
 
   waiting = tribunal.list_waiting()
-  proof report.ranks_make_no_circle(waiting, tribunal.docket.ranks)
+  proof rules.ranks_make_no_circle(waiting, tribunal.docket.ranks)
   age = report.summarize(waiting.map(entry => entry.age))
   Report {
     waiting,

@@ -16,7 +16,7 @@ fn Tribunal.list_waiting(self) -> List<Waiting> {
   claim result.size == @docket.cases.size - @closed_count
   claim every entry in result { @shows_holds(entry) }
   claim every appeal: Size {
-    report.is_part_heard(result, appeal)
+    history.is_part_heard(result, appeal)
       == (appeal < @docket.cases.size and @docket.cases[appeal].stage == :part_heard)
   }
 

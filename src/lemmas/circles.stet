@@ -1,6 +1,6 @@
 // Why the waiting list never has a circle.
 
-part of report
+part of rules
 
 import ../ranks { Ranks }
 

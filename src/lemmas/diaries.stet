@@ -5,7 +5,7 @@ part of history
 // Whether a sitting comes after these events, and is before a judge who hasn't left.
 spec fn may_follow(events: [Event], diary: Diary, sitting: Sitting) -> Bool {
   (every event in events { event.day <= sitting.day })
-    and not report.has_left(diary.judges, sitting.judge, sitting.day)
+    and not calendars.has_left(diary.judges, sitting.judge, sitting.day)
 }
 
 proof fn groups_start_alike(events: [Event], diary: Diary, sitting: Sitting) {
