@@ -1,4 +1,4 @@
-// The rules of NOTES.md, as they show in a report.
+// What's proved of every report.
 
 import ./calendars { Diary }
 import ./docket { Sitting }
@@ -8,16 +8,18 @@ import ./scenario { Judge, Scenario }
 
 part report_rules, lemmas/circles
 
+// NOTES.md's rules 1 to 8 in order, and then three that have no number.
 pub spec fn are_kept(outcome: Report, scenario: Scenario) -> Bool {
-  history.is_in_order(outcome.events)
-    and keeps_pauses(outcome, scenario)
+  keeps_pauses(outcome, scenario)
     and waits_can_end(outcome)
     and keeps_to_judges(outcome, scenario)
-    and waits_for_final_decisions(outcome, scenario)
+    and picks_and_decides_rightly(outcome, scenario)
     and accounts_for_each_appeal(outcome, scenario)
     and keeps_closed(outcome)
     and waits_on_no_stranded_lead(outcome, scenario)
-    and picks_only_unheard(outcome)
+    and history.allows_time_to_appeal(outcome.events, scenario.procedure)
+    and history.sends_back_once(outcome.events)
+    and history.is_in_order(outcome.events)
 }
 
 spec fn diary(outcome: Report, scenario: Scenario) -> Diary {
@@ -53,12 +55,11 @@ spec fn keeps_to_judges(outcome: Report, scenario: Scenario) -> Bool {
 }
 
 // Rule 5.
-spec fn waits_for_final_decisions(outcome: Report, scenario: Scenario) -> Bool {
-  history.respects_leads(outcome.events, diary(outcome, scenario))
+spec fn picks_and_decides_rightly(outcome: Report, scenario: Scenario) -> Bool {
+  history.picks_only_unheard(outcome.events, outcome.sittings)
+    and history.respects_leads(outcome.events, diary(outcome, scenario))
     and history.replaces_no_heard_lead(outcome.events, outcome.waiting)
     and history.decides_rightly(outcome.events, scenario.procedure, scenario.appeals)
-    and history.sends_back_once(outcome.events)
-    and history.allows_time_to_appeal(outcome.events, scenario.procedure)
 }
 
 // Rule 6.
@@ -82,9 +83,4 @@ spec fn waits_on_no_stranded_lead(outcome: Report, scenario: Scenario) -> Bool {
         and diary(outcome, scenario).has_lost_judge(hold.lead, scenario.last_day))
     }
   }
-}
-
-// The rest of rule 5.
-spec fn picks_only_unheard(outcome: Report) -> Bool {
-  history.picks_only_unheard(outcome.events, outcome.sittings)
 }
