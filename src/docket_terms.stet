@@ -22,10 +22,6 @@ pub spec fn Docket.is_owed_ruling(self, question: Size) -> Bool {
     and @cases[lead].has_ruled()
 }
 
-pub spec fn Docket.owes_ruling(self) -> Bool {
-  any question in 0..@groups.size { @is_owed_ruling(question) }
-}
-
 // Whether no appeal has changed its stage or its judges, and no question has moved on but this one.
 pub spec fn changes_one_question(before: Docket, after: Docket, question: Size) -> Bool {
   after.cases.size == before.cases.size

@@ -75,15 +75,20 @@ fn Tribunal.give_notice(edit self, appeal: Size, from: Int) {
 }
 
 fn Tribunal.fill_sittings(edit self) {
-  proved require @docket.is_free_from(@today, 0)
-  proved require not @docket.owes_ruling() and not @docket.has_lead_at(:settled)
-  claim not @docket.owes_ruling() and not @docket.has_lead_at(:settled)
+  proved require @is_before_sittings()
+
+  // The day's review has left no question waiting for a lost test case, and sittings don't undo
+  // that.
+  proved require @is_between_rulings() and not @docket.has_lead_at(:settled)
   proved require every question in 0..@docket.groups.size {
     not @has_stranded_lead(question, @today)
   }
 
+  claim @is_between_rulings() and not @docket.has_lead_at(:settled)
   claim every question in 0..@docket.groups.size { not @has_stranded_lead(question, @today) }
   claim @docket.groups == old @docket.groups
+
+  // So tomorrow begins before its sittings.
   claim @docket.is_free_from(@today + 1, 0)
 
   while pop_due(edit @notices, @today) is some(appeal) { @enqueue(appeal) }

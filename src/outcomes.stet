@@ -20,9 +20,9 @@ fn Tribunal.expect_settlement(edit self, appeal: Size) {
 // A reminder may have been overtaken, as when a hearing ends before the day on which the appeal
 // would have settled, even if it's then sent back. So this goes by the appeal's own record.
 fn Tribunal.reach_outcomes(edit self) {
-  proved require @docket.is_free_from(@today, 0)
-  proved require not @docket.owes_ruling()
-  claim not @docket.owes_ruling()
+  proved require @is_before_sittings()
+  proved require @is_between_rulings()
+  claim @is_between_rulings()
 
   while pop_due(edit @outcomes, @today) is some(appeal) {
     if @docket.cases[appeal].stage.may_settle {
@@ -34,7 +34,7 @@ fn Tribunal.reach_outcomes(edit self) {
 }
 
 fn Tribunal.settle(edit self, appeal: Size) {
-  proved require @docket.is_free_from(@today, 0)
+  proved require @is_before_sittings()
   proved require appeal < @docket.cases.size and @docket.cases[appeal].stage.may_settle
   claim docket.only_settles(old @docket, @docket)
   claim history.keeps_rulings(old @history.events, @history.events, @today)
@@ -46,10 +46,10 @@ fn Tribunal.settle(edit self, appeal: Size) {
 }
 
 fn Tribunal.end_wait(edit self, appeal: Size) {
-  proved require @docket.is_free_from(@today, 0)
+  proved require @is_before_sittings()
   proved require appeal < @progress.size and @progress[appeal].due <= @today
-  proved require not @docket.owes_ruling()
-  claim not @docket.owes_ruling()
+  proved require @is_between_rulings()
+  claim @is_between_rulings()
 
   stage = @docket.cases[appeal].stage
   is_reheard = @docket.cases[appeal].was_sent_back()
@@ -80,11 +80,11 @@ fn Tribunal.end_wait(edit self, appeal: Size) {
 
 // The law is settled even so, and then the appeal waits as if it had been filed today.
 fn Tribunal.send_back(edit self, appeal: Size) {
-  proved require @docket.is_free_from(@today, 0)
+  proved require @is_before_sittings()
   proved require appeal < @docket.cases.size and @docket.cases[appeal].stage == :under_appeal
   proved require @progress[appeal].due <= @today
-  proved require not @docket.owes_ruling()
-  claim not @docket.owes_ruling()
+  proved require @is_between_rulings()
+  claim @is_between_rulings()
 
   @docket.send_back(appeal)
   @history.record(@today, :sent_back, appeal)

@@ -4,14 +4,14 @@
 part of tribunal
 
 fn Tribunal.review_questions(edit self) {
-  proved require not @docket.owes_ruling()
+  proved require @is_between_rulings()
   proved require @reviewed == 0
-  claim not @docket.owes_ruling() and not @docket.has_lead_at(:settled)
+  claim @is_between_rulings() and not @docket.has_lead_at(:settled)
   claim every question in 0..@docket.groups.size { not @has_stranded_lead(question, @today) }
   claim every question in 0..@docket.groups.size { not @is_overdue(question, @today) }
 
   for question in 0..@docket.groups.size {
-    invariant not @docket.owes_ruling()
+    invariant @is_between_rulings()
 
     // Each question that has been reviewed no longer waits for a test case that has settled.
     invariant every earlier in 0..question { not @docket.waits_at(earlier, :settled) }
@@ -150,14 +150,14 @@ fn Tribunal.resume(edit self, appeals: [Size]) {
 // Decides each question that this appeal leads, now that its decision is final or it's sent back. A
 // further appeal that binds decides its other undecided questions too.
 fn Tribunal.decide_questions(edit self, appeal: Size, ends_further_appeal: Bool) {
-  proved require @docket.is_free_from(@today, 0)
+  proved require @is_before_sittings()
   proved require appeal < @docket.cases.size and history.rules_on(@history.events, appeal, @today)
   proved require if ends_further_appeal { history.went_above(@history.events, appeal) }
   proved require every question in 0..@docket.groups.size {
     if @docket.is_owed_ruling(question) { @docket.pending_lead(question) == appeal }
   }
 
-  claim not @docket.owes_ruling()
+  claim @is_between_rulings()
 
   binds = ends_further_appeal and @scenario.procedure.further_appeals_bind
   raised = copy @docket.cases[appeal].questions
@@ -195,7 +195,7 @@ fn Tribunal.decide_question(edit self, question: Size, by: Size) {
 }
 
 fn Tribunal.settle_on_ruling(edit self, question: Size) {
-  proved require @docket.is_free_from(@today, 0)
+  proved require @is_before_sittings()
   claim docket.only_settles(old @docket, @docket)
   claim history.keeps_rulings(old @history.events, @history.events, @today)
 
@@ -204,7 +204,7 @@ fn Tribunal.settle_on_ruling(edit self, question: Size) {
 
 // The parties may settle once they know the answers to all of their questions.
 fn Tribunal.settle_if_answered(edit self, appeal: Size) {
-  proved require @docket.is_free_from(@today, 0)
+  proved require @is_before_sittings()
   claim docket.only_settles(old @docket, @docket)
   claim history.keeps_rulings(old @history.events, @history.events, @today)
 

@@ -188,6 +188,18 @@ fn pop_due(edit reminders: Heap<Reminder>, today: Int) -> Size? {
   reminders.pop(is_sooner)?.appeal
 }
 
+// Whether no judge has sat yet today, which is so from the start of a day until `fill_sittings`. A
+// report puts a day's sittings after its events, so this is the only time at which an appeal may
+// close or be sent back. Any later, it could seem to have been heard after that.
+spec fn Tribunal.is_before_sittings(self) -> Bool { @docket.is_free_from(@today, 0) }
+
+// Whether every test case that has ruled has had its questions decided. That's so all day, except
+// from the moment when a decision is final or sent back until `decide_questions` returns. It's why
+// no review, sitting or report finds a question that waits for a test case which has answered it.
+spec fn Tribunal.is_between_rulings(self) -> Bool {
+  every question in 0..@docket.groups.size { not @docket.is_owed_ruling(question) }
+}
+
 // Runs a scenario that has been validated, given each appeal's luck.
 pub fn simulate_days(scenario: Scenario, take lucks: List<Luck>) -> Report {
   proved require scenario.is_valid()
@@ -206,7 +218,7 @@ pub fn simulate_days(scenario: Scenario, take lucks: List<Luck>) -> Report {
   var backlog_by_day = List<Int>()
   for day in 0..Int(scenario.last_day) + 1 {
     invariant identical(tribunal.scenario, scenario)
-    invariant not tribunal.docket.has_lead_at(:settled) and not tribunal.docket.owes_ruling()
+    invariant not tribunal.docket.has_lead_at(:settled) and tribunal.is_between_rulings()
     invariant every question in 0..scenario.questions.size {
       not tribunal.is_overdue(question, day - 1)
         and not tribunal.has_stranded_lead(question, day - 1)
@@ -246,13 +258,13 @@ spec fn Tribunal.has_filed_all(self) -> Bool {
 }
 
 fn Tribunal.file_appeals(edit self) {
-  proved require @docket.is_free_from(@today, 0)
-  proved require not @docket.owes_ruling()
-  claim not @docket.owes_ruling()
+  proved require @is_before_sittings()
+  proved require @is_between_rulings()
+  claim @is_between_rulings()
   claim @has_filed_all()
 
   while @scenario.appeals.get(@docket.cases.size) is some(appeal) and appeal.filed <= @today {
-    invariant not @docket.owes_ruling()
+    invariant @is_between_rulings()
 
     number = @docket.cases.size
     @docket.file(appeal.questions.map(question => Size(question)))
