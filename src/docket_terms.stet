@@ -35,6 +35,16 @@ pub spec fn changes_one_question(before: Docket, after: Docket, question: Size) 
     }
 }
 
+// Whether just this question has moved on, and any test case that it now has needn't be replaced or
+// answered today. That one hasn't settled or ruled, and can't be stranded, since it isn't part
+// heard.
+pub spec fn renews_lead(before: Docket, after: Docket, question: Size) -> Bool {
+  changes_one_question(before, after, question)
+    and not after.waits_at(question, :settled)
+    and not after.is_owed_ruling(question)
+    and not after.waits_at(question, :part_heard)
+}
+
 // Whether no question has moved on, and no appeal has except by settling.
 pub spec fn only_settles(before: Docket, after: Docket) -> Bool {
   after.cases.size == before.cases.size

@@ -49,6 +49,10 @@ fn Tribunal.is_stranded(self, appeal: Size) -> Bool {
 
 // This is asked of each question on each day, so its time mustn't depend on the group's size.
 fn Tribunal.has_new_group(self, question: Size) -> Bool {
+  // A group size of 0 counts as 1. Otherwise a question with nobody unheard would try for a test
+  // case on every day. That would find none, but only after going through all of its past appeals.
+  claim if result { @docket.unheard_counts[question] > 0 }
+
   rules = @scenario.questions[question]
   rules.policy != :no_test_case
     and @docket.groups[question].standing == :untested
@@ -63,9 +67,7 @@ fn Tribunal.start_test_case(edit self, question: Size) {
     if other != question { @tested_since[other] == (old @tested_since)[other] }
   }
 
-  claim docket.changes_one_question(old @docket, @docket, question)
-  claim not @docket.waits_at(question, :settled) and not @docket.is_owed_ruling(question)
-  claim not @docket.waits_at(question, :part_heard)
+  claim docket.renews_lead(old @docket, @docket, question)
 
   @tested_since[question] = @today
   @appoint_lead(question, pauses: @scenario.questions[question].policy == :test_case_and_pause)
@@ -74,9 +76,7 @@ fn Tribunal.start_test_case(edit self, question: Size) {
 fn Tribunal.replace_lead(edit self, question: Size) {
   proved require question < @docket.groups.size and @has_lost_lead(question)
   proved require question < @reviewed and not @docket.is_owed_ruling(question)
-  claim docket.changes_one_question(old @docket, @docket, question)
-  claim not @docket.waits_at(question, :settled) and not @docket.is_owed_ruling(question)
-  claim not @docket.waits_at(question, :part_heard)
+  claim docket.renews_lead(old @docket, @docket, question)
 
   held = @docket.held_by(question)
   @appoint_lead(question, pauses: @docket.is_pausing(question))
@@ -95,9 +95,7 @@ fn Tribunal.appoint_lead(edit self, question: Size, pauses: Bool) {
   }
 
   proved require pauses or not @docket.is_pausing(question)
-  claim docket.changes_one_question(old @docket, @docket, question)
-  claim not @docket.waits_at(question, :settled) and not @docket.is_owed_ruling(question)
-  claim not @docket.waits_at(question, :part_heard)
+  claim docket.renews_lead(old @docket, @docket, question)
 
   was_pausing = @docket.is_pausing(question)
   shortlist = @scenario.questions[question].shortlist
