@@ -2,6 +2,7 @@ package main
 
 import (
 	"fmt"
+	"io"
 	"regexp"
 	"strings"
 	"testing"
@@ -180,13 +181,16 @@ func TestCompareSaysWhenAnAgeIsFromFewerRuns(t *testing.T) {
 	}
 }
 
-func TestReadmeShowsWhatCompareSays(t *testing.T) {
+func TestReadmeShowsWhatRunAndCompareSay(t *testing.T) {
 	path := newPath(t, "scenario.json")
-	var out strings.Builder
-	must(t, command(&out, []string{"invent", "10", "1", path}))
-	must(t, command(&out, []string{"compare", path}))
-	if !strings.Contains(contents(t, "../../../README.md"), "```\n"+out.String()+"```\n") {
-		t.Errorf("README.md doesn't show\n%s", out.String())
+	must(t, command(io.Discard, []string{"invent", "10", "1", path}))
+	readme := contents(t, "../../../README.md")
+	for _, args := range [][]string{{"run", path, newPath(t, "report.json")}, {"compare", path}} {
+		var out strings.Builder
+		must(t, command(&out, args))
+		if !strings.Contains(readme, "```\n"+out.String()+"```\n") {
+			t.Errorf("README.md doesn't show\n%s", out.String())
+		}
 	}
 }
 
