@@ -23,38 +23,40 @@
    been picked.
 9. Saving a report never destroys anything but an earlier report.
 
-An appeal is *stranded* when it's part heard and its judge's calendar has no sitting day today or
-later. The whole calendar counts, including days after the run's last day.
-
 ## Other rules
+README.md explains the terms, and gives the rules that aren't repeated here.
+
 **Days and hearings**
 - A day goes in this order: filings; settlements and decisions, oldest appeal first; test cases and
   releases, in order of question; and then sittings, in order of judge.
-- Appeals have to be listed in the order of filing, and one that's listed earlier counts as older.
-  The existing backlog starts unheard, and its notice runs from its filing.
+- An appeal that's listed earlier counts as older. The existing backlog starts unheard, and its
+  notice runs from its filing.
 - A judge goes on with a part-heard appeal that isn't adjourned before starting another. Among
   either kind, test cases come first, and then the oldest.
-- A hearing takes the appeal's own days, plus the argument days of each of its questions that's
-  undecided when it begins. Writing a decision takes no sitting days.
+- A hearing or a rehearing takes the appeal's own days, plus the argument days of each of its
+  questions that's undecided when it begins. Writing a decision takes no sitting days.
 - An adjournment uses up the sitting. It ties the appeal to that judge, even on its first day.
-- A stranded appeal stays open and with its judge, is never paused, and may still settle. It's
-  reported as waiting for its judge with no date, once any adjournment has run. To retire a judge
-  without stranding appeals, set `last_start` well before the calendar's end.
 - A calendar day or an appeal's question that's listed twice counts once.
-- An appeal is in the backlog until it settles or its decision is final, so the backlog includes
-  those that are in their time to appeal, under further appeal or sent back.
+
+**Stranding**
+- A part-heard appeal is first stranded on the day after its judge's last sitting day, even if it's
+  adjourned. The whole calendar counts, including days after the run's last day, so a long absence
+  strands nobody. `longest_pause` is there for that.
+- One whose hearing has ended isn't stranded, and its decision is written as usual.
+- A stranded appeal stays open and with its judge, and may still settle. It's reported as waiting
+  for its judge with no date, once any adjournment has run. To retire a judge without stranding
+  appeals, set `last_start` well before the calendar's end.
 
 **Test cases**
-- Only unheard appeals count toward a group, are picked as test cases, or are paused.
-- The test case, at first or as a replacement, is the first appeal on the question's shortlist that
-  has been filed and is unheard. With no such appeal, it's the oldest that no other question holds,
-  or if they're all held, the oldest. Either way, it stays paused behind its other questions.
-- An appeal is passed over if it waits, directly or through other test cases, on one that the
-  question holds, since picking it would close a circle. The next in that order is picked, and there
-  always is one. That goes by the holds at that moment, even one that's released later that day.
-  The report doesn't mark an appeal that's passed over.
-- A paused appeal that's chosen as a test case is released from that one question, and no other.
-- A question is released when its pause reaches `longest_pause`. Its test case goes on.
+- Only unheard appeals count toward a group or are paused. That leaves out any that's stranded or
+  has been sent back.
+- A pick by age takes the oldest appeal that no other question holds, or if they're all held, the
+  oldest. A replacement is picked in the same way as the first test case, shortlist and all.
+- Picking an appeal would close a circle if it waits, directly or through other test cases, on one
+  that the question holds. That goes by the holds at that moment, even one that's released later
+  that day. The next in order is picked instead, and there always is one. The report doesn't mark an
+  appeal that's passed over.
+- A paused appeal that's picked is let go by that one question, and stays paused behind any others.
 - An appeal that's already a test case is never paused behind a further question. It may lead
   several, and only decides those that it leads, unless its further appeal binds.
 - An appeal that's filed during a pause is paused at once. One that resumes gets fresh notice, and
@@ -62,23 +64,19 @@ later. The whole calendar counts, including days after the run's last day.
 - A test case that settles or is stranded is replaced that day, for each question that it leads,
   however small the group, and whether or not that's paused. It then leads nothing. If nobody is
   left, the question waits for a new group, which may be paused afresh.
-- A test case is first stranded on the day after its judge's last sitting day, even if it's
-  adjourned. One whose hearing has ended isn't stranded, and its decision is written as usual.
-- A judge's long absence doesn't strand a test case. `longest_pause` is there for that.
 - Replacing a test case doesn't restart `longest_pause`, or pause a released group again.
 
 **Shortlists**
-- A shortlist is empty unless set. It doesn't change when a test case is picked, and nobody waits
-  for a shortlisted appeal to be filed. Until it's picked, such an appeal is like any other.
+- A shortlist doesn't change when a test case is picked, and nobody waits for a shortlisted appeal
+  to be filed. Until it's picked, such an appeal is like any other.
 - An appeal may be on several shortlists. One that's on a shortlist twice counts at its first place.
-- A scenario is refused if a shortlist has a number that isn't that of an appeal which raises the
-  question, whatever the policy. The appeal may be one that's filed after the last day.
+- A shortlist is checked whatever the policy. It may name an appeal that's filed after the last day.
 
 **Further appeals**
 - A further appeal delays a ruling, and can't be settled. An appeal has one at most.
-- Further appeals bind only if the procedure says so. Then the end of one decides each undecided
-  question that the appeal raises, that day, in order of question and under every policy. The event
-  names that appeal, and all that follows a test case's ruling follows this one.
+- Where further appeals bind, the end of one decides the appeal's undecided questions that day, in
+  order of question and under every policy. The event names that appeal, and all that follows a test
+  case's ruling follows this one.
 - A test case that's overtaken by such a ruling isn't replaced. It keeps its priority, its other
   questions and any other holds, is never paused behind a further question, and may settle on the
   ruling.
@@ -90,9 +88,8 @@ later. The whole calendar counts, including days after the run's last day.
   it no priority, even once it's part heard again.
 - Its first judge takes the next appeal instead, and it waits for as long as no other judge will
   start it. A rehearing counts as a start for `last_start`.
-- A rehearing takes as long as a first hearing that began that day would, and may be adjourned or
-  stranded. Its decision is written as usual, and is final once the time to appeal has run.
-- It never counts toward a group, is never picked as a test case, and is never paused.
+- A rehearing may be adjourned or stranded. Its decision is written as usual, and is final once the
+  time to appeal has run.
 - It's reported as waiting for "notice", and then for a "rehearing" with no date. It has no judge
   until the rehearing begins.
 
@@ -105,30 +102,23 @@ later. The whole calendar counts, including days after the run's last day.
   but only after it has decided that day's questions. Its yearly chance starts afresh. Its chance
   after a ruling comes only once in its life. If it couldn't settle when its last question was
   decided, it hasn't spent that chance, and gets it on the day that it's sent back.
-- An appeal has the same luck under every policy, given the seed and its number. Whether it's sent
-  back, when it would then settle, and which sittings of its rehearing are adjourned don't depend on
-  its other luck, or on how long its first hearing took.
+- An appeal's luck comes from the seed and its number. Whether it's sent back, when it would then
+  settle, and which sittings of its rehearing are adjourned don't depend on its other luck, or on
+  how long its first hearing took.
 
 **The registry's files**
 - A scenario is refused if it has an unknown or repeated field, a null in a list, or anything after
   its closing brace. A field that's left out or null is 0, off, empty or unset.
-- `invent` makes further appeals bind, and gives each appeal a send-back chance of 0.25, or of 0 if
-  there's only one judge. It gives no question a shortlist.
-- `run` only replaces a file that's empty or reads as a report: one with each of a report's fields,
-  in any layout, and nothing more. For any other, even through a link, it fails, names the file, says
-  "the report needs another name" and prints no summary. `invent` replaces any file.
+- A file counts as an earlier report if it has each of a report's fields, in any layout, and nothing
+  more. When `run` refuses to save over something else, even through a link, it fails, names it,
+  says "the report needs another name" and prints no summary. `invent` replaces any file.
 - What `run` or `invent` saves to standard output arrives as it would through a pipe, and replaces
   nothing. That goes for any name of the file that the output is sent to, not just /dev/stdout.
-- A save that fails leaves the earlier file as it was, or an empty one if there was none.
+- A save that fails leaves an empty file if there was none before.
 
 **The registry's warning**
-- If no calendar has a sitting day on or after the last day, `run` and `compare` write once to
-  standard error, after any figures: "warning: no judge sits after day 2248, but the run goes on to
-  day 3650". If none has a day from 0 on, it's "warning: no judge ever sits".
+- The warning that the calendars have ended is written once, after any figures: "warning: no judge
+  sits after day 2248, but the run goes on to day 3650". If no calendar has a day from 0 on, it's
+  "warning: no judge ever sits".
 - That goes by the calendars alone, whatever `last_start` says. It changes neither the other output
-  nor the exit status, and a refused scenario gets no warning.
-
-**The registry's `compare`**
-- Each policy is run with the scenario's shortlists, and with its seed and the 19 after it.
-- Its two ages are means over the runs that end with a backlog. They say how many runs that is if
-  it's fewer than 20, and are a dash if it's none.
+  nor the exit status. A refused scenario gets no warning, but a run whose save fails does.

@@ -12,9 +12,9 @@ Judges hear appeals on their sitting days, and then write their decisions. The l
 appeal is open, and so is in the backlog, from its filing until it settles or its decision is final.
 
 Many appeals raise the same legal *question*, and each has to spend hearing days on it until it's
-decided. So once enough unheard appeals share a question, the registry can pick one of them as its
-*test case*. That appeal is heard early, and its outcome decides the question for all of them. Each
-question has one of three policies:
+decided. So once enough unheard appeals share a question, they form a *group*, and the registry can
+pick one of them as its *test case*. That appeal is heard early, and its outcome decides the question
+for all of them. Each question has one of three policies:
 - With **no test case**, each appeal argues the question for itself.
 - With a **test case**, one is heard early, and the rest keep their places in the queue.
 - With a **test case and pause**, the question *holds* the rest until it's decided. If the pause
