@@ -114,7 +114,7 @@ README.md explains the terms, and gives the rules that aren't repeated here.
   says "the report needs another name" and prints no summary. `invent` replaces any file.
 - What `run` or `invent` saves to standard output arrives as it would through a pipe, and replaces
   nothing. That goes for any name of the file that the output is sent to, not just /dev/stdout.
-- A save that fails leaves an empty file if there was none before.
+- A save that fails leaves the earlier file as it was, or an empty one if there was none.
 
 **The registry's warning**
 - The warning that the calendars have ended is written once, after any figures: "warning: no judge
